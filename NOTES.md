@@ -1,0 +1,19 @@
+# Notes
+
+## Open questions
+- **Does garbage count?** An object that no release reaches is freed by a real collection whatever
+  the plan is. So it counts toward the saving and the target, and is shown on a line of its own.
+  If it meets the target by itself, the plan drops nothing.
+- **What does the store look like?** SPEC.md gives no format, so the command reads a plain listing
+  of its own. A listing that was cut short can't always be told from a whole one.
+- **Is the cheapest plan wanted?** SPEC.md asks for a greedy search, and finding the cheapest plan
+  is NP-hard. A plan has no release to spare, but another plan may cost less.
+
+## Rules that must always hold
+1. A protected release is never dropped, and nothing that a remaining release reaches is freed.
+2. The promised saving is exactly the bytes that a real collection frees.
+3. A plan meets the target, and there's a plan whenever the target can be met.
+4. No release in the plan can be spared while still meeting the target.
+5. An impossible target is reported with the most that could be freed.
+6. A listing that contradicts itself gets an error, and never a plan.
+7. Hundreds of releases and millions of objects take seconds.
