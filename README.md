@@ -1,0 +1,3 @@
+# letgo
+
+Chooses which retained releases to abandon when they share most of their objects.

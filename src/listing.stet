@@ -1,0 +1,146 @@
+// Reads the text that describes a store. Its lines can come in any order:
+//
+//     object NAME SIZE [OBJECT...]
+//     release NAME COST|protected [OBJECT...]
+import graph { Graph }
+import ./store { Amount, Release, Store }
+
+const blank = ascii_set(" \t\r")
+const separators = ascii_set(" \t\r\n")
+
+// This is the most that a Graph holds.
+const max_words = 1 << 30
+
+pub table Problem  | message: Str {
+  unknown_kind     | "expected \"object\" or \"release\""
+  missing_name     | "expected a name"
+  bad_size         | "expected a size in bytes, from 0 to 2^63 - 1"
+  bad_cost         | "expected \"protected\", or a cost from 0 to 2^63 - 1"
+  bad_release_name | "a release's name has to be printable UTF-8"
+  repeated_object  | "this object is listed twice"
+  repeated_release | "this release is listed twice"
+  missing_object   | "this object isn't listed"
+  too_many_bytes   | "the sizes add up to more than 2^63 - 1"
+  too_costly       | "the costs add up to more than 2^63 - 1"
+  too_large        | "there are more than 2^30 objects, releases and references"
+}
+
+// `word` is the one that's at fault, and is empty if the line ended too soon.
+pub data Invalid { line: Int, problem: Problem, word: Text }
+
+// A word of the listing, as a range of its bytes.
+data Word { start: Size, end: Size }
+
+fn Word.bytes(self, text: [u8]) -> [u8] { text[@start..@end] }
+
+fn Word.is_empty(self) -> Bool { @start == @end }
+
+// Returns the first word from `at` on, which is empty at the end of the line.
+inline fn word_at(text: [u8], at: Size) -> Word {
+  start = text.skip(at, blank)
+  Word { start, end: start + (text[start..].find_in(separators) else text.size - start) }
+}
+
+fn invalid(text: [u8], word: Word, problem: Problem) -> Invalid {
+  line = text[..word.start].count(byte => byte == '\n') + 1
+  Invalid { line, problem, word: word.bytes(text).utf8_lossy() }
+}
+
+// What each line declares, apart from its references. The names are kept to find those later.
+data Entries {
+  object_names: List<Word> = [],
+  sizes: List<Amount> = [],
+  release_names: List<Word> = [],
+  releases: List<Release> = [],
+}
+
+// A plan names the releases to delete, so a name has to print exactly as it is.
+fn printable(name: [u8]) -> Str? {
+  text = try name.utf8()
+  if text.chars.any(char => char.is_unsafe_to_print()) { none } else { text }
+}
+
+fn read_release(text: [u8], name: Word, value: Word) -> Release {
+  title = printable(name.bytes(text)) else fail invalid(text, name, :bad_release_name)
+  if value.bytes(text) == "protected" { return Release { name: title, cost: none } }
+  cost = value.bytes(text).parse_digits(10) else fail invalid(text, value, :bad_cost)
+  Release { name: title, cost }
+}
+
+// Reads the line that begins with `kind`.
+fn Entries.add_line(edit self, text: [u8], kind: Word) {
+  is_object = kind.bytes(text) == "object"
+  if not is_object and kind.bytes(text) != "release" { fail invalid(text, kind, :unknown_kind) }
+  name = word_at(text, kind.end)
+  if name.is_empty() { fail invalid(text, name, :missing_name) }
+
+  value = word_at(text, name.end)
+  if is_object {
+    @sizes.push(value.bytes(text).parse_digits(10) else fail invalid(text, value, :bad_size))
+    @object_names.push(name)
+  } else {
+    @releases.push(read_release(text, name, value))
+    @release_names.push(name)
+  }
+}
+
+fn read_entries(text: [u8]) -> Entries {
+  var entries = Entries {}, at = 0
+  while at < text.size {
+    kind = word_at(text, at)
+    if not kind.is_empty() and text[kind.start] != '#' { entries.add_line(text, kind) }
+    at += text[at..].find_or_end('\n') + 1
+  }
+
+  entries
+}
+
+// After this, no sum of sizes or of costs can overflow.
+fn check_totals(text: [u8], entries: Entries) {
+  var bytes = 0, cost = 0
+  for i, size in entries.sizes {
+    bytes =
+      bytes.checked_add(size) else fail invalid(text, entries.object_names[i], :too_many_bytes)
+  }
+
+  for i, release in entries.releases {
+    more = release.cost else continue
+    cost = cost.checked_add(more) else fail invalid(text, entries.release_names[i], :too_costly)
+  }
+}
+
+fn number_names(text: [u8], names: [Word], if_repeated: Problem) -> Map<List<u8>, Int> {
+  var numbers = Map<List<u8>, Int>()
+  for number, name in names {
+    if numbers.put(name.bytes(text), number) is not none { fail invalid(text, name, if_repeated) }
+  }
+
+  numbers
+}
+
+fn read_links(text: [u8], entries: Entries) -> Graph {
+  numbers = number_names(text, entries.object_names, :repeated_object)
+  var links = Graph.new()
+  for name in entries.object_names + entries.release_names {
+    var word = word_at(text, word_at(text, name.end).end)
+    loop {
+      if links.node_count + links.targets.size >= max_words { fail invalid(text, word, :too_large) }
+      if word.is_empty() { break }
+      links.add(numbers.get(word.bytes(text)) else fail invalid(text, word, :missing_object))
+      word = word_at(text, word.end)
+    }
+
+    links.end_node()
+  }
+
+  links
+}
+
+pub fn parse(input: [u8]) -> Store {
+  text = input.strip_prefix("\u{feff}") else input
+  entries = read_entries(text)
+  check_totals(text, entries)
+  _ = number_names(text, entries.release_names, :repeated_release)
+  links = read_links(text, entries)
+  Store { sizes: entries.sizes, releases: entries.releases, links }
+}

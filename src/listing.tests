@@ -1,0 +1,54 @@
+test "reads objects and releases in any order, with references to later lines" {
+  store = parse("release v1 7 b a\nobject a 10 b b\nrelease live protected\nobject b 0 a")
+  expect store.sizes == [10, 0]
+  expect store.releases == [Release { name: "v1", cost: 7 }, Release { name: "live", cost: none }]
+  expect store.links.to_lists() == [[1, 1], [0], [1, 0], []]
+}
+
+test "skips comments, blank lines, extra spaces, CRs and a byte-order mark" {
+  store = parse("\u{feff}# object x 1\r\n\r\n  object\ta  5 a \r\n #note\n")
+  expect store.sizes == [5] and store.links.to_lists() == [[0]]
+}
+
+test "an empty listing is an empty store" { expect parse("").links.node_count == 0 }
+
+test "a release may have an object's name" {
+  expect parse("object a 1\nrelease a 1 a").links.to_lists() == [[], [0]]
+}
+
+fn expect_invalid(text: [u8], line: Int, problem: Problem, word: Str) {
+  _ = parse(text) catch e {
+    expect e == Invalid { line, problem, word }
+    return
+  }
+
+  panic("the listing was accepted")
+}
+
+test "a malformed line is refused" {
+  expect_invalid("\nblob a 1", 2, :unknown_kind, "blob")
+  expect_invalid("object\na 1", 1, :missing_name, "")
+  expect_invalid("object a\n1", 1, :bad_size, "")
+  expect_invalid("object a -1", 1, :bad_size, "-1")
+  expect_invalid("object a protected", 1, :bad_size, "protected")
+  expect_invalid("release r", 1, :bad_cost, "")
+  expect_invalid("release r protect", 1, :bad_cost, "protect")
+  expect_invalid("release r 1.5", 1, :bad_cost, "1.5")
+  expect_invalid("release r\u{1b} 1", 1, :bad_release_name, "r\u{1b}")
+  expect_invalid(concat(["release ", [0xff], " 1"]), 1, :bad_release_name, "\u{fffd}")
+}
+
+test "a listing that contradicts itself is refused" {
+  expect_invalid("object a 1\nobject a 1", 2, :repeated_object, "a")
+  expect_invalid("release r protected\nrelease r 1", 2, :repeated_release, "r")
+  expect_invalid("object a 1 a b", 1, :missing_object, "b")
+  expect_invalid("release r 1\nrelease s 1 r", 2, :missing_object, "r")
+}
+
+test "sizes and costs may add up to the largest Int, and no more" {
+  most = "9223372036854775807"
+  expect parse("object a {most}\nrelease r {most} a").sizes == [Int.max_value()]
+  expect_invalid("object a 9223372036854775808", 1, :bad_size, "9223372036854775808")
+  expect_invalid("object a {most}\nobject b 1", 2, :too_many_bytes, "b")
+  expect_invalid("release r {most}\nrelease s 1", 2, :too_costly, "s")
+}
