@@ -1,0 +1,26 @@
+import ./listing
+import ./model
+
+fn collect(store: Store, dropped: [Size]) -> Freed { sweep(store, mark(store, BitSet.of(dropped))) }
+
+test "a shared cycle is freed only when both of its releases go, and garbage always is" {
+  store = listing.parse("""
+    release a 1 x
+    release b 1 y
+    object x 10 y
+    object y 20 x
+    object garbage 4 x
+    """)
+  expect collect(store, []) == Freed { bytes: 4, objects: 1 }
+  expect collect(store, [0]) == Freed { bytes: 4, objects: 1 }
+  expect collect(store, [0, 1]) == Freed { bytes: 34, objects: 3 }
+}
+
+test "frees what the model frees, for every choice of releases" (seed: u64) {
+  world = model.random_world(seed, max_roots: 5)
+  store = listing.parse(world.listing())
+  for dropped in world.choices() {
+    objects = world.objects.size - world.left_after(dropped).size
+    expect collect(store, dropped) == Freed { bytes: world.bytes_freed(dropped), objects }
+  }
+}
