@@ -14,3 +14,13 @@ pub data Store { sizes: List<Amount>, releases: List<Release>, links: Graph }
   where links.node_count == sizes.size + releases.size
 
 pub fn Store.node_of(self, release: Size) -> Size { @sizes.size + release }
+
+// The links reversed, and the cycles among them. Every component comes after all those that refer
+// to it, so one pass in that order carries a fact from the releases to all that they reach.
+pub data Ancestry { parents: Graph, components: graph.Components }
+
+pub fn Store.ancestry(self) -> Ancestry {
+  parents = @links.reversed()
+  components = parents.strongly_connected_components()
+  Ancestry { parents, components }
+}
