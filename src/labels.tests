@@ -28,7 +28,7 @@ test "objects that the same releases reach are merged, by whatever path" {
 
 // The larger worlds have labels of several words.
 test "every object is in the group of exactly the releases that reach it" (seed: u64, large: Bool) {
-  world = model.random_world(seed, max_roots: if large { 140 } else { 8 })
+  world = model.random_world(seed, root_count: if large { 140 } else { Int(seed % 9) })
   reached = List.filled_by(world.roots.size, root => world.reached_by([root]))
   var expected = Map<List<Size>, Int>()
   for i, object in world.objects {

@@ -17,7 +17,7 @@ test "a shared cycle is freed only when both of its releases go, and garbage alw
 }
 
 test "frees what the model frees, for every choice of releases" (seed: u64) {
-  world = model.random_world(seed, max_roots: 5)
+  world = model.random_world(seed, root_count: Int(seed % 6))
   store = listing.parse(world.listing())
   for dropped in world.choices() {
     objects = world.objects.size - world.left_after(dropped).size

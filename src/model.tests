@@ -8,9 +8,8 @@ pub data World { objects: List<Object>, roots: List<Root> }
 
 // The objects may have cycles, repeated references, no bytes or nothing that reaches them, and the
 // releases may be free, protected or empty.
-pub fn random_world(seed: u64, max_roots: Size = 8) -> World {
+pub fn random_world(seed: u64, root_count: Size) -> World {
   var rng = random.new(seed)
-  root_count = rng.below(max_roots + 1)
   count = 1 + rng.below(4 * root_count + 4)
   largest = [2, 20, 1000][rng.below(3)]
   objects = List.filled_by(count, _ => Object {
