@@ -1,0 +1,50 @@
+import ./listing
+import ./model { World }
+
+fn expect_right_answer(world: World, target: Int) {
+  most = world.bytes_freed(world.unprotected())
+  match answer(listing.parse(world.listing()), target) {
+    :impossible(freed) => expect target > most and freed.bytes == most
+    :plan(plan, parts) => {
+      dropped = plan.drops.map(drop => drop.release)
+      expect dropped.all(release => world.unprotected().has(release))
+      expect plan.freed.bytes == world.bytes_freed(dropped) and plan.freed.bytes >= target
+      expect parts.garbage == world.bytes_freed([])
+      for drop in plan.drops {
+        if_spared = world.bytes_freed(dropped.filter(release => release != drop.release))
+        expect if_spared < target and if_spared == plan.freed.bytes - drop.at_stake
+        expect parts.alone[drop.release] == world.bytes_freed([drop.release]) - parts.garbage
+      }
+    }
+  }
+}
+
+test "every answer keeps the rules, by the model's collector" (seed: u64) {
+  world = model.random_world(seed, root_count: Int(seed % 11))
+  most = world.bytes_freed(world.unprotected())
+  garbage = world.bytes_freed([])
+  for quarter in 0..=4 {
+    expect_right_answer(world, garbage + (most - garbage) * quarter / 4)
+  }
+
+  for target in [0, garbage + 1, most + 1] { expect_right_answer(world, target) }
+}
+
+test "the rules hold with more than a word of releases" {
+  world = model.random_world(each(1, 2), root_count: 150)
+  garbage = world.bytes_freed([])
+  expect_right_answer(world, garbage + (world.bytes_freed(world.unprotected()) - garbage) * 2 / 3)
+}
+
+test "sizes and costs may be as large as a listing allows" {
+  half = Int.max_value() / 2
+  world = World {
+    objects: [half, half, 1].map(size => model.Object { size, references: [] }),
+    roots: [
+      model.Root { cost: half, references: [0, 1] },
+      model.Root { cost: half + 1, references: [1, 2] },
+    ],
+  }
+
+  expect_right_answer(world, each(0, 1, half, half + 1, Int.max_value()))
+}
