@@ -1,16 +1,21 @@
-// letgo [FILE]
+// letgo --target SIZE [FILE]
 import cli
 import io
+import settings
 import system
 import ./listing
+import ./planning
+import ./report
 
-// Checks a store's listing.
+// Chooses which releases to drop to free some space. It only prints a plan, and deletes nothing.
 data Options {
   file: cli.FileOrDash?,  // the store's listing, or else standard input
+  target: Text,           // the bytes to free, such as 5000, 20GB or 1.5GiB
 }
 
-Options is cli.Cli { file as "FILE" }
+Options is cli.Cli { file as "FILE", target as "-t --target SIZE" }
 
+const impossible: u8 = 1
 const bad_input: u8 = 2
 const lost_output: u8 = 3
 
@@ -25,6 +30,9 @@ fn describe(invalid: listing.Invalid) -> Text {
 
 fn main() -> u8 {
   options = cli.read<Options>("letgo") catch e { return cli.report(e) }
+  target = settings.SizeBase.decimal.parse_size(options.target)
+    else return cli.report(cli.invalid("letgo", "--target has to be a size, such as 5000 or 20GB"))
+
   store = listing.parse(io.reader_or_stdin(options.file?.path()).read_all()) catch e {
     return match e {
       io.Error(error) => report_error(bad_input, "{error}")
@@ -32,10 +40,10 @@ fn main() -> u8 {
     }
   }
 
-  output = "{store.releases.size.with_noun("release")}, {store.sizes.size.with_noun("object")}\n"
-  io.with_stdout(add => add(output)) catch e {
+  answer = planning.answer(store, target)
+  io.with_stdout(add => add(report.render(store, target, answer))) catch e {
     return report_error(lost_output, "the output is incomplete: {e}")
   }
 
-  0
+  if answer is :impossible(_) { impossible } else { 0 }
 }

@@ -1,27 +1,95 @@
 // These tests run the real main on a simulated machine.
-import server/scenarios { CommandResult, run_command }
+import server/scenarios { CommandResult, run_command, start_command }
 
-const shop = "object a 1\nrelease v1 1 a\n"
+const payments: [u8] = embed "../examples/payments.txt"
 
 fn with_tool(scene: fn()) {
-  scenarios.run(main, autostart: false, files: [("shop", shop)], scene)
+  scenarios.run(main, autostart: false, files: [("payments", payments.utf8_lossy())], scene)
 }
 
-test "reads a file or standard input" with scenarios {
+test "prints a plan" with scenarios {
+  stdout = """
+          release  cost  frees alone  kept if spared
+    drop  v1          3       10,000         910,000
+    drop  v2          4       12,000         912,000
+
+    Plan: drop 2 of 4 releases, at a cost of 7.
+    Target: 900,000 bytes.
+    Frees: 922,500 bytes in 4 objects, verified by marking.
+      900,000 bytes shared among the dropped releases
+      22,000 bytes held by one of them alone
+      500 bytes that no release reaches
+
+    """
   with_tool(() => {
-    expect run_command("shop") == CommandResult { stdout: "1 release, 1 object\n" }
-    expect run_command("", input: shop) == run_command("shop")
-    expect run_command("-", input: shop) == run_command("shop")
+    expect run_command("--target 900kB payments") == CommandResult { stdout }
+    expect run_command("-t 900000", input: payments.utf8_lossy()) == CommandResult { stdout }
+    expect run_command("-t 0.9MB -", input: payments.utf8_lossy()) == CommandResult { stdout }
+  })
+}
+
+test "drops nothing if the garbage is enough" with scenarios {
+  stdout = """
+    Plan: drop 0 of 4 releases, at a cost of 0.
+    Target: 500 bytes.
+    Frees: 500 bytes in 1 object, verified by marking.
+      0 bytes shared among the dropped releases
+      0 bytes held by one of them alone
+      500 bytes that no release reaches
+
+    """
+  with_tool(() => {
+    expect run_command("-t 500 payments") == CommandResult { stdout }
+  })
+}
+
+test "an impossible target exits with 1, and gives the most that could be freed" with scenarios {
+  stdout = """
+    Impossible: even dropping every unprotected release misses the target.
+    Target: 1,048,576 bytes.
+    At most: 962,500 bytes in 5 objects, verified by marking.
+
+    """
+  with_tool(() => {
+    expect run_command("-t 1MiB payments") == CommandResult { exit_code: 1, stdout }
+    expect run_command("-t 962500 payments").exit_code == 0
+    expect run_command("-t 962501 payments").exit_code == 1
   })
 }
 
 test "bad input exits with 2, and prints no plan" with scenarios {
   with_tool(() => {
-    expect run_command("x")
+    expect run_command("-t 1 x")
       == CommandResult { exit_code: 2, stderr: "letgo: \"x\": no such file or folder\n" }
-    expect run_command("", input: "\nrelease v1 1 a")
+    expect run_command("-t 1", input: "\nrelease v1 1 a")
       == CommandResult { exit_code: 2, stderr: "letgo: line 2: this object isn't listed: a\n" }
-    expect run_command("", input: "object")
+    expect run_command("-t 1", input: "object")
       == CommandResult { exit_code: 2, stderr: "letgo: line 1: expected a name\n" }
   })
+}
+
+test "the target has to be a size" with scenarios {
+  with_tool(() => {
+    for options in ["", "-t lots", "--target=-1", "-t 0.5", "-t 9223372036854775808"] {
+      refusal = run_command("payments {options}".trim())
+      expect refusal.exit_code == 2 and refusal.stdout == "" and refusal.stderr.contains("--target")
+    }
+  })
+}
+
+test "a reader that goes away ends the tool with 141" with scenarios {
+  with_tool(() => {
+    process = start_command("-t 1 payments")
+    process.close_output()
+    expect process.wait_for_exit(1m) == 141
+  })
+}
+
+// Changes one byte of a valid listing, or cuts it short there.
+test "a damaged listing gets an answer or an error, and never a panic" (at: u16, new_byte: u8?) {
+  var input = copy payments
+  index = Int(at) % input.size
+  if new_byte is some(byte) { input[index] = byte } else { input.truncate(index) }
+  store = listing.parse(input) catch _ { return }
+  _ = report.render(store, 20_000, planning.answer(store, 20_000))
 }

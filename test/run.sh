@@ -19,10 +19,18 @@ expect_text() {
 }
 
 printf 'object a 1\nrelease v1 1 a\n' > in
-expect_exit 0 "$PROGRAM" in
-expect_text out '1 release, 1 object'
+expect_exit 0 "$PROGRAM" --target 1 in
+expect_text out 'drop  v1'
 
-expect_exit 2 "$PROGRAM" missing
+cat in | expect_exit 1 "$PROGRAM" --target 2
+expect_text out 'At most: 1 byte in 1 object'
+
+code=0
+"$PROGRAM" --target 1 in > /dev/full 2> err || code=$?
+[ "$code" = 3 ]
+expect_text err 'the output is incomplete'
+
+expect_exit 2 "$PROGRAM" --target 1 missing
 expect_text err 'no such file or folder'
 
 expect_exit 0 "$PROGRAM" --help
