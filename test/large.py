@@ -1,0 +1,115 @@
+#!/usr/bin/env python3
+"""Runs the built program on stores of millions of objects, and checks each plan's saving with a
+collector of its own. To write a listing for timing by hand: large.py SHAPE OBJECTS > FILE"""
+import os
+import random
+import re
+import subprocess
+import sys
+import time
+
+RELEASES = 500
+PROTECTED = {100, *range(RELEASES - 5, RELEASES)}
+
+# A run takes a second or two, so this only catches work that grows with objects times releases.
+SECONDS_ALLOWED = 40
+
+
+class Store:
+    def __init__(self):
+        self.rng = random.Random(1)
+        self.sizes, self.links = [], []
+        self.roots = [[] for _ in range(RELEASES)]
+
+    def add(self, links=()):
+        self.sizes.append(int(200 * self.rng.paretovariate(1.3)))
+        self.links.append(links)
+        return len(self.sizes) - 1
+
+    def write(self, out):
+        # Names look like content hashes, so that they are no help to the program.
+        rng = random.Random(2)
+        names = ["%040x" % rng.getrandbits(160) for _ in self.sizes]
+        for r, roots in enumerate(self.roots):
+            cost = "protected" if r in PROTECTED else 10 + r // 10 + rng.randrange(40)
+            out.write(f"release r{r} {cost} {' '.join([names[i] for i in roots])}\n")
+        for name, size, links in zip(names, self.sizes, self.links):
+            out.write(f"object {name} {size} {' '.join([names[i] for i in links])}\n")
+
+    def collect(self, dropped):
+        marked = bytearray(len(self.sizes))
+        stack = [i for r, roots in enumerate(self.roots) if r not in dropped for i in roots]
+        while stack:
+            i = stack.pop()
+            if not marked[i]:
+                marked[i] = 1
+                stack.extend(self.links[i])
+        return sum(size for size, live in zip(self.sizes, marked) if not live)
+
+
+def history(count):
+    """Each release rewrites some folders of the one before, as in git."""
+    store = Store()
+    files = count // (RELEASES * 50)
+    folders = [store.add([store.add() for _ in range(2 * files)]) for _ in range(1000)]
+    for roots in store.roots:
+        for at in store.rng.sample(range(len(folders)), 50):
+            kept = store.rng.sample(store.links[folders[at]], files)
+            folders[at] = store.add(kept + [store.add() for _ in range(files)])
+        roots.append(store.add(list(folders)))
+    return store
+
+
+def ring(count):
+    """Every unprotected release reaches one very long cycle, so all of them have to go."""
+    store = Store()
+    for i in range(count):
+        store.add([(i + 1) % count])
+    for r in set(range(RELEASES)) - PROTECTED:
+        store.roots[r].append(store.rng.randrange(count))
+    return store
+
+
+def scattered(count):
+    """Each object is held by a few releases at random, so that most labels are different."""
+    store = Store()
+    for _ in range(count):
+        i = store.add()
+        for r in store.rng.sample(range(RELEASES), store.rng.randrange(2, 6)):
+            store.roots[r].append(i)
+    return store
+
+
+def run(target, expected_code):
+    start = time.monotonic()
+    command = [os.environ["PROGRAM"], "--target", str(target), "listing"]
+    done = subprocess.run(command, capture_output=True, text=True, timeout=SECONDS_ALLOWED)
+    assert done.returncode == expected_code, done.stderr
+    print(f"  target {target}: {time.monotonic() - start:.1f} s")
+    promised = re.search(r"^(?:Frees|At most): ([\d,]+) byte", done.stdout, re.M)[1]
+    dropped = {int(r) for r in re.findall(r"^drop +r(\d+) ", done.stdout, re.M)}
+    return int(promised.replace(",", "")), dropped
+
+
+def check(shape, count):
+    print(shape.__name__)
+    store = shape(count)
+    with open("listing", "w") as out:
+        store.write(out)
+    most = store.collect(set(range(RELEASES)) - PROTECTED)
+    assert run(most + 1, 1) == (most, set())
+    for target in most // 50, most // 2:
+        promised, dropped = run(target, 0)
+        assert not dropped & PROTECTED
+        assert store.collect(dropped) == promised >= target
+        assert store.collect(dropped - {min(dropped)}) < target
+    os.remove("listing")
+
+
+if len(sys.argv) == 3:
+    shapes = {shape.__name__: shape for shape in (history, ring, scattered)}
+    shapes[sys.argv[1]](int(sys.argv[2])).write(sys.stdout)
+else:
+    check(history, 2_000_000)
+    check(ring, 2_000_000)
+    check(scattered, 500_000)
