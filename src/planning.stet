@@ -2,8 +2,8 @@
 import bitset { BitSet }
 import ./labels
 import ./marking { Freed }
+import ./search
 import ./store { Store }
-import ./trimming
 import ./verifying { Plan }
 
 pub type Answer = plan(Plan, Breakdown) | impossible(most: Freed)
@@ -39,7 +39,7 @@ pub fn answer(store: Store, target: Int) -> Answer {
 
   // A protected release is in no group and no plan, so the search never reads its cost.
   costs = store.releases.map(release => Int(release.cost else 0))
-  dropped = trimming.trim(sharing.groups, costs, everything, target - sharing.garbage)
+  dropped = search.choose(sharing.groups, costs, everything, target - sharing.garbage)
   plan = verifying.verify(store, ancestry, dropped, target) catch flaw {
     panic("the plan failed its check by marking: {flaw.name}")
   }

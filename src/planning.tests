@@ -48,3 +48,29 @@ test "sizes and costs may be as large as a listing allows" {
 
   expect_right_answer(world, each(0, 1, half, half + 1, Int.max_value()))
 }
+
+fn World.cost(self, dropped: [Size]) -> Int {
+  dropped.sum(root => @roots[root].cost else panic("a protected release was dropped"))
+}
+
+fn World.planned_cost(self, target: Int) -> Int {
+  :plan(plan, _) = answer(listing.parse(@listing()), target) else panic("there's no plan")
+  @cost(plan.drops.map(drop => drop.release))
+}
+
+test "plans are usually the cheapest there is, and never far from it" {
+  var cheapest_count = 0
+  for seed in 0..200 {
+    world = model.random_world(u64(seed), root_count: 8)
+    garbage = world.bytes_freed([])
+    target =
+      garbage + ((world.bytes_freed(world.unprotected()) - garbage) * (1 + seed % 4)).ceil_div(5)
+    enough = world.choices().filter(dropped => world.bytes_freed(dropped) >= target)
+    cheapest = enough.map(dropped => world.cost(dropped)).min() else panic("the target can be met")
+    cost = world.planned_cost(target)
+    expect cost <= 2 * cheapest
+    if cost == cheapest { cheapest_count += 1 }
+  }
+
+  expect cheapest_count >= 190
+}
