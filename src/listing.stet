@@ -3,12 +3,13 @@
 //     object NAME SIZE [OBJECT...]
 //     release NAME COST|protected [OBJECT...]
 import graph { Graph }
+import ./names { Index, Word }
 import ./store { Amount, Release, Store }
 
 const blank = ascii_set(" \t\r")
 const separators = ascii_set(" \t\r\n")
 
-// This is the most that a Graph holds.
+// A Graph holds this many nodes, and this many edges.
 const max_words = 1 << 30
 
 pub table Problem  | message: Str {
@@ -22,18 +23,11 @@ pub table Problem  | message: Str {
   missing_object   | "this object isn't listed"
   too_many_bytes   | "the sizes add up to more than 2^63 - 1"
   too_costly       | "the costs add up to more than 2^63 - 1"
-  too_large        | "there are more than 2^30 objects, releases and references"
+  too_large        | "the listing has more than 2^30 words"
 }
 
 // `word` is the one that's at fault, and is empty if the line ended too soon.
 pub data Invalid { line: Int, problem: Problem, word: Text }
-
-// A word of the listing, as a range of its bytes.
-data Word { start: Size, end: Size }
-
-fn Word.bytes(self, text: [u8]) -> [u8] { text[@start..@end] }
-
-fn Word.is_empty(self) -> Bool { @start == @end }
 
 // Returns the first word from `at` on, which is empty at the end of the line.
 inline fn word_at(text: [u8], at: Size) -> Word {
@@ -109,38 +103,49 @@ fn check_totals(text: [u8], entries: Entries) {
   }
 }
 
-fn number_names(text: [u8], names: [Word], if_repeated: Problem) -> Map<List<u8>, Int> {
-  var numbers = Map<List<u8>, Int>()
-  for number, name in names {
-    if numbers.put(name.bytes(text), number) is not none { fail invalid(text, name, if_repeated) }
-  }
-
-  numbers
+fn index_names(text: [u8], words: [Word], if_repeated: Problem) -> Index {
+  Index(text, words) catch e { fail invalid(text, e.word, if_repeated) }
 }
 
-fn read_links(text: [u8], entries: Entries) -> Graph {
-  numbers = number_names(text, entries.object_names, :repeated_object)
-  var links = Graph.new()
-  for name in entries.object_names + entries.release_names {
+// Returns a node for each of the lines that declare these names, with its references as edges.
+fn read_links(text: [u8], objects: Index, declared: [Word]) -> Graph {
+  var references = List<Word>(), ends = List<Size>()
+  for name in declared {
     var word = word_at(text, word_at(text, name.end).end)
-    loop {
-      if links.node_count + links.targets.size >= max_words { fail invalid(text, word, :too_large) }
-      if word.is_empty() { break }
-      links.add(numbers.get(word.bytes(text)) else fail invalid(text, word, :missing_object))
+    while not word.is_empty() {
+      references.push(word)
       word = word_at(text, word.end)
     }
 
+    ends.push(references.size)
+  }
+
+  numbers = objects.find_all(references) catch e { fail invalid(text, e.word, :missing_object) }
+  var links = Graph.new()
+  for end in ends {
+    for number in numbers[links.targets.size..end] { links.add(number) }
     links.end_node()
   }
 
   links
 }
 
+// Every node and edge takes a word of the listing, so this keeps them within what a Graph holds.
+fn check_length(text: [u8], limit: Size) {
+  if text.size <= 2 * limit { return }
+  var word = Word { start: 0, end: 0 }
+  for _ in 0..=limit { word = word_at(text, text.skip(word.end, separators)) }
+  if not word.is_empty() { fail invalid(text, word, :too_large) }
+}
+
 pub fn parse(input: [u8]) -> Store {
   text = input.strip_prefix("\u{feff}") else input
+  check_length(text, max_words)
   entries = read_entries(text)
   check_totals(text, entries)
-  _ = number_names(text, entries.release_names, :repeated_release)
-  links = read_links(text, entries)
+  _ = index_names(text, entries.release_names, :repeated_release)
+  objects = index_names(text, entries.object_names, :repeated_object)
+  var links = read_links(text, objects, entries.object_names)
+  links.append(read_links(text, objects, entries.release_names))
   Store { sizes: entries.sizes, releases: entries.releases, links }
 }

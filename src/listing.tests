@@ -52,3 +52,8 @@ test "sizes and costs may add up to the largest Int, and no more" {
   expect_invalid("object a {most}\nobject b 1", 2, :too_many_bytes, "b")
   expect_invalid("release r {most}\nrelease s 1", 2, :too_costly, "s")
 }
+
+test "a listing may have as many words as the limit, and no more" {
+  check_length("  a  b\n\nc  \n", 3)
+  expect check_length("a b\nc d", 3) fails Invalid { line: 2, problem: :too_large, word: "d" }
+}
