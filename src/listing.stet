@@ -3,6 +3,7 @@
 //     object NAME SIZE [OBJECT...]
 //     release NAME COST|protected [OBJECT...]
 import graph { Graph }
+import parallel
 import ./names { Index, Word }
 import ./store { Amount, Release, Store }
 
@@ -11,6 +12,10 @@ const separators = ascii_set(" \t\r\n")
 
 // A Graph holds this many nodes, and this many edges.
 const max_words = 1 << 30
+
+// The work is shared among the cores in jobs of this size.
+const bytes_per_job = 1 << 20
+const objects_per_job = 2048
 
 pub table Problem  | message: Str {
   unknown_kind     | "expected \"object\" or \"release\""
@@ -78,12 +83,30 @@ fn Entries.add_line(edit self, text: [u8], kind: Word) {
   }
 }
 
-fn read_entries(text: [u8]) -> Entries {
-  var entries = Entries {}, at = 0
-  while at < text.size {
+// Reads the lines that begin in `from..to`.
+fn read_piece(text: [u8], from: Size, to: Size) -> Entries {
+  var entries = Entries {}
+  var at = if from == 0 { 0 } else { from + text[from - 1..to].find_or_end('\n') }
+  while at < to {
     kind = word_at(text, at)
     if not kind.is_empty() and text[kind.start] != '#' { entries.add_line(text, kind) }
     at += text[at..].find_or_end('\n') + 1
+  }
+
+  entries
+}
+
+fn read_entries(text: [u8], piece_size: Size) -> Entries {
+  pieces = parallel.filled_by(text.size.ceil_div(piece_size), i => {
+    read_piece(text, i * piece_size, min((i + 1) * piece_size, text.size))
+  })
+
+  var entries = Entries {}
+  for piece in take pieces {
+    entries.object_names.extend(piece.object_names)
+    entries.sizes.extend(piece.sizes)
+    entries.release_names.extend(piece.release_names)
+    entries.releases.extend(piece.releases)
   }
 
   entries
@@ -130,6 +153,20 @@ fn read_links(text: [u8], objects: Index, declared: [Word]) -> Graph {
   links
 }
 
+fn read_all_links(text: [u8], entries: Entries) -> Graph {
+  objects = index_names(text, entries.object_names, :repeated_object)
+
+  // A release's line can be very long, so each is a job of its own.
+  jobs =
+    entries.object_names.chunks(objects_per_job).list() + entries.release_names.chunks(1).list()
+  var links = Graph.new()
+  for piece in parallel.map(jobs, declared => read_links(text, objects, declared)) {
+    links.append(piece)
+  }
+
+  links
+}
+
 // Every node and edge takes a word of the listing, so this keeps them within what a Graph holds.
 fn check_length(text: [u8], limit: Size) {
   if text.size <= 2 * limit { return }
@@ -141,11 +178,9 @@ fn check_length(text: [u8], limit: Size) {
 pub fn parse(input: [u8]) -> Store {
   text = input.strip_prefix("\u{feff}") else input
   check_length(text, max_words)
-  entries = read_entries(text)
+  entries = read_entries(text, bytes_per_job)
   check_totals(text, entries)
   _ = index_names(text, entries.release_names, :repeated_release)
-  objects = index_names(text, entries.object_names, :repeated_object)
-  var links = read_links(text, objects, entries.object_names)
-  links.append(read_links(text, objects, entries.release_names))
+  links = read_all_links(text, entries)
   Store { sizes: entries.sizes, releases: entries.releases, links }
 }

@@ -57,3 +57,18 @@ test "a listing may have as many words as the limit, and no more" {
   check_length("  a  b\n\nc  \n", 3)
   expect check_length("a b\nc d", 3) fails Invalid { line: 2, problem: :too_large, word: "d" }
 }
+
+test "each line is read once, wherever the pieces are cut" {
+  text = "object a 1 b\n\n# object x 9\r\n release r 2 a\nobject b 3\nrelease s protected"
+  piece_size = each(1..=text.size)
+  expect read_entries(text, piece_size) == read_entries(text, text.size)
+  expect read_entries("{text}\nfirst\nsecond", piece_size) fails Invalid { line: 7, .. }
+}
+
+test "references cross from one job to another" {
+  count = 2 * objects_per_job + 1
+  lines = List.filled_by(count, i => "object o{i} 1 o{count - 1 - i}\n")
+  links = parse(lines.join("")).links
+  expect links.node_count == count
+  for i, targets in links.to_lists() { expect targets == [count - 1 - i] }
+}
