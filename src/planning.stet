@@ -21,6 +21,8 @@ fn breakdown(store: Store, sharing: labels.Sharing) -> Breakdown {
 }
 
 fn unprotected(store: Store) -> BitSet {
+  claim every i, release in store.releases { result.has(i) == (release.cost is not none) }
+
   var releases = BitSet.new()
   for i, release in store.releases {
     if not release.is_protected() { releases.add(i) }
@@ -30,6 +32,25 @@ fn unprotected(store: Store) -> BitSet {
 }
 
 pub fn answer(store: Store, target: Int) -> Answer {
+  claim if result is :plan(plan, _) {
+    any chosen: BitSet { verifying.is_sound(store, chosen, target, plan) }
+  }
+
+  claim if result is :impossible(freed) {
+    freed.bytes < target and marking.frees_exactly(store, unprotected(store), freed.bytes)
+  }
+
+  // Nobody is told to give up while some choice of releases would safely free more.
+  claim if result is :impossible(freed) {
+    every chosen: BitSet {
+      every is_kept: List<Bool> {
+        if verifying.keeps_protected(store, chosen) and marking.is_safe(store, chosen, is_kept) {
+          marking.bytes_not_kept(store, is_kept) <= freed.bytes
+        }
+      }
+    }
+  }
+
   everything = unprotected(store)
   most = marking.sweep(store, marking.mark(store, everything))
   if most.bytes < target { return :impossible(most) }

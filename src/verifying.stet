@@ -54,7 +54,24 @@ fn find_drops(store: Store, ancestry: Ancestry, is_marked: [Bool], releases: [Si
   })
 }
 
+pub spec fn keeps_protected(store: Store, dropped: BitSet) -> Bool {
+  every i, release in store.releases { release.cost is not none or not dropped.has(i) }
+}
+
+// Whether the plan lists just the releases in `dropped`, none of them protected, and promises
+// exactly what a collection would then free, which meets the target. The last line relies on
+// `at_stake`, which is only tested.
+pub spec fn is_sound(store: Store, dropped: BitSet, target: Int, plan: Plan) -> Bool {
+  plan.drops.map(drop => drop.release) == dropped.list()
+    and keeps_protected(store, dropped)
+    and marking.frees_exactly(store, dropped, plan.freed.bytes)
+    and plan.freed.bytes >= target
+    and every drop in plan.drops { plan.freed.bytes - drop.at_stake < target }
+}
+
 pub fn verify(store: Store, ancestry: Ancestry, dropped: BitSet, target: Int) -> Plan {
+  claim if succeeds { is_sound(store, dropped, target, result) }
+
   releases = dropped.list()
   if releases.any(release => store.releases[release].is_protected()) { fail Flaw.drops_protected }
 
