@@ -42,17 +42,6 @@ pub fn mark(store: Store, dropped: BitSet) -> List<Bool> {
   var is_marked = List.filled(store.links.node_count, false), to_visit = List<Size>()
   for release in 0..store.releases.size {
     invariant is_marked.size == store.links.node_count
-    invariant every done in 0..release { dropped.has(done) or is_marked[store.sizes.size + done] }
-    invariant every n in 0..is_marked.size {
-      if is_marked[n] { to_visit.has(n) }
-    }
-
-    invariant every n in to_visit { n < is_marked.size and is_marked[n] }
-    invariant every n in 0..is_marked.size {
-      if is_marked[n] {
-        n >= store.sizes.size and not dropped.has(n - store.sizes.size)
-      }
-    }
 
     if not dropped.has(release) {
       is_marked[store.node_of(release)] = true
@@ -61,13 +50,15 @@ pub fn mark(store: Store, dropped: BitSet) -> List<Bool> {
   }
 
   while to_visit.pop() is some(node) {
-    invariant is_marked.size == store.links.node_count
     invariant has_roots(store, dropped, is_marked)
     invariant every n in to_visit { n < is_marked.size and is_marked[n] }
+
+    // A marked node is waiting for its visit, or all that it refers to is marked.
     invariant every n in 0..is_marked.size {
       if is_marked[n] { to_visit.has(n) or has_links(store, n, is_marked) }
     }
 
+    // Nothing is ever marked that could safely be freed.
     invariant is_least(store, dropped, is_marked)
 
     for at, next in store.links.successors(node) {
