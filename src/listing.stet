@@ -22,7 +22,7 @@ pub table Problem  | message: Str {
   missing_name     | "expected a name"
   bad_size         | "expected a size in bytes, from 0 to 2^63 - 1"
   bad_cost         | "expected \"protected\", or a cost from 0 to 2^63 - 1"
-  bad_release_name | "a release's name has to be printable UTF-8"
+  bad_release_name | "a release's name has to be one word of printable UTF-8"
   repeated_object  | "this object is listed twice"
   repeated_release | "this release is listed twice"
   missing_object   | "this object isn't listed"
@@ -53,10 +53,10 @@ data Entries {
   releases: List<Release> = [],
 }
 
-// A plan names the releases to delete, so a name has to print exactly as it is.
+// A plan names the releases to delete, so a name has to print exactly as it is, and as one word.
 fn printable(name: [u8]) -> Str? {
   text = try name.utf8()
-  if text.chars.any(char => char.is_unsafe_to_print()) { none } else { text }
+  if text.chars.any(char => char.is_unsafe_to_print() or char.is_space()) { none } else { text }
 }
 
 fn read_release(text: [u8], name: Word, value: Word) -> Release {

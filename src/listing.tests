@@ -72,3 +72,9 @@ test "references cross from one job to another" {
   expect links.node_count == count
   for i, targets in links.to_lists() { expect targets == [count - 1 - i] }
 }
+
+test "a name that could be misread as another release's in a plan is refused" {
+  name = each("v1\u{a0}old", "v1\u{200e}")
+  expect_invalid("release v1 protected\nrelease {name} 1", 2, :bad_release_name, name)
+  expect parse("release été-2.0 1").releases[0].name == "été-2.0"
+}
