@@ -17,3 +17,15 @@
 5. An impossible target is reported with the most that could be freed.
 6. A listing that contradicts itself gets an error, and never a plan.
 7. Hundreds of releases and millions of objects take seconds.
+
+## Other rules
+- A listing is refused, with the line at fault, if it refers to an object that isn't listed, or
+  lists an object or a release twice, even with the same details. Only one fault is reported.
+- Objects and releases have separate names, which are compared byte for byte. Nothing can refer to
+  a release. A release's name has to be UTF-8, with no spaces, control characters or direction marks.
+- The sizes may add up to 2^63 - 1, and so may the costs. A listing may have 2^30 words.
+- A `#` begins a comment only at the start of a line. Tabs, CR LF and a byte-order mark are accepted.
+- A release that costs 0 is still left out of a plan that doesn't need it.
+- A plan lists its releases in the listing's order. The same listing and target give the same plan,
+  but reordering the lines may give another.
+- A fraction of a byte in a target such as `1.1KiB` is dropped. A lowercase `m` alone isn't a unit.
