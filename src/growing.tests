@@ -1,29 +1,43 @@
-fn group(releases: [Size], bytes: Int) -> Group { Group { releases: BitSet.of(releases), bytes } }
+import ./plain_search { Group }
+import ./samples { group, pages_of }
+
+fn grow_from(given: [Group], costs: [Int], needed: Int, effort: Effort = Effort {}) -> BitSet {
+  pages = pages_of(given, costs.size)
+  grow(pages, groups.every_group(pages), Costs(costs), needed, effort)
+}
 
 test "drops a pair whose releases free nothing separately" {
-  groups = [group([0], 30), group([1], 30), group([2], 30), group([3, 4], 90)]
-  expect grow(groups, [1, 1, 1, 1, 1], 90).list() == [3, 4]
+  given = [group([0], 30), group([1], 30), group([2], 30), group([3, 4], 90)]
+  expect grow_from(given, [1, 1, 1, 1, 1], 90).list() == [3, 4]
 }
 
 test "a label is credited with the labels that it includes" {
   pairs = [group([0, 1], 30), group([1, 2], 30), group([0, 2], 30)]
-  groups = pairs[..] + [group([0, 1, 2], 1), group([3, 4, 5, 6], 100)]
-  expect grow(groups, List.filled(7, 1), 91).list() == [0, 1, 2]
+  given = pairs[..] + [group([0, 1, 2], 1), group([3, 4, 5, 6], 100)]
+  expect grow_from(given, List.filled(7, 1), 91).list() == [0, 1, 2]
 }
 
 test "a release that's already dropped makes its other groups cheaper" {
-  groups = [group([0], 100), group([0, 1], 20), group([2], 19)]
-  expect grow(groups, [10, 2, 3], 119).list() == [0, 1]
+  given = [group([0], 100), group([0, 1], 20), group([2], 19)]
+  expect grow_from(given, [10, 2, 3], 119).list() == [0, 1]
 }
 
 test "bytes beyond the target earn nothing" {
-  expect grow([group([0, 1], 1_000_000), group([2], 10)], [5, 5, 1], 10).list() == [2]
+  expect grow_from([group([0, 1], 1_000_000), group([2], 10)], [5, 5, 1], 10).list() == [2]
 }
 
 test "meets every target that can be met, with any effort" {
-  groups = [group([0, 1], 5), group([1], 1), group([2, 3], 4), group([0, 3], 2), group([4], 3)]
+  given = [group([0, 1], 5), group([1], 1), group([2, 3], 4), group([0, 3], 2), group([4], 3)]
   needed = each(0..=15)
   effort = Effort { offers: each(1, 2, 9), comparisons: each(0, 99) }
-  dropped = grow(groups, [2, 0, 1, 3, 0], needed, effort)
-  expect groups.filter(one => dropped.has_all(one.releases)).sum(one => one.bytes) >= needed
+  dropped = grow_from(given, [2, 0, 1, 3, 0], needed, effort)
+  expect given.filter(one => dropped.has_all(one.releases)).sum(one => one.bytes) >= needed
+}
+
+test "takes the plain search's steps, with any effort" (seed: u64, limit: u8, comparisons: u8) {
+  (given, costs, needed) = samples.random_search(seed, group_count: Int(seed % 300))
+  effort = Effort { offers: Int(limit) + 1, comparisons: Int(comparisons) * Int(comparisons) }
+  plain_effort = plain_search.Effort { offers: effort.offers, comparisons: effort.comparisons }
+  expect grow_from(given, costs, needed, effort).list()
+    == plain_search.grow(given, costs, needed, plain_effort).list()
 }

@@ -2,13 +2,11 @@
 // are equal. Millions of objects usually come down to some thousands of groups.
 import bitset { BitSet }
 import graph { Graph }
+import ./groups { Group, Page }
 import ./store { Ancestry, Store }
 
-// These bytes are freed if and only if all of these releases are dropped.
-pub data Group { releases: BitSet, bytes: Int }
-
-// What a protected release reaches is in neither field. Every group has a release and some bytes.
-pub data Sharing { garbage: Int, groups: List<Group> }
+// What a protected release reaches is in neither field.
+pub data Sharing { garbage: Int, pages: List<Page> }
 
 // A label is stored once, and is known by its position here. Its value is its objects' bytes.
 type Labels { bytes: Map<List<u64>, Int> }
@@ -27,17 +25,17 @@ fn Labels.add_to(self, label: u32, edit words: List<u64>) {
   for i, word in more { words[i] |= word }
 }
 
-fn Labels.into_sharing(take self) -> Sharing {
-  var sharing = Sharing { garbage: 0, groups: [] }
-  for (words, bytes) in take @bytes.into_list() {
-    if words.is_empty() {
-      sharing.garbage = bytes
-    } else if bytes > 0 {
-      sharing.groups.push(Group { releases: BitSet.of_words(words), bytes })
-    }
-  }
+fn Labels.into_sharing(take self, release_count: Size) -> Sharing {
+  garbage = @bytes.value_at(unreached)
+  labels = @bytes.into_list().into_filtered(((words, bytes)) => bytes > 0 and not words.is_empty())
+  pages = List.filled_by(labels.size.ceil_div(groups.page_size), p => {
+    part = labels.chunk_up_to(p, groups.page_size)
+    first = p * groups.page_size
+    found = List.filled_by(part.size, i => Group { bytes: part[i].1, rank: u64(first + i) })
+    Page(release_count, found, i => part[i].0)
+  })
 
-  sharing
+  Sharing { garbage, pages }
 }
 
 // Returns the union of the labels of all that refers to `members`. Those are one object or a cycle,
@@ -88,5 +86,5 @@ pub fn find_sharing(store: Store, ancestry: Ancestry) -> Sharing {
     if label_of[object] != pinned { labels.bytes.value_at(label_of[object]) += size }
   }
 
-  labels.into_sharing()
+  labels.into_sharing(store.releases.size)
 }

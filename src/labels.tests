@@ -1,12 +1,14 @@
 import ./listing
 import ./model
+import ./samples
 
 // The bytes for each set of releases. Garbage is under the empty set.
 fn bytes_by_label(text: Str) -> Map<List<Size>, Int> {
   store = listing.parse(text)
   sharing = find_sharing(store, store.ancestry())
-  var found = Map.of(sharing.groups, group => (group.releases.list(), group.bytes))
-  expect found.size == sharing.groups.size and not found.has([])
+  listed = samples.groups_in(sharing.pages)
+  var found = Map.of(listed, group => (group.releases.list(), group.bytes))
+  expect found.size == listed.size and not found.has([])
   if sharing.garbage > 0 { found.put([], sharing.garbage) }
   found
 }

@@ -1,5 +1,6 @@
 // Answers a target for a store: the search proposes a plan, and marking decides whether it stands.
 import bitset { BitSet }
+import ./groups { Costs }
 import ./labels
 import ./marking { Freed }
 import ./search
@@ -13,8 +14,10 @@ pub data Breakdown { garbage: Int, alone: List<Int> }
 
 fn breakdown(store: Store, sharing: labels.Sharing) -> Breakdown {
   var alone = List.filled(store.releases.size, 0)
-  for group in sharing.groups {
-    if group.releases.count() == 1 { alone[group.releases.list()[0]] = group.bytes }
+  for page in sharing.pages {
+    for i, group in page.groups {
+      if page.runs_of(i) is [run] and run.to == run.from + 1 { alone[run.from] = group.bytes }
+    }
   }
 
   Breakdown { garbage: sharing.garbage, alone }
@@ -59,8 +62,8 @@ pub fn answer(store: Store, target: Int) -> Answer {
   sharing = labels.find_sharing(store, ancestry)
 
   // A protected release is in no group and no plan, so the search never reads its cost.
-  costs = store.releases.map(release => Int(release.cost else 0))
-  dropped = search.choose(sharing.groups, costs, everything, target - sharing.garbage)
+  costs = Costs(store.releases.map(release => Int(release.cost else 0)))
+  dropped = search.choose(sharing.pages, costs, everything, target - sharing.garbage)
   plan = verifying.verify(store, ancestry, dropped, target) catch flaw {
     panic("the plan failed its check by marking: {flaw.name}")
   }

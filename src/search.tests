@@ -1,26 +1,38 @@
-fn group(releases: [Size], bytes: Int) -> Group { Group { releases: BitSet.of(releases), bytes } }
+import ./plain_search { Group }
+import ./samples { group, pages_of }
 
-fn choose_from_all(groups: [Group], costs: [Int], needed: Int) -> List<Size> {
-  choose(groups, costs, BitSet.new().complement(costs.size), needed).list()
+fn choose_from_all(given: [Group], costs: [Int], needed: Int) -> List<Size> {
+  everything = BitSet.new().complement(costs.size)
+  choose(pages_of(given, costs.size), Costs(costs), everything, needed).list()
 }
 
 test "a huge group doesn't hide a small one that's enough" {
-  groups = [group([0, 1, 2, 3], 1_000_000), group([4], 10)]
-  expect choose_from_all(groups, List.filled(5, 1), 10) == [4]
-  expect choose_from_all(groups, List.filled(5, 1), 11) == [0, 1, 2, 3]
+  given = [group([0, 1, 2, 3], 1_000_000), group([4], 10)]
+  expect choose_from_all(given, List.filled(5, 1), 10) == [4]
+  expect choose_from_all(given, List.filled(5, 1), 11) == [0, 1, 2, 3]
 }
 
 test "finds ten releases that share in pairs, among others that look better one at a time" {
-  var groups = List<Group>()
+  var given = List<Group>()
   for a in 0..10 {
-    for b in 0..a { groups.push(group([a, b], 10)) }
+    for b in 0..a { given.push(group([a, b], 10)) }
   }
 
-  for loner in 10..60 { groups.push(group([loner], 12)) }
-  expect choose_from_all(groups, List.filled(60, 1), 450) == List.filled_by(10, i => Size(i))
+  for loner in 10..60 { given.push(group([loner], 12)) }
+  expect choose_from_all(given, List.filled(60, 1), 450) == List.filled_by(10, i => Size(i))
 }
 
 test "a group that costs just less than the first plan is still considered" {
-  groups = [group([0], 1_000), group([1], 10)]
-  expect choose_from_all(groups, [5, 4], 10) == [1]
+  given = [group([0], 1_000), group([1], 10)]
+  expect choose_from_all(given, [5, 4], 10) == [1]
 }
+
+fn expect_plain_plan(seed: u64, group_count: Size) {
+  (given, costs, needed) = samples.random_search(seed, group_count)
+  plain = plain_search.choose(given, costs, BitSet.new().complement(costs.size), needed)
+  expect choose_from_all(given, costs, needed) == plain.list()
+}
+
+test "chooses the plain search's plan" (seed: u64) { expect_plain_plan(seed, Int(seed % 200)) }
+
+test "chooses the plain search's plan from several pages" { expect_plain_plan(2, 12_000) }

@@ -1,19 +1,22 @@
-fn group(releases: [Size], bytes: Int) -> Group { Group { releases: BitSet.of(releases), bytes } }
+import ./plain_search { Group }
+import ./samples { group, pages_of }
 
-fn trim_all(groups: [Group], costs: [Int], needed: Int) -> List<Size> {
-  trim(groups, costs, BitSet.new().complement(costs.size), needed).list()
+fn trim_all(given: [Group], costs: [Int], needed: Int) -> List<Size> {
+  pages = pages_of(given, costs.size)
+  everything = BitSet.new().complement(costs.size)
+  trim(pages, groups.every_group(pages), Costs(costs), everything, needed).list()
 }
 
 test "keeps a pair that frees more together than the others do separately" {
-  groups = [group([0], 30), group([1], 30), group([2], 30), group([3, 4], 100)]
-  expect trim_all(groups, [1, 1, 1, 1, 1], 90) == [3, 4]
-  expect trim_all(groups, [1, 1, 1, 9, 9], 90) == [0, 1, 2]
+  given = [group([0], 30), group([1], 30), group([2], 30), group([3, 4], 100)]
+  expect trim_all(given, [1, 1, 1, 1, 1], 90) == [3, 4]
+  expect trim_all(given, [1, 1, 1, 9, 9], 90) == [0, 1, 2]
 }
 
 test "a target that's met exactly is met, and one byte more takes another release" {
-  groups = [group([0], 10), group([1], 5)]
-  expect trim_all(groups, [1, 1], 10) == [0]
-  expect trim_all(groups, [1, 1], 11) == [0, 1]
+  given = [group([0], 10), group([1], 5)]
+  expect trim_all(given, [1, 1], 10) == [0]
+  expect trim_all(given, [1, 1], 11) == [0, 1]
 }
 
 test "a release that costs nothing is still spared if it isn't needed" {
@@ -28,18 +31,18 @@ test "the result frees enough, and has no release to spare" (
   costs: [u8; 5],
   share: u8,
 ) {
-  groups = drawn.map(((first, more, bytes)) => {
+  given = drawn.map(((first, more, bytes)) => {
     group(more.first_items(2).map(member => Size(member)) + [Size(first)], bytes)
   })
 
-  needed = groups.sum(each => each.bytes) * share / 255
-  dropped = trim_all(groups, costs.map(cost => Int(cost)), needed)
-  expect freed_by(groups, dropped) >= needed
+  needed = given.sum(each => each.bytes) * share / 255
+  dropped = trim_all(given, costs.map(cost => Int(cost)), needed)
+  expect freed_by(given, dropped) >= needed
   for spared in dropped {
-    expect freed_by(groups, dropped.filter(r => r != spared)) < needed
+    expect freed_by(given, dropped.filter(r => r != spared)) < needed
   }
 }
 
-fn freed_by(groups: [Group], dropped: [Size]) -> Int {
-  groups.filter(each => each.releases.list().all(r => dropped.has(r))).sum(each => each.bytes)
+fn freed_by(given: [Group], dropped: [Size]) -> Int {
+  given.filter(each => each.releases.list().all(r => dropped.has(r))).sum(each => each.bytes)
 }

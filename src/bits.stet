@@ -1,0 +1,51 @@
+// Sets of small numbers as rows of words, which are usually slices of one long list. Number n is
+// bit n % 64 of word n / 64.
+
+pub inline fn has(row: [u64], n: Size) -> Bool { ((row[n / 64] >> (n % 64)) & 1) == 1 }
+
+pub inline fn add(edit row: [u64], n: Size) { row[n / 64] |= u64(1) << (n % 64) }
+
+pub inline fn add_range(edit row: [u64], from: Size, to: Size) {
+  for k in from / 64..to.ceil_div(64) {
+    above_from = u64.max_value() <<% max(from - 64 * k, 0)
+    row[k] |= above_from & (u64.max_value() >> max(64 * (k + 1) - to, 0))
+  }
+}
+
+// Visits the numbers of one word, whose lowest bit stands for `first`.
+pub inline fn each_in_word(word: u64, first: Size, visit: fn(Size)) {
+  var left = word
+  while left != 0 {
+    visit(first + left.trailing_zeros())
+    left &= left - 1
+  }
+}
+
+// Visits the numbers in ascending order.
+pub inline fn each_number(row: [u64], visit: fn(Size)) {
+  for k, word in row { each_in_word(word, 64 * k, visit) }
+}
+
+// Visits each longest range `from..to` whose numbers are all in the set, in ascending order.
+pub inline fn each_run(row: [u64], visit: fn(Size, Size)) {
+  var from: Size = 0, carry: u64 = 0
+  for k, word in row {
+    after_a_member = (word <<% 1) | carry
+    var starts = word & ~after_a_member, ends = ~word & after_a_member
+    if (carry == 1) & (ends != 0) {
+      visit(from, 64 * k + ends.trailing_zeros())
+      ends &= ends -% 1
+    }
+
+    while ends != 0 {
+      visit(64 * k + starts.trailing_zeros(), 64 * k + ends.trailing_zeros())
+      starts &= starts -% 1
+      ends &= ends - 1
+    }
+
+    if starts != 0 { from = 64 * k + starts.trailing_zeros() }
+    carry = word >> 63
+  }
+
+  if carry == 1 { visit(from, 64 * row.size) }
+}
