@@ -49,3 +49,31 @@ pub inline fn each_run(row: [u64], visit: fn(Size, Size)) {
 
   if carry == 1 { visit(from, 64 * row.size) }
 }
+
+// A set that can say at once where a number comes among its members.
+pub type Subset {
+  pub readonly members: List<u32>,
+  row: List<u64>,
+  count_before: List<u32>,  // For each word of the row.
+}
+
+// The members have to be in ascending order, and below `limit`.
+pub fn Subset.new(limit: Size, take members: List<u32>) -> Subset {
+  var row = List.filled(limit.ceil_div(64), u64(0)), count = 0
+  for member in members { add(edit row, member) }
+  var count_before = List.filled(row.size, u32(0))
+  for k, word in row {
+    count_before[k] = u32(count)
+    count += word.count_ones()
+  }
+
+  Subset { members, row, count_before }
+}
+
+pub inline fn Subset.position_of(self, n: Size) -> u32? {
+  up_to_n = @row[n / 64] <<% (63 - n % 64)
+  if up_to_n >> 63 == 0 { return none }
+  @count_before[n / 64] + u32(up_to_n.count_ones() - 1)
+}
+
+pub fn Subset.into_members(take self) -> List<u32> { take @members }

@@ -3,7 +3,7 @@
 import bitset { BitSet }
 import graph { Graph }
 import ./groups { Group, Page }
-import ./store { Ancestry, Store }
+import ./listing { Ancestry, Listing }
 
 // What a protected release reaches is in neither field.
 pub data Sharing { garbage: Int, pages: List<Page> }
@@ -64,7 +64,7 @@ fn Labels.inherit(
   @number(union)
 }
 
-pub fn find_sharing(store: Store, ancestry: Ancestry) -> Sharing {
+pub fn find_sharing(store: Listing, ancestry: Ancestry) -> Sharing {
   var labels = Labels.new(), label_of = List.filled(store.links.node_count, unreached)
   for i, release in store.releases {
     label_of[store.node_of(i)] = if release.is_protected() {

@@ -1,4 +1,3 @@
-import ./listing
 import ./model
 import ./samples
 

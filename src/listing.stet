@@ -4,8 +4,10 @@
 //     release NAME COST|protected [OBJECT...]
 import graph { Graph }
 import parallel
+import ./bits { Subset }
 import ./names { Index, Word }
-import ./store { Amount, Release, Store }
+import ./store { Amount, Part, Release, Sizes, Store }
+import ./tiles { Tiling }
 
 const blank = ascii_set(" \t\r")
 const separators = ascii_set(" \t\r\n")
@@ -33,6 +35,23 @@ pub table Problem  | message: Str {
 
 // `word` is the one that's at fault, and is empty if the line ended too soon.
 pub data Invalid { line: Int, problem: Problem, word: Text }
+
+// The first nodes of `links` are the objects, in the order of `sizes`. After them comes a node for
+// each release, which links to that release's roots and has no link to it.
+pub data Listing { sizes: List<Amount>, releases: List<Release>, links: Graph }
+  where links.node_count == sizes.size + releases.size
+
+pub fn Listing.node_of(self, release: Size) -> Size { @sizes.size + release }
+
+// The links reversed, and the cycles among them. Every component comes after all those that refer
+// to it, so one pass in that order carries a fact from the releases to all that they reach.
+pub data Ancestry { parents: Graph, components: graph.Components }
+
+pub fn Listing.ancestry(self) -> Ancestry {
+  parents = @links.reversed()
+  components = parents.strongly_connected_components()
+  Ancestry { parents, components }
+}
 
 // Returns the first word from `at` on, which is empty at the end of the line.
 inline fn word_at(text: [u8], at: Size) -> Word {
@@ -175,12 +194,54 @@ fn check_length(text: [u8], limit: Size) {
   if not word.is_empty() { fail invalid(text, word, :too_large) }
 }
 
-pub fn parse(input: [u8]) -> Store {
+pub fn parse(input: [u8]) -> Listing {
   text = input.strip_prefix("\u{feff}") else input
   check_length(text, max_words)
   entries = read_entries(text, bytes_per_job)
   check_totals(text, entries)
   _ = index_names(text, entries.release_names, :repeated_release)
   links = read_all_links(text, entries)
-  Store { sizes: entries.sizes, releases: entries.releases, links }
+  Listing { sizes: entries.sizes, releases: entries.releases, links }
+}
+
+// Cuts these nodes into parts that have about `job_size` references each.
+fn Listing.parts(
+  self,
+  nodes: [u32],
+  holders: Subset,
+  tiling: Tiling,
+  job_size: Size,
+) -> List<Part> {
+  var cuts: List<Size> = [0], count = 0
+  for i, node in nodes {
+    count += @links.successors(node).size
+    if count >= job_size or i + 1 == nodes.size {
+      cuts.push(i + 1)
+      count = 0
+    }
+  }
+
+  parallel.filled_by(cuts.size - 1, job => {
+    var references = store.References {}
+    for node in nodes[cuts[job]..cuts[job + 1]] {
+      references.targets.extend(@links.successors(node))
+      references.bounds.push(references.targets.size)
+    }
+
+    Part(holders, tiling, references)
+  })
+}
+
+pub fn Listing.to_store(self, tile_bits: tiles.Bits = tiles.best_bits) -> Store {
+  var nodes = List<u32>()
+  for object in 0..@sizes.size {
+    if not @links.successors(object).is_empty() { nodes.push(u32(object)) }
+  }
+
+  holders = Subset(@sizes.size, nodes)
+  for release in 0..@releases.size { nodes.push(u32(@node_of(release))) }
+  tiling = Tiling { object_count: @sizes.size, bits: tile_bits }
+  var sizes = Sizes {}
+  for size in @sizes { sizes.push(size) }
+  Store(sizes, @releases, holders, tiling, @parts(nodes, holders, tiling, 8 * tiling.size()))
 }

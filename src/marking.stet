@@ -1,30 +1,30 @@
 // Works out what a mark-and-sweep collection would free. It reads only the object graph, so that it
 // can check a plan that was found some other way.
 import bitset { BitSet }
-import ./store { Store }
+import ./listing { Listing }
 
 pub data Freed { bytes: Int = 0, objects: Int = 0 }
 
-pub spec fn has_roots(store: Store, dropped: BitSet, is_kept: [Bool]) -> Bool {
+pub spec fn has_roots(store: Listing, dropped: BitSet, is_kept: [Bool]) -> Bool {
   is_kept.size == store.links.node_count and every release in 0..store.releases.size {
     dropped.has(release) or is_kept[store.sizes.size + release]
   }
 }
 
-pub spec fn has_links(store: Store, node: Int, is_kept: [Bool]) -> Bool {
+pub spec fn has_links(store: Listing, node: Int, is_kept: [Bool]) -> Bool {
   0 <= node < store.links.node_count
     and every next in store.links.successors(node) { next < is_kept.size and is_kept[next] }
 }
 
 // Whether a collection that keeps just these nodes leaves every remaining release whole.
-pub spec fn is_safe(store: Store, dropped: BitSet, is_kept: [Bool]) -> Bool {
+pub spec fn is_safe(store: Listing, dropped: BitSet, is_kept: [Bool]) -> Bool {
   has_roots(store, dropped, is_kept) and every node in 0..is_kept.size {
     if is_kept[node] { has_links(store, node, is_kept) }
   }
 }
 
 // Whether every safe collection has to keep all of these nodes.
-pub spec fn is_least(store: Store, dropped: BitSet, is_kept: [Bool]) -> Bool {
+pub spec fn is_least(store: Listing, dropped: BitSet, is_kept: [Bool]) -> Bool {
   is_kept.size == store.links.node_count and every other: List<Bool> {
     if is_safe(store, dropped, other) {
       every node in 0..is_kept.size {
@@ -35,7 +35,7 @@ pub spec fn is_least(store: Store, dropped: BitSet, is_kept: [Bool]) -> Bool {
 }
 
 // Says for each node whether it's reached by a release that isn't dropped.
-pub fn mark(store: Store, dropped: BitSet) -> List<Bool> {
+pub fn mark(store: Listing, dropped: BitSet) -> List<Bool> {
   claim is_safe(store, dropped, result)
   claim is_least(store, dropped, result)
 
@@ -87,12 +87,12 @@ pub fn mark(store: Store, dropped: BitSet) -> List<Bool> {
   is_marked
 }
 
-pub spec fn bytes_not_kept(store: Store, is_kept: [Bool]) -> Int {
+pub spec fn bytes_not_kept(store: Listing, is_kept: [Bool]) -> Int {
   range_list(0, store.sizes.size)
     .sum(object => if is_kept.get(object) == true { 0 } else { store.sizes[object] })
 }
 
-pub fn sweep(store: Store, is_marked: [Bool]) -> Freed {
+pub fn sweep(store: Listing, is_marked: [Bool]) -> Freed {
   require is_marked.size >= store.sizes.size
   claim result.bytes == bytes_not_kept(store, is_marked)
 
@@ -108,7 +108,7 @@ pub fn sweep(store: Store, is_marked: [Bool]) -> Freed {
 }
 
 // Whether `bytes` is what a collection frees, if it keeps all that it has to and nothing else.
-pub spec fn frees_exactly(store: Store, dropped: BitSet, bytes: Int) -> Bool {
+pub spec fn frees_exactly(store: Listing, dropped: BitSet, bytes: Int) -> Bool {
   any is_kept: List<Bool> {
     is_safe(store, dropped, is_kept)
       and is_least(store, dropped, is_kept)

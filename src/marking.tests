@@ -1,7 +1,8 @@
-import ./listing
 import ./model
 
-fn collect(store: Store, dropped: [Size]) -> Freed { sweep(store, mark(store, BitSet.of(dropped))) }
+fn collect(store: Listing, dropped: [Size]) -> Freed {
+  sweep(store, mark(store, BitSet.of(dropped)))
+}
 
 test "a shared cycle is freed only when both of its releases go, and garbage always is" {
   store = listing.parse("""

@@ -4,7 +4,7 @@ import ./groups { Costs }
 import ./labels
 import ./marking { Freed }
 import ./search
-import ./store { Store }
+import ./listing { Listing }
 import ./verifying { Plan }
 
 pub type Answer = plan(Plan, Breakdown) | impossible(most: Freed)
@@ -12,7 +12,7 @@ pub type Answer = plan(Plan, Breakdown) | impossible(most: Freed)
 // These explain a plan's saving. `alone` has, for every release, the bytes that no other reaches.
 pub data Breakdown { garbage: Int, alone: List<Int> }
 
-fn breakdown(store: Store, sharing: labels.Sharing) -> Breakdown {
+fn breakdown(store: Listing, sharing: labels.Sharing) -> Breakdown {
   var alone = List.filled(store.releases.size, 0)
   for page in sharing.pages {
     for i, group in page.groups {
@@ -23,7 +23,7 @@ fn breakdown(store: Store, sharing: labels.Sharing) -> Breakdown {
   Breakdown { garbage: sharing.garbage, alone }
 }
 
-fn unprotected(store: Store) -> BitSet {
+fn unprotected(store: Listing) -> BitSet {
   claim every i, release in store.releases { result.has(i) == (release.cost is not none) }
 
   var releases = BitSet.new()
@@ -34,7 +34,7 @@ fn unprotected(store: Store) -> BitSet {
   releases
 }
 
-pub fn answer(store: Store, target: Int) -> Answer {
+pub fn answer(store: Listing, target: Int) -> Answer {
   claim if result is :plan(plan, _) {
     any chosen: BitSet { verifying.is_sound(store, chosen, target, plan) }
   }

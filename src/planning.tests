@@ -1,4 +1,3 @@
-import ./listing
 import ./model { World }
 
 fn expect_right_answer(world: World, target: Int) {

@@ -1,8 +1,10 @@
-// Groups for the tests of the search, in the plain search's form and in pages.
+// Helpers that convert between the program's forms of data and the plain ones.
 import bitset { BitSet }
 import random
 import ./groups { Page }
+import ./listing { Listing }
 import ./plain_search { Group }
+import ./store { Store }
 
 pub fn group(releases: [Size], bytes: Int) -> Group {
   Group { releases: BitSet.of(releases), bytes }
@@ -52,4 +54,30 @@ pub fn random_search(seed: u64, group_count: Size) -> (List<Group>, List<Int>, I
 
   costs = List.filled_by(release_count, _ => Int(rng.below(min(largest + 2, 50))))
   (given, costs, given.sum(one => one.bytes) * rng.below(101) / 100)
+}
+
+// Checks that the store has just the listing's sizes, releases and references.
+pub fn expect_same(found: Store, given: Listing) {
+  object_count = found.sizes.low.size
+  expect List.filled_by(object_count, i => found.sizes.of(i)) == given.sizes.map(size => Int(size))
+  expect found.releases == given.releases
+
+  in_listing = found.holders.map(object => Int(object))
+    + List.filled_by(found.releases.size, release => Int(object_count + release))
+  var references = List.filled(object_count + found.releases.size, List<Int>())
+  for tile in 0..found.tiling.count() {
+    for shard in found.shards {
+      shard.each_reference(tile, (node, leaf) => {
+        references[in_listing[node]].push(tile * found.tiling.size() + leaf)
+      })
+    }
+  }
+
+  for node, owner in in_listing {
+    expect references[owner].all(leaf => given.links.successors(leaf).is_empty())
+    expect found.least_leaves[node] == (references[owner].min() else store.no_leaf)
+    for next in found.links.successors(node) { references[owner].push(in_listing[next]) }
+  }
+
+  expect references.map(row => row.sorted()) == given.links.to_lists().map(row => row.sorted())
 }

@@ -2,8 +2,11 @@
 // random would miss the cache each time. So the objects are cut into tiles, each small enough to
 // work on in the cache, and the references are sorted by the tile that they lead to.
 
+pub type Bits = Int where 0 <= it <= 14
+pub const best_bits: Bits = 14
+
 // Each tile has 2^`bits` objects, apart from the last.
-pub data Tiling { object_count: Size, bits: Int where 0 <= it <= 14 = 14 }
+pub data Tiling { object_count: Size, bits: Bits = best_bits }
 
 pub inline fn Tiling.size(self) -> Size { 1 << @bits }
 

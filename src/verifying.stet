@@ -2,7 +2,7 @@
 import bitset { BitSet }
 import parallel
 import ./marking { Freed }
-import ./store { Ancestry, Store }
+import ./listing { Ancestry, Listing }
 
 // `at_stake` is how many of the freed bytes would stay if this release alone were spared.
 pub data Drop { release: Size, at_stake: Int }
@@ -15,7 +15,7 @@ pub type Flaw = drops_protected | misses_target | can_spare
 // Marks from up to 64 releases at once, with a bit for each, and returns how many bytes each of
 // them reaches that aren't in `is_marked`.
 fn unmarked_bytes_reached(
-  store: Store,
+  store: Listing,
   ancestry: Ancestry,
   is_marked: [Bool],
   releases: [Size],
@@ -43,7 +43,12 @@ fn unmarked_bytes_reached(
   })
 }
 
-fn find_drops(store: Store, ancestry: Ancestry, is_marked: [Bool], releases: [Size]) -> List<Drop> {
+fn find_drops(
+  store: Listing,
+  ancestry: Ancestry,
+  is_marked: [Bool],
+  releases: [Size],
+) -> List<Drop> {
   stakes = parallel.filled_by(releases.size.ceil_div(64), batch => {
     unmarked_bytes_reached(store, ancestry, is_marked, releases[batch * 64..].first_items(64))
   })
@@ -54,14 +59,14 @@ fn find_drops(store: Store, ancestry: Ancestry, is_marked: [Bool], releases: [Si
   })
 }
 
-pub spec fn keeps_protected(store: Store, dropped: BitSet) -> Bool {
+pub spec fn keeps_protected(store: Listing, dropped: BitSet) -> Bool {
   every i, release in store.releases { release.cost is not none or not dropped.has(i) }
 }
 
 // Whether the plan lists just the releases in `dropped`, none of them protected, and promises
 // exactly what a collection would then free, which meets the target. The last line relies on
 // `at_stake`, which is only tested.
-pub spec fn is_sound(store: Store, dropped: BitSet, target: Int, plan: Plan) -> Bool {
+pub spec fn is_sound(store: Listing, dropped: BitSet, target: Int, plan: Plan) -> Bool {
   plan.drops.map(drop => drop.release) == dropped.list()
     and keeps_protected(store, dropped)
     and marking.frees_exactly(store, dropped, plan.freed.bytes)
@@ -69,7 +74,7 @@ pub spec fn is_sound(store: Store, dropped: BitSet, target: Int, plan: Plan) -> 
     and every drop in plan.drops { plan.freed.bytes - drop.at_stake < target }
 }
 
-pub fn verify(store: Store, ancestry: Ancestry, dropped: BitSet, target: Int) -> Plan {
+pub fn verify(store: Listing, ancestry: Ancestry, dropped: BitSet, target: Int) -> Plan {
   claim if succeeds { is_sound(store, dropped, target, result) }
 
   releases = dropped.list()

@@ -1,7 +1,6 @@
-import ./listing
 import ./model
 
-fn verify_list(store: Store, dropped: [Size], target: Int) -> Plan {
+fn verify_list(store: Listing, dropped: [Size], target: Int) -> Plan {
   verify(store, store.ancestry(), BitSet.of(dropped), target)
 }
 
