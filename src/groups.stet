@@ -12,6 +12,10 @@ pub data Run { from: u32, to: u32 }
 // Of two groups that are equally good, a search prefers the one with the lower rank.
 pub data Group { bytes: Int, rank: u64 }
 
+pub inline fn Group.absorb(edit self, more: Group) {
+  (@bytes, @rank) = (@bytes + more.bytes, min(@rank, more.rank))
+}
+
 // Groups come in pages, which can be made and searched on different cores.
 pub const page_size = 64 * 64
 

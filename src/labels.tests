@@ -1,10 +1,12 @@
+import ./listing
 import ./model
+import ./plain_labels
 import ./samples
 
 // The bytes for each set of releases. Garbage is under the empty set.
 fn bytes_by_label(text: Str) -> Map<List<Size>, Int> {
-  store = listing.parse(text)
-  sharing = find_sharing(store, store.ancestry())
+  store = listing.parse(text).to_store()
+  sharing = find_sharing(store, Descent(store.links), cores: 2)
   listed = samples.groups_in(sharing.pages)
   var found = Map.of(listed, group => (group.releases.list(), group.bytes))
   expect found.size == listed.size and not found.has([])
@@ -40,4 +42,49 @@ test "every object is in the group of exactly the releases that reach it" (seed:
   }
 
   expect bytes_by_label(world.listing()) == expected
+}
+
+fn expect_plain_groups(world: model.World, tile_bits: tiles.Bits, cores: Size) {
+  given = listing.parse(world.listing())
+  store = given.to_store(tile_bits)
+  sharing = find_sharing(store, Descent(store.links), cores)
+  plain = plain_labels.find_sharing(given)
+  expect sharing.garbage == plain.garbage
+  expect samples.groups_in(sharing.pages).map(group => (group.releases.list(), group.bytes))
+    == plain.groups.map(group => (group.releases.list(), group.bytes))
+}
+
+test "finds the plain labeling's groups, ranked in its order" (
+  seed: u64,
+  tile_bits: u8,
+  cores: u8,
+) {
+  world = model.random_world(seed, root_count: Int(seed % 70))
+  expect_plain_groups(world, tile_bits % 8, cores % 5 + 1)
+}
+
+test "ranks the groups in the plain order among many paths and cycles" (seed: u64, tile_bits: u8) {
+  expect_plain_groups(model.tangled_world(seed), tile_bits % 8, cores: 3)
+}
+
+test "finds the plain groups with more releases than a batch" {
+  expect_plain_groups(model.random_world(each(1, 2), root_count: 2100), tile_bits: 8, cores: 3)
+}
+
+test "merges more groups than a page holds" {
+  var world = model.World {
+    objects: [],
+    roots: List.filled(150, model.Root { cost: 1, references: [] }),
+  }
+
+  for _copy in 0..2 {
+    for a in 0..150 {
+      for b in 0..a {
+        for root in [a, b] { world.roots[root].references.push(world.objects.size) }
+        world.objects.push(model.Object { size: a + b, references: [] })
+      }
+    }
+  }
+
+  expect_plain_groups(world, tile_bits: 12, cores: 2)
 }

@@ -1,5 +1,6 @@
 // letgo --target SIZE [FILE]
 import cli
+import cores
 import io
 import settings
 import system
@@ -40,7 +41,7 @@ fn main() -> u8 {
     }
   }
 
-  answer = planning.answer(store, target)
+  answer = planning.answer(store, target, cores.count())
   io.with_stdout(add => add(report.render(store, target, answer))) catch e {
     return report_error(lost_output, "the output is incomplete: {e}")
   }

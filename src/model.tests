@@ -25,6 +25,31 @@ pub fn random_world(seed: u64, root_count: Size) -> World {
   World { objects, roots }
 }
 
+// Most objects here refer to several others, in any order of the listing, and few close a cycle.
+pub fn tangled_world(seed: u64) -> World {
+  var rng = random.new(seed)
+  count = 2 + rng.below(80)
+  var by_depth = List.filled_by(count, i => Size(i))
+  rng.shuffle(edit by_depth)
+  var objects = List.filled(count, Object { size: 0, references: [] })
+  for depth, object in by_depth {
+    objects[object].size = rng.below(4)
+    for _ in 0..rng.below(4) {
+      from = if rng.below(30) == 0 { 0 } else { depth + 1 }
+      if from < count {
+        objects[object].references.push(by_depth[from + rng.below(count - from)])
+      }
+    }
+  }
+
+  roots = List.filled_by(rng.below(40), _ => Root {
+    cost: if rng.below(30) == 0 { none } else { rng.below(3) },
+    references: List.filled_by(rng.below(3), _ => Size(rng.below(count))),
+  })
+
+  World { objects, roots }
+}
+
 pub fn World.listing(self) -> Text {
   var text = ""
   for i, root in @roots {

@@ -85,8 +85,7 @@ fn merge_rest(
       if left.is_empty() {
         freed += group.bytes
       } else {
-        edit sum = merged.get_or_insert(left.key(), groups.Group { bytes: 0, rank: group.rank })
-        sum = groups.Group { bytes: sum.bytes + group.bytes, rank: min(sum.rank, group.rank) }
+        merged.get_or_insert(left.key(), groups.Group { bytes: 0, rank: group.rank }).absorb(group)
       }
     })
   }

@@ -1,5 +1,6 @@
 // Answers a target for a store: the search proposes a plan, and marking decides whether it stands.
 import bitset { BitSet }
+import ./descent { Descent }
 import ./groups { Costs }
 import ./labels
 import ./marking { Freed }
@@ -34,7 +35,8 @@ fn unprotected(store: Listing) -> BitSet {
   releases
 }
 
-pub fn answer(store: Listing, target: Int) -> Answer {
+pub fn answer(store: Listing, target: Int, cores: Size = 1) -> Answer {
+  require cores > 0
   claim if result is :plan(plan, _) {
     any chosen: BitSet { verifying.is_sound(store, chosen, target, plan) }
   }
@@ -59,7 +61,8 @@ pub fn answer(store: Listing, target: Int) -> Answer {
   if most.bytes < target { return :impossible(most) }
 
   ancestry = store.ancestry()
-  sharing = labels.find_sharing(store, ancestry)
+  laid_out = store.to_store()
+  sharing = labels.find_sharing(laid_out, Descent(laid_out.links), cores)
 
   // A protected release is in no group and no plan, so the search never reads its cost.
   costs = Costs(store.releases.map(release => Int(release.cost else 0)))
