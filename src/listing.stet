@@ -43,16 +43,6 @@ pub data Listing { sizes: List<Amount>, releases: List<Release>, links: Graph }
 
 pub fn Listing.node_of(self, release: Size) -> Size { @sizes.size + release }
 
-// The links reversed, and the cycles among them. Every component comes after all those that refer
-// to it, so one pass in that order carries a fact from the releases to all that they reach.
-pub data Ancestry { parents: Graph, components: graph.Components }
-
-pub fn Listing.ancestry(self) -> Ancestry {
-  parents = @links.reversed()
-  components = parents.strongly_connected_components()
-  Ancestry { parents, components }
-}
-
 // Returns the first word from `at` on, which is empty at the end of the line.
 inline fn word_at(text: [u8], at: Size) -> Word {
   start = text.skip(at, blank)

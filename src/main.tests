@@ -90,6 +90,6 @@ test "a damaged listing gets an answer or an error, and never a panic" (at: u16,
   var input = copy payments
   index = Int(at) % input.size
   if new_byte is some(byte) { input[index] = byte } else { input.truncate(index) }
-  store = listing.parse(input) catch _ { return }
+  store = listing.parse(input).to_store() catch _ { return }
   _ = report.render(store, 20_000, planning.answer(store, 20_000))
 }

@@ -1,31 +1,32 @@
 // Works out what a mark-and-sweep collection would free. It reads only the object graph, so that it
 // can check a plan that was found some other way.
 import bitset { BitSet }
-import ./listing { Listing }
+import ./store { Store }
+import ./tiles { Shard }
 
 pub data Freed { bytes: Int = 0, objects: Int = 0 }
 
-pub spec fn has_roots(store: Listing, dropped: BitSet, is_kept: [Bool]) -> Bool {
-  is_kept.size == store.links.node_count and every release in 0..store.releases.size {
-    dropped.has(release) or is_kept[store.sizes.size + release]
+pub spec fn has_roots(store: Store, dropped: BitSet, is_kept: [Bool]) -> Bool {
+  is_kept.size == store.links.node_count() and every release in 0..store.releases.size {
+    dropped.has(release) or is_kept[store.holders.size + release]
   }
 }
 
-pub spec fn has_links(store: Listing, node: Int, is_kept: [Bool]) -> Bool {
-  0 <= node < store.links.node_count
+pub spec fn has_links(store: Store, node: Int, is_kept: [Bool]) -> Bool {
+  0 <= node < store.links.node_count()
     and every next in store.links.successors(node) { next < is_kept.size and is_kept[next] }
 }
 
 // Whether a collection that keeps just these nodes leaves every remaining release whole.
-pub spec fn is_safe(store: Listing, dropped: BitSet, is_kept: [Bool]) -> Bool {
+pub spec fn is_safe(store: Store, dropped: BitSet, is_kept: [Bool]) -> Bool {
   has_roots(store, dropped, is_kept) and every node in 0..is_kept.size {
     if is_kept[node] { has_links(store, node, is_kept) }
   }
 }
 
 // Whether every safe collection has to keep all of these nodes.
-pub spec fn is_least(store: Listing, dropped: BitSet, is_kept: [Bool]) -> Bool {
-  is_kept.size == store.links.node_count and every other: List<Bool> {
+pub spec fn is_least(store: Store, dropped: BitSet, is_kept: [Bool]) -> Bool {
+  is_kept.size == store.links.node_count() and every other: List<Bool> {
     if is_safe(store, dropped, other) {
       every node in 0..is_kept.size {
         if is_kept[node] { other[node] }
@@ -35,13 +36,13 @@ pub spec fn is_least(store: Listing, dropped: BitSet, is_kept: [Bool]) -> Bool {
 }
 
 // Says for each node whether it's reached by a release that isn't dropped.
-pub fn mark(store: Listing, dropped: BitSet) -> List<Bool> {
+pub fn mark_nodes(store: Store, dropped: BitSet) -> List<Bool> {
   claim is_safe(store, dropped, result)
   claim is_least(store, dropped, result)
 
-  var is_marked = List.filled(store.links.node_count, false), to_visit = List<Size>()
+  var is_marked = List.filled(store.links.node_count(), false), to_visit = List<Size>()
   for release in 0..store.releases.size {
-    invariant is_marked.size == store.links.node_count
+    invariant is_marked.size == store.links.node_count()
 
     if not dropped.has(release) {
       is_marked[store.node_of(release)] = true
@@ -62,7 +63,7 @@ pub fn mark(store: Listing, dropped: BitSet) -> List<Bool> {
     invariant is_least(store, dropped, is_marked)
 
     for at, next in store.links.successors(node) {
-      invariant is_marked.size == store.links.node_count and is_marked[node]
+      invariant is_marked.size == store.links.node_count() and is_marked[node]
       invariant has_roots(store, dropped, is_marked)
       invariant every n in to_visit { n < is_marked.size and is_marked[n] }
       invariant every n in 0..is_marked.size {
@@ -87,28 +88,68 @@ pub fn mark(store: Listing, dropped: BitSet) -> List<Bool> {
   is_marked
 }
 
-pub spec fn bytes_not_kept(store: Listing, is_kept: [Bool]) -> Int {
-  range_list(0, store.sizes.size)
-    .sum(object => if is_kept.get(object) == true { 0 } else { store.sizes[object] })
+// Whether one of the shard's references to this leaf of the tile comes from a node that's kept.
+spec fn holds_leaf(shard: Shard, is_kept: [Bool], tile: Int, leaf: Int) -> Bool {
+  0 <= tile < shard.starts.size - 1
+    and any at in Int(shard.starts[tile])..Int(shard.starts[tile + 1]) {
+      shard.leaves.get(at) is some(found)
+        and found == leaf
+        and is_kept.get(shard.node_at(at)) == true
+    }
 }
 
-pub fn sweep(store: Listing, is_marked: [Bool]) -> Freed {
-  require is_marked.size >= store.sizes.size
-  claim result.bytes == bytes_not_kept(store, is_marked)
-
-  var freed = Freed {}
-  for object, size in store.sizes {
-    if not is_marked[object] {
-      freed.bytes += size
-      freed.objects += 1
+// Whether the object stays if just these nodes do: it's one of them, or a leaf of one.
+pub spec fn stays(store: Store, is_kept: [Bool], object: Int) -> Bool {
+  (any node, holder in store.holders { holder == object and is_kept.get(node) == true })
+    or any shard in store.shards {
+      holds_leaf(shard, is_kept, object / store.tiling.size(), object % store.tiling.size())
     }
+}
+
+// Marks the objects in one tile that are marked nodes' leaves.
+fn mark_tile(store: Store, is_node_marked: [Bool], tile: Size, edit is_marked: [Bool]) {
+  tiles.each_shard(store.shards, tile, shard => {
+    (leaves, is_row_marked) = (shard.leaves_in(tile), is_node_marked[shard.first_node..])
+    if not shard.has_one_row() {
+      for i, row in shard.rows_in(tile) { is_marked[leaves[i]] |= is_row_marked[row] }
+    } else if is_row_marked[0] {
+      for leaf in leaves { is_marked[leaf] = true }
+    }
+  })
+}
+
+// Says for each object whether it's a marked node, or a leaf of one.
+pub fn mark_objects(store: Store, is_node_marked: [Bool]) -> List<Bool> {
+  var is_marked = List.filled(store.tiling.object_count, false)
+  is_marked.parallel_chunks(store.tiling.size(), (first, edit part) => {
+    mark_tile(store, is_node_marked, first / store.tiling.size(), edit part)
+  })
+
+  for node, object in store.holders { is_marked[object] |= is_node_marked[node] }
+  is_marked
+}
+
+pub fn mark(store: Store, dropped: BitSet) -> List<Bool> {
+  mark_objects(store, mark_nodes(store, dropped))
+}
+
+pub spec fn bytes_not_kept(store: Store, is_kept: [Bool]) -> Int {
+  range_list(0, store.tiling.object_count)
+    .sum(object => if stays(store, is_kept, object) { 0 } else { store.sizes.exact(object) })
+}
+
+pub simd fn sweep(store: Store, is_marked: [Bool]) -> Freed {
+  var freed = Freed {}
+  for object, is_kept in is_marked {
+    freed.bytes += Int(not is_kept) * store.sizes.of(object)
+    freed.objects += Int(not is_kept)
   }
 
   freed
 }
 
 // Whether `bytes` is what a collection frees, if it keeps all that it has to and nothing else.
-pub spec fn frees_exactly(store: Listing, dropped: BitSet, bytes: Int) -> Bool {
+pub spec fn frees_exactly(store: Store, dropped: BitSet, bytes: Int) -> Bool {
   any is_kept: List<Bool> {
     is_safe(store, dropped, is_kept)
       and is_least(store, dropped, is_kept)

@@ -1,8 +1,7 @@
+import ./listing
 import ./model
 
-fn collect(store: Listing, dropped: [Size]) -> Freed {
-  sweep(store, mark(store, BitSet.of(dropped)))
-}
+fn collect(store: Store, dropped: [Size]) -> Freed { sweep(store, mark(store, BitSet.of(dropped))) }
 
 test "a shared cycle is freed only when both of its releases go, and garbage always is" {
   store = listing.parse("""
@@ -12,6 +11,7 @@ test "a shared cycle is freed only when both of its releases go, and garbage alw
     object y 20 x
     object garbage 4 x
     """)
+    .to_store()
   expect collect(store, []) == Freed { bytes: 4, objects: 1 }
   expect collect(store, [0]) == Freed { bytes: 4, objects: 1 }
   expect collect(store, [0, 1]) == Freed { bytes: 34, objects: 3 }
@@ -19,7 +19,7 @@ test "a shared cycle is freed only when both of its releases go, and garbage alw
 
 test "frees what the model frees, for every choice of releases" (seed: u64) {
   world = model.random_world(seed, root_count: Int(seed % 6))
-  store = listing.parse(world.listing())
+  store = listing.parse(world.listing()).to_store(tile_bits: 2)
   for dropped in world.choices() {
     objects = world.objects.size - world.left_after(dropped).size
     expect collect(store, dropped) == Freed { bytes: world.bytes_freed(dropped), objects }

@@ -5,7 +5,7 @@ import ./groups { Costs }
 import ./labels
 import ./marking { Freed }
 import ./search
-import ./listing { Listing }
+import ./store { Store }
 import ./verifying { Plan }
 
 pub type Answer = plan(Plan, Breakdown) | impossible(most: Freed)
@@ -13,7 +13,7 @@ pub type Answer = plan(Plan, Breakdown) | impossible(most: Freed)
 // These explain a plan's saving. `alone` has, for every release, the bytes that no other reaches.
 pub data Breakdown { garbage: Int, alone: List<Int> }
 
-fn breakdown(store: Listing, sharing: labels.Sharing) -> Breakdown {
+fn breakdown(store: Store, sharing: labels.Sharing) -> Breakdown {
   var alone = List.filled(store.releases.size, 0)
   for page in sharing.pages {
     for i, group in page.groups {
@@ -24,7 +24,7 @@ fn breakdown(store: Listing, sharing: labels.Sharing) -> Breakdown {
   Breakdown { garbage: sharing.garbage, alone }
 }
 
-fn unprotected(store: Listing) -> BitSet {
+fn unprotected(store: Store) -> BitSet {
   claim every i, release in store.releases { result.has(i) == (release.cost is not none) }
 
   var releases = BitSet.new()
@@ -35,18 +35,18 @@ fn unprotected(store: Listing) -> BitSet {
   releases
 }
 
-pub fn answer(store: Listing, target: Int, cores: Size = 1) -> Answer {
+pub fn answer(store: Store, target: Int, cores: Size = 1) -> Answer {
   require cores > 0
-  claim if result is :plan(plan, _) {
+  tested claim if result is :plan(plan, _) {
     any chosen: BitSet { verifying.is_sound(store, chosen, target, plan) }
   }
 
-  claim if result is :impossible(freed) {
+  tested claim if result is :impossible(freed) {
     freed.bytes < target and marking.frees_exactly(store, unprotected(store), freed.bytes)
   }
 
   // Nobody is told to give up while some choice of releases would safely free more.
-  claim if result is :impossible(freed) {
+  tested claim if result is :impossible(freed) {
     every chosen: BitSet {
       every is_kept: List<Bool> {
         if verifying.keeps_protected(store, chosen) and marking.is_safe(store, chosen, is_kept) {
@@ -57,17 +57,18 @@ pub fn answer(store: Listing, target: Int, cores: Size = 1) -> Answer {
   }
 
   everything = unprotected(store)
-  most = marking.sweep(store, marking.mark(store, everything))
-  if most.bytes < target { return :impossible(most) }
-
-  ancestry = store.ancestry()
-  laid_out = store.to_store()
-  sharing = labels.find_sharing(laid_out, Descent(laid_out.links), cores)
+  order = Descent(store.links)
+  sharing = labels.find_sharing(store, order, cores)
+  if sharing.garbage + groups.bytes_of(sharing.pages, groups.every_group(sharing.pages)) < target {
+    most = marking.sweep(store, marking.mark(store, everything))
+    if most.bytes >= target { panic("the labels hold all the bytes that can be freed") }
+    return :impossible(most)
+  }
 
   // A protected release is in no group and no plan, so the search never reads its cost.
   costs = Costs(store.releases.map(release => Int(release.cost else 0)))
   dropped = search.choose(sharing.pages, costs, everything, target - sharing.garbage)
-  plan = verifying.verify(store, ancestry, dropped, target) catch flaw {
+  plan = verifying.verify(store, order, dropped, target, cores) catch flaw {
     panic("the plan failed its check by marking: {flaw.name}")
   }
 

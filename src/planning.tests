@@ -1,8 +1,9 @@
+import ./listing
 import ./model { World }
 
 fn expect_right_answer(world: World, target: Int) {
   most = world.bytes_freed(world.unprotected())
-  match answer(listing.parse(world.listing()), target) {
+  match answer(listing.parse(world.listing()).to_store(tile_bits: 3), target, cores: 3) {
     :impossible(freed) => expect target > most and freed.bytes == most
     :plan(plan, parts) => {
       dropped = plan.drops.map(drop => drop.release)
@@ -53,7 +54,8 @@ fn World.cost(self, dropped: [Size]) -> Int {
 }
 
 fn World.planned_cost(self, target: Int) -> Int {
-  :plan(plan, _) = answer(listing.parse(@listing()), target) else panic("there's no plan")
+  :plan(plan, _) =
+    answer(listing.parse(@listing()).to_store(), target) else panic("there's no plan")
   @cost(plan.drops.map(drop => drop.release))
 }
 

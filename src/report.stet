@@ -2,18 +2,18 @@
 import unicode
 import ./marking { Freed }
 import ./planning { Answer, Breakdown }
-import ./listing { Listing }
+import ./store { Store }
 import ./verifying { Plan }
 
 fn describe(freed: Freed) -> Text {
   "{freed.bytes.with_noun("byte")} in {freed.objects.with_noun("object")}"
 }
 
-fn cost_of(store: Listing, release: Size) -> Int {
+fn cost_of(store: Store, release: Size) -> Int {
   store.releases[release].cost else panic("a plan drops no protected release")
 }
 
-fn drop_table(store: Listing, plan: Plan, parts: Breakdown) -> Text {
+fn drop_table(store: Store, plan: Plan, parts: Breakdown) -> Text {
   var rows: List<List<Text>> = [["", "release", "cost", "frees alone", "kept if spared"]]
   for drop in plan.drops {
     rows.push([
@@ -28,7 +28,7 @@ fn drop_table(store: Listing, plan: Plan, parts: Breakdown) -> Text {
   unicode.format_table(rows, [:left, :left, :right, :right, :right])
 }
 
-fn plan_text(store: Listing, target: Int, plan: Plan, parts: Breakdown) -> Text {
+fn plan_text(store: Store, target: Int, plan: Plan, parts: Breakdown) -> Text {
   cost = plan.drops.sum(drop => cost_of(store, drop.release))
   alone = plan.drops.sum(drop => parts.alone[drop.release])
   shared = plan.freed.bytes - alone - parts.garbage
@@ -45,7 +45,7 @@ fn plan_text(store: Listing, target: Int, plan: Plan, parts: Breakdown) -> Text 
     """
 }
 
-pub fn render(store: Listing, target: Int, answer: Answer) -> Text {
+pub fn render(store: Store, target: Int, answer: Answer) -> Text {
   match answer {
     :plan(plan, parts) => plan_text(store, target, plan, parts)
     :impossible(most) => """

@@ -17,6 +17,10 @@ pub fn Release.is_protected(self) -> Bool { @cost is none }
 // empty.
 pub data Sizes { low: List<u32> = [], high: List<u32> = [] }
 
+pub spec fn Sizes.exact(self, object: Int) -> Int {
+  Int(@low.get(object) else 0) + Int(@high.get(object) else 0) * (1 << 32)
+}
+
 pub inline fn Sizes.of(self, object: Size) -> Int {
   Int(@low[object]) + if object < @high.size { Int(@high[object]) * (1 << 32) } else { 0 }
 }

@@ -15,7 +15,9 @@ pub inline fn Tiling.count(self) -> Size { @object_count.ceil_div(@size()) }
 // The references to leaves from some consecutive nodes, which are its rows. Each reference is an
 // item of `leaves`, which is a position in the tile, and one of `rows`. If they all come from the
 // first row, `rows` is empty.
-pub type Shard { pub first_node: Size, starts: List<u32>, leaves: List<u16>, rows: List<u16> }
+pub data Shard { first_node: Size, starts: List<u32>, leaves: List<u16>, rows: List<u16> }
+
+pub spec fn Shard.node_at(self, at: Int) -> Int { @first_node + Int(@rows.get(at) else 0) }
 
 pub inline fn Shard.has_one_row(self) -> Bool { @rows.is_empty() }
 
