@@ -9,11 +9,11 @@ import ./names { Index, Word }
 import ./store { Amount, Part, Release, Sizes, Store }
 import ./tiles { Tiling }
 
-const blank = ascii_set(" \t\r")
+pub const blank = ascii_set(" \t\r")
 const separators = ascii_set(" \t\r\n")
 
 // A Graph holds this many nodes, and this many edges.
-const max_words = 1 << 30
+pub const max_words = 1 << 30
 
 // The work is shared among the cores in jobs of this size.
 const bytes_per_job = 1 << 20
@@ -44,7 +44,7 @@ pub data Listing { sizes: List<Amount>, releases: List<Release>, links: Graph }
 pub fn Listing.node_of(self, release: Size) -> Size { @sizes.size + release }
 
 // Returns the first word from `at` on, which is empty at the end of the line.
-inline fn word_at(text: [u8], at: Size) -> Word {
+pub inline fn word_at(text: [u8], at: Size) -> Word {
   start = text.skip(at, blank)
   Word { start, end: start + (text[start..].find_in(separators) else text.size - start) }
 }
@@ -68,7 +68,7 @@ fn printable(name: [u8]) -> Str? {
   if text.chars.any(char => char.is_unsafe_to_print() or char.is_space()) { none } else { text }
 }
 
-fn read_release(text: [u8], name: Word, value: Word) -> Release {
+pub fn read_release(text: [u8], name: Word, value: Word) -> Release {
   title = printable(name.bytes(text)) else fail invalid(text, name, :bad_release_name)
   if value.bytes(text) == "protected" { return Release { name: title, cost: none } }
   cost = value.bytes(text).parse_digits(10) else fail invalid(text, value, :bad_cost)

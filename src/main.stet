@@ -5,6 +5,7 @@ import io
 import settings
 import system
 import ./listing
+import ./loading
 import ./planning
 import ./report
 
@@ -34,7 +35,7 @@ fn main() -> u8 {
   target = settings.SizeBase.decimal.parse_size(options.target)
     else return cli.report(cli.invalid("letgo", "--target has to be a size, such as 5000 or 20GB"))
 
-  store = listing.parse(io.reader_or_stdin(options.file?.path()).read_all()).to_store() catch e {
+  store = loading.load(options.file?.path()) catch e {
     return match e {
       io.Error(error) => report_error(bad_input, "{error}")
       listing.Invalid(invalid) => report_error(bad_input, describe(invalid))

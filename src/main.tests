@@ -93,3 +93,18 @@ test "a damaged listing gets an answer or an error, and never a panic" (at: u16,
   store = listing.parse(input).to_store() catch _ { return }
   _ = report.render(store, 20_000, planning.answer(store, 20_000))
 }
+
+test "a listing of digests gets the same plan or fault from a file and from a pipe" with scenarios {
+  (a, b) = ("a".repeat(64), "b".repeat(64))
+  input = "release v1 2 {a}\nobject {a} 5 {b}\n{each("", "object {b} 6\n")}"
+  scenarios.run(main, autostart: false, files: [("hashed", input)], () => {
+    outcome = run_command("-t 11 hashed")
+    expect outcome == run_command("-t 11", input: input)
+    if input.lines().size == 3 {
+      expect outcome.exit_code == 0 and outcome.stdout.contains("Frees: 11 bytes in 2 objects")
+    } else {
+      expect outcome
+        == CommandResult { exit_code: 2, stderr: "letgo: line 2: this object isn't listed: {b}\n" }
+    }
+  })
+}

@@ -1,0 +1,168 @@
+import random
+import ./model { World }
+import ./samples
+
+// How to write a world as a listing.
+data Style { width: Width = 64, is_sorted: Bool = true, is_untidy: Bool = false }
+
+fn write(edit rng: random.Rng, world: World, style: Style) -> List<u8> {
+  var names =
+    world.objects.map(_ => "{List.filled_by(style.width, _ => rng.below(16).hex(1)).join("")}")
+  if style.is_sorted { names.sort() }
+
+  var lines = List.filled_by(world.objects.size, i => {
+    ["object", names[i][..], "{world.objects[i].size}"].map(word => "{word}")
+      + world.objects[i].references.map(to => names[to])
+  })
+
+  for i, root in world.roots {
+    cost = if root.cost is some(n) { "{n}" } else { "protected" }
+    at = if style.is_untidy { rng.below(lines.size + 1) } else { i }
+    head: List<Text> = ["release", "r{i}", cost]
+    lines.insert(at, head + root.references.map(to => names[to]))
+  }
+
+  if not style.is_untidy {
+    return lines.map(words => words.join(" ") + "\n").join("").into_bytes()
+  }
+
+  var text: Text = ["", "\u{feff}"][rng.below(2)]
+  for words in lines {
+    text.add(["", "", "\n", " \r\n", "# object {names[0]} 1\n", "\t"][rng.below(6)])
+    text.add(words.join([" ", " ", "\t", " \r "][rng.below(4)]))
+    text.add(["\n", "\n", "\r\n", " \n"][rng.below(4)])
+  }
+
+  if rng.below(2) == 0 { _ = text.pop() }
+  text.into_bytes()
+}
+
+// Its lines are of many lengths, and its sizes have from 1 to 16 digits.
+fn varied_world(edit rng: random.Rng) -> World {
+  var world = model.random_world(u64(rng.below(1 << 40)), root_count: rng.below(6))
+  count = world.objects.size
+  for edit object in world.objects {
+    object.size = rng.below(10.pow(1 + rng.below(16)))
+    if rng.below(20) == 0 {
+      object.references = List.filled_by(rng.below(40), _ => Size(rng.below(count)))
+    }
+  }
+
+  for edit root in world.roots {
+    if rng.below(2) == 0 {
+      root.references = List.filled_by(rng.below(80), _ => Size(rng.below(count)))
+    }
+  }
+
+  world
+}
+
+fn any_style(edit rng: random.Rng) -> Style {
+  Style {
+    width: [32, 40, 63, 64][rng.below(4)],
+    is_sorted: rng.below(2) == 0,
+    is_untidy: rng.below(2) == 0,
+  }
+}
+
+fn any_strides(edit rng: random.Rng) -> Strides {
+  Strides {
+    job: [20, 200, 9000][rng.below(3)] + rng.below(200),
+    window: 400 + rng.below(600),
+    margin: 200,  // A line is only cut after its first reference.
+  }
+}
+
+fn read_text(text: [u8], strides: Strides = Strides {}) -> Store? {
+  read_store(Source.bytes(text), text.size, strides, tile_bits: 3)
+}
+
+test "reads what the plain reader does, wherever the jobs and chunks are cut" (seed: u64) {
+  var rng = random.new(seed)
+  world = varied_world(edit rng)
+  style = any_style(edit rng)
+  text = write(edit rng, world, style)
+  found = read_text(text, any_strides(edit rng)) else panic("the quick reader gave up")
+  samples.expect_same(found, listing.parse(text))
+}
+
+// If the plain reader would refuse the listing, the quick one has to give up.
+fn expect_plain_store(text: [u8], strides: Strides) {
+  if read_text(text, strides) is some(found) { samples.expect_same(found, listing.parse(text)) }
+}
+
+test "never accepts a damaged listing as anything but what the plain reader makes of it" (
+  seed: u64,
+) {
+  var rng = random.new(seed)
+  world = varied_world(edit rng)
+  style = any_style(edit rng)
+  whole = write(edit rng, world, style)
+  for _ in 0..10 {
+    var text = copy whole
+    at = rng.below(text.size)
+    byte = if rng.below(4) == 0 { u8(rng.below(256)) } else { " \n\r\t#0af:gA"[rng.below(11)] }
+    match rng.below(5) {
+      0 => text[at] = byte
+      1 => text.insert(at, byte)
+      2 => text.remove_range(at, min(at + [1, 1, 70][rng.below(3)], text.size))
+      3 => text.truncate(at)
+      else => text.replace_range(at, at, List.filled(rng.below(700), byte))
+    }
+
+    expect_plain_store(text, any_strides(edit rng))
+  }
+}
+
+const a = "a".repeat(64)
+const b = "b".repeat(64)
+
+test "leaves every kind of fault to the plain reader" {
+  most = Int.max_value()
+  fault = each(
+    "blob {b} 1",
+    "object",
+    "object\n{b} 1",
+    "object {b}",
+    "object {b} -1",
+    "object {b} 1x",
+    "object {b} 9223372036854775808",
+    "object {b} {most}",
+    "object {a} 1",
+    "object {b} 1 {a}a",
+    "object {b} 1 {a[1..]}",
+    "object {b} 1 {a.upper_ascii()}",
+    "release",
+    "release s",
+    "release s\u{1b} 1",
+    "release r 1",
+    "release s {most}",
+    "release s 1 {b}",
+  )
+  valid = "release r 1 {a}\nobject {a} 1\n"
+  strides = Strides { job: each(16, 1000), window: 256, margin: 128 }
+  expect read_text(valid, strides) is not none and read_text("{valid}{fault}", strides) is none
+  expect listing.parse("{valid}{fault}") fails listing.Invalid { .. }
+}
+
+test "leaves names of another form, or of two widths, to the plain reader" {
+  name = each("b", b[..40], "{b}b", b.upper_ascii())
+  expect read_text("object {a} 1\nobject {name} 1", Strides { job: each(16, 1000) }) is none
+}
+
+test "leaves a listing with too many words to the plain reader" {
+  text = "release r 1 {a} {a}\nobject {a} 1"
+  expect read_store(Source.bytes(text.bytes), text.size, max_words: 8) is not none
+  expect read_store(Source.bytes(text.bytes), text.size, max_words: 7) is none
+}
+
+test "skips long releases in the first pass, and still finds an object that hides among them" {
+  long = " {a}".repeat(100)
+  text = "release r 1{long}\n{each("", "object {b} 7\n")}release s 1{long}\nobject {a} 1\n"
+  strides = Strides { job: 3000, window: 512, margin: 128 }
+  expect plan_jobs(Source.bytes(text.bytes), text.size, strides, may_skip: true)[0].is_skipped
+  samples.expect_same(
+    read_text(text, strides) else panic("the quick reader gave up"),
+    listing.parse(text),
+  )
+}
