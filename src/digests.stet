@@ -62,13 +62,12 @@ pub type Block {
   scale: u64 = 0,
   buckets: List<Bucket> = [],
   digests: List<Digest>,
-  first_position: Size = 0,
+  first_position: u32 = 0,
 }
 
-// Returns the bucket's number times 256, plus the tag.
-inline fn Block.spot(self, prefix: u64) -> Size {
-  Size(min((prefix -% @least).mul_high(@scale), u64(256 * @buckets.size - 1)))
-}
+// Returns the bucket's number times 256, plus the tag. For a prefix outside the block's range,
+// it may return anything.
+inline fn Block.spot(self, prefix: u64) -> u32 { u32.wrap((prefix -% @least).mul_high(@scale)) }
 
 pub simd fn Block.new(take digests: List<Digest>) -> Block {
   require not digests.is_empty()
@@ -80,7 +79,7 @@ pub simd fn Block.new(take digests: List<Digest>) -> Block {
   least = prefix_of(digests[0])
   range = prefix_of(digests[digests.size - 1]) - least
   count = digests.size.ceil_div(digests_per_bucket)
-  scale = if u64(256 * count) < range { u64(256 * count).div_wide(0, range).0 } else { 0 }
+  scale = if u64(256 * count) < range { u64(256 * count - 1).div_wide(0, range).0 } else { 0 }
   var block = Block { least, scale, buckets: List.filled(count, [u8(0); 16]), digests: [] }
 
   // Each bucket's count is kept where its start will be.
@@ -105,18 +104,16 @@ pub simd fn Block.new(take digests: List<Digest>) -> Block {
 
 fn Block.is_sorted(self) -> Bool { not @buckets.is_empty() }
 
-fn Block.find(self, digest: read Digest) -> Size? {
-  bucket = @spot(prefix_of(digest)) / 256
-  from = Int(@buckets[bucket].load_le32(tag_count))
-  to = if @buckets.get(bucket + 1) is some(next) {
-    Int(next.load_le32(tag_count))
-  } else {
-    @digests.size
-  }
-
+fn Block.find(self, digest: read Digest) -> u32? {
+  bucket = Int(@spot(prefix_of(digest)) / 256)
+  from = Int((try @buckets.get(bucket)).load_le32(tag_count))
+  to = @buckets.get(bucket + 1).map(next => Int(next.load_le32(tag_count))) else @digests.size
   at = from + @digests[from..to].partition_point(other => is_before(other, digest))
-  if at < to and @digests[at] == digest { @first_position + at } else { none }
+  if at < to and is_same(@digests[at], digest) { @first_position + u32(at) } else { none }
 }
+
+const route_shift = 50
+const route_count = 1 << (64 - route_shift)
 
 // Finds objects by their names. The blocks are in ascending order, and `numbers` has the object at
 // each position among them, or is empty if they're in the listing's own order.
@@ -124,9 +121,7 @@ pub type Index {
   stencil: Stencil,
   blocks: List<Block>,
   numbers: List<u32>,
-  ends: List<u64>,    // For each block, the greatest prefix that should be looked for there.
-  routes: List<u32>,  // For each value of a prefix's top bits, the first block that may have it.
-  route_shift: Int where 0 <= it < 64,
+  routes: List<u16>,  // For each value of a prefix's top bits, the block that most likely has it.
 }
 
 fn are_in_order(blocks: [Block]) -> Bool {
@@ -163,7 +158,7 @@ fn sorted(blocks: [Block], block_size: Size) -> (List<Block>, List<u32>) {
       entries.chunks(block_size).list(),
       part => Block(part.map(one => blocks[one.block].digests[one.at])),
     ),
-    parallel.map(entries, one => u32(blocks[one.block].first_position + one.at)),
+    parallel.map(entries, one => blocks[one.block].first_position + one.at),
   )
 }
 
@@ -171,7 +166,7 @@ fn count_of(blocks: [Block]) -> Int { blocks.sum(block => block.digests.size) }
 
 fn number_blocks(edit blocks: [Block]) {
   for i in 1..blocks.size {
-    blocks[i].first_position = blocks[i - 1].first_position + blocks[i - 1].digests.size
+    blocks[i].first_position = blocks[i - 1].first_position + u32(blocks[i - 1].digests.size)
   }
 }
 
@@ -187,18 +182,24 @@ pub fn Index.new(width: Width, take blocks: List<Block>) -> Index? {
     number_blocks(edit blocks)
   }
 
-  var ends = blocks.map(block => prefix_of(block.digests[block.digests.size - 1]))
-  ends[ends.size - 1] = u64.max_value()
-  route_shift = 64 - (4 * blocks.size).bit_width()
-  routes = List.filled_by(
-    1 << (64 - route_shift),
-    top => u32(ends.partition_point(end => end >> route_shift < top)),
-  )
-  Index { stencil: stencil(width), blocks, numbers, ends, routes, route_shift }
+  var routes = List<u16>()
+  for i, block in blocks {
+    last = prefix_of(block.digests[block.digests.size - 1]) >> (route_shift - 1)
+    routes.grow_to(
+      if i + 1 == blocks.size { route_count } else { Int(last + 1) / 2 },
+      u16.of(i) else 0,
+    )
+  }
+
+  Index { stencil: stencil(width), blocks, numbers, routes }
 }
 
-fn Index.search(self, digest: read Digest) -> Size? {
+simd fn Index.search(self, digest: read Digest) -> u32? {
   hint.no_inline()
+  if @blocks[@routes[prefix_of(digest) >> route_shift]].find(digest) is some(position) {
+    return position
+  }
+
   after = @blocks.partition_point(block => {
     if block.least != prefix_of(digest) {
       block.least < prefix_of(digest)
@@ -210,53 +211,88 @@ fn Index.search(self, digest: read Digest) -> Size? {
   if after == 0 { none } else { @blocks[after - 1].find(digest) }
 }
 
-// A lookup reads a bucket and then a digest, and both miss the cache. So each step is taken this
-// many names after the one that began loading what it needs.
-const lag = 24
-const ring_size = 64
+// A lookup reads a bucket and then a digest, and both miss the cache. So names go through the steps
+// in batches, and other batches are worked on while the loads for one are under way.
+const batch_size = 16
+
+// `guesses` are first spots, and then positions in the blocks. A bad one only leads to a search.
+data Batch {
+  wanted: [Digest; batch_size] = [[0; 32]; batch_size],
+  blocks: [u32; batch_size] = [0; batch_size],
+  guesses: [u32; batch_size] = [0; batch_size],
+}
+
+inline fn load_buckets(blocks: [Block], routes: [u16], edit batch: Batch) {
+  require routes.size == route_count
+
+  for i in 0..batch_size {
+    prefix = prefix_of(batch.wanted[i])
+    route = routes[prefix >> route_shift]
+    block = blocks[route]
+    spot = block.spot(prefix)
+    block.buckets.prefetch(spot / 256)
+    (batch.blocks[i], batch.guesses[i]) = (u32(route), spot)
+  }
+}
+
+inline fn load_digests(blocks: [Block], edit batch: Batch) {
+  for i in 0..batch_size {
+    block = blocks[batch.blocks[i]]
+    bucket = block.buckets.get(batch.guesses[i] / 256) else continue
+    tag = u8.wrap(batch.guesses[i])
+    slot = u32.wrap(masks.bitmask_x16(k => bucket[k] == tag).trailing_zeros())
+    batch.guesses[i] = bucket.load_le32(tag_count) +% slot
+    block.digests.prefetch(batch.guesses[i])
+  }
+}
+
+// Returns a bit for each of the guesses that was wrong.
+inline fn confirm(blocks: [Block], batch: Batch, edit found: [u32]) -> u64 {
+  require found.size <= batch_size
+
+  var wrong: u64 = 0
+  for i, edit position in found {
+    block = blocks[batch.blocks[i]]
+    position = block.first_position +% batch.guesses[i]
+    if not (block.digests.get(batch.guesses[i]) is some(guess)
+        and is_same(guess, batch.wanted[i])) {
+      wrong |= u64(1) << i
+    }
+  }
+
+  wrong
+}
+
+inline fn is_same(a: read Digest, b: read Digest) -> Bool {
+  masks.bitmask_x32(k => a[k] == b[k]) == u32.max_value()
+}
 
 // Looks up the names that begin at `starts`, and returns false if one isn't an object's name. The
 // text has to go on for `max_width` bytes from each.
 pub simd fn Index.find_all(self, text: [u8], starts: [u32], edit found: [u32]) -> Bool {
   require found.size == starts.size
 
-  var wanted = [[u8(0); 32]; ring_size]
-  var block_of = [u32(0); ring_size]
-  var guesses = [u32(0); ring_size]
-  var faults = [u8(0); max_width]
-  stencil = @stencil
-  for step in 0..starts.size + 2 * lag {
-    if step < starts.size {
-      slot = step % ring_size
-      wanted[slot] = decode(text[starts[step]..], stencil, edit faults)
-      prefix = prefix_of(wanted[slot])
-      route = @routes[prefix >> @route_shift]
-      block_of[slot] = route + u32(Int(prefix > @ends[route]))
-      block = @blocks[block_of[slot]]
-      spot = block.spot(prefix)
-      guesses[slot] = u32(spot)
-      block.buckets.prefetch(spot / 256)
+  var batches = [Batch {}; 4], faults = [u8(0); max_width]
+  (stencil, blocks, routes) = (@stencil, @blocks[..], @routes[..route_count])
+  batch_count = starts.size.ceil_div(batch_size)
+  for step in 0..batch_count + 3 {
+    if step < batch_count {
+      edit batch = batches[step % 4]
+      for i, start in starts[step * batch_size..].first_items(batch_size) {
+        batch.wanted[i] = decode(text[start..Int(start) + max_width], stencil, edit faults)
+      }
     }
 
-    if lag <= step < starts.size + lag {
-      slot = (step - lag) % ring_size
-      block = @blocks[block_of[slot]]
-      bucket = block.buckets[guesses[slot] / 256]
-      tag = u8.wrap(guesses[slot])
-      at = Int(bucket.load_le32(tag_count))
-        + masks.bitmask_x16(k => bucket[k] == tag).trailing_zeros()
-      guesses[slot] = u32(min(at, block.digests.size - 1))
-      block.digests.prefetch(at)
-    }
-
-    if step >= 2 * lag {
-      slot = (step - 2 * lag) % ring_size
-      block = @blocks[block_of[slot]]
-      guess = block.digests[guesses[slot]]
-      if masks.bitmask_x32(k => guess[k] != wanted[slot][k]) == 0 {
-        found[step - 2 * lag] = u32(block.first_position + guesses[slot])
-      } else {
-        found[step - 2 * lag] = u32(@search(wanted[slot]) else return false)
+    if step >= 1 { load_buckets(blocks, routes, edit batches[(step - 1) % 4]) }
+    if step >= 2 { load_digests(blocks, edit batches[(step - 2) % 4]) }
+    if step >= 3 {
+      batch = batches[(step - 3) % 4]
+      edit positions = found.chunk_up_to(step - 3, batch_size)
+      var wrong = confirm(blocks, batch, edit positions)
+      while wrong != 0 {
+        i = wrong.trailing_zeros()
+        positions[i] = @search(batch.wanted[i]) else return false
+        wrong &= wrong - 1
       }
     }
   }

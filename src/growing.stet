@@ -9,12 +9,16 @@ import ./offers { Offer, order_of }
 // These bound the work of a step. They affect how cheap a plan is, and never whether it's right.
 pub data Effort { offers: Size = 20_000, comparisons: Size = 200_000 } where offers > 0
 
-// A label's digest has bit n % 32 for each release n. One label can include another only if its
-// digest does, which is quick to test for many at once.
+// A label's digest has one of its bits set for each release. One label can include another only if
+// its digest does, which is quick to test for many at once. The rotations keep releases that come
+// at regular intervals from sharing a few bits.
 inline fn digest_of(label: [u64]) -> u32 {
-  var all: u64 = 0
-  for word in label { all |= word }
-  u32.wrap(all) | u32.wrap(all >> 32)
+  var digest: u32 = 0
+  for word in label {
+    digest = (digest.rotate_left(7) | u32.wrap(word)).rotate_left(7) | u32.wrap(word >> 32)
+  }
+
+  digest
 }
 
 // The offers that begin with one release, in any order.

@@ -45,21 +45,27 @@ fn plan_jobs(source: Source, size: Size, strides: Strides, may_skip: Bool) -> Li
   jobs
 }
 
+// That of an object with the widest name. It's only a guide to how many objects to make room for.
+const shortest_line = "object  0\n".size + digests.max_width
+
 fn read_outline(source: Source, job: Job, strides: Strides) -> (Outline, Block?) {
   var lines = Outline {}
   if job.is_skipped { return (lines, none) }
+  lines.names.reserve((job.to - job.from) / shortest_line)
+  lines.sizes.low.reserve((job.to - job.from) / shortest_line)
   each_chunk(source, job.from, job.to, strides, chunk => {
     lines.add_lines(chunk, if chunk.begins_mid_line { chunk.text.find_or_end('\n') + 1 } else { 0 })
   })
 
-  // Copies have no room to spare.
+  // These are copied to lists of just their size, so that the next job can reuse the large ones.
+  // Holes in the heap would be given back to the system, which breaks up its huge pages.
   names = lines.names.take()
-  lines.sizes.low.shrink_to_fit()
+  lines.sizes.low = copy lines.sizes.low[..]
   (lines, if names.is_empty() { none } else { Block(copy names[..]) })
 }
 
 // What the first pass found out about the objects.
-data Objects { width: Width, index: Index, sizes: Sizes, holders: Subset, tiling: Tiling }
+data Objects { width: Width, index: Index, firsts: List<Int>, holders: Subset, tiling: Tiling }
 
 fn join_sizes(edit outlines: [Outline], firsts: [Int]) -> Sizes {
   var sizes = Sizes { low: List.filled(firsts[outlines.size], 0) }, total = 0
@@ -68,7 +74,6 @@ fn join_sizes(edit outlines: [Outline], firsts: [Int]) -> Sizes {
     total = total.checked_add(lines.total_size) else fail Unusual {}
     if not lines.sizes.high.is_empty() { sizes.high.grow_to(firsts[i], 0) }
     sizes.high.extend(lines.sizes.high)
-    lines.sizes = Sizes {}
   }
 
   sizes
@@ -95,7 +100,7 @@ fn Objects.new(
   Objects {
     width,
     index: Index(width, blocks) else fail Unusual {},
-    sizes: join_sizes(edit outlines, firsts),
+    firsts,
     holders: Subset(object_count, holders),
     tiling: Tiling { object_count, bits: tile_bits },
   }
@@ -217,7 +222,9 @@ fn read_jobs(
     List.filled_by(jobs.size, i => i),
     i => resolve(source, jobs[i], outlines[i], objects, strides),
   )
-  Objects { sizes, holders, tiling, .. } = take objects
+  Objects { firsts, holders, tiling, index, .. } = take objects
+  _ = take index
+  sizes = join_sizes(edit outlines, firsts)
 
   var parts = List<Part>(), release_parts = List<Part>(), releases = List<Release>()
   var most_words = 3 * tiling.object_count
