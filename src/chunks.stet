@@ -40,14 +40,17 @@ fn cut_point(text: [u8], margin: Size) -> Size {
   text.size - tail.size + last + 1
 }
 
-// Visits the lines that begin in `from..to`, apart from a byte-order mark.
+// The lines that begin in `from..to`.
+pub data Range { from: Size, to: Size }
+
+// Visits the lines, apart from a byte-order mark.
 pub fn each_chunk<E>(
   source: Source,
-  from: Size,
-  to: Size,
+  range: Range,
   strides: Strides,
   visit: fn(Chunk) fails E | Unusual | io.Error,
 ) fails E | Unusual | io.Error {
+  Range { from, to } = range
   var buffer = List.filled(min(strides.window, to - from + 2 * strides.margin) + padding, u8(0))
   var offset = max(from - 1, 0), kept: Size = 0
   var is_in_earlier_line = from > 0, begins_mid_line = false

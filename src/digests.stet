@@ -112,7 +112,7 @@ fn Block.find(self, digest: read Digest) -> u32? {
   if at < to and is_same(@digests[at], digest) { @first_position + u32(at) } else { none }
 }
 
-const route_shift = 50
+const route_shift = 48
 const route_count = 1 << (64 - route_shift)
 
 // Finds objects by their names. The blocks are in ascending order, and `numbers` has the object at
@@ -194,6 +194,9 @@ pub fn Index.new(width: Width, take blocks: List<Block>) -> Index? {
   Index { stencil: stencil(width), blocks, numbers, routes }
 }
 
+// Returns some object's name, and its number.
+pub fn Index.first_entry(self) -> (Digest, u32) { (@blocks[0].digests[0], @numbers.first() else 0) }
+
 simd fn Index.search(self, digest: read Digest) -> u32? {
   hint.no_inline()
   if @blocks[@routes[prefix_of(digest) >> route_shift]].find(digest) is some(position) {
@@ -263,7 +266,7 @@ inline fn confirm(blocks: [Block], batch: Batch, edit found: [u32]) -> u64 {
   wrong
 }
 
-inline fn is_same(a: read Digest, b: read Digest) -> Bool {
+pub inline fn is_same(a: read Digest, b: read Digest) -> Bool {
   masks.bitmask_x32(k => a[k] == b[k]) == u32.max_value()
 }
 
@@ -291,7 +294,15 @@ pub simd fn Index.find_all(self, text: [u8], starts: [u32], edit found: [u32]) -
       var wrong = confirm(blocks, batch, edit positions)
       while wrong != 0 {
         i = wrong.trailing_zeros()
-        positions[i] = @search(batch.wanted[i]) else return false
+
+        // Most wrong guesses are the digest just before, which has the same tag.
+        next = blocks[batch.blocks[i]].digests.get(Int(batch.guesses[i]) + 1)
+        if next is some(digest) and is_same(digest, batch.wanted[i]) {
+          positions[i] += 1
+        } else {
+          positions[i] = @search(batch.wanted[i]) else return false
+        }
+
         wrong &= wrong - 1
       }
     }

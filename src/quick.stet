@@ -6,15 +6,16 @@
 import cores
 import parallel
 import ./bits { Subset }
-import ./chunks { Chunk, Source, Strides, Unusual, each_chunk }
-import ./digests { Block, Index, Width }
+import ./chunks { Range, Source, Strides, Unusual, each_chunk }
+import ./digests { Block, Index }
 import ./listing
-import ./outline { Outline, Row, is_separator, skip_blanks }
-import ./store { Part, References, Release, Sizes, Store }
+import ./outline { Outline }
+import ./resolving { Objects, Resolved }
+import ./store { Part, Release, Sizes, Store }
 import ./tiles { Tiling }
 
-// The lines that begin in `from..to`. If they seem to be only releases, the first pass skips them.
-data Job { from: Size, to: Size, is_skipped: Bool = false }
+// If a job's lines seem to be only releases, the first pass skips them.
+data Job { lines: Range, is_skipped: Bool = false }
 
 // Very long lines are usually releases. This is only a guess, which the second pass checks.
 fn has_only_long_lines(source: Source, from: Size, to: Size, strides: Strides) -> Bool {
@@ -29,16 +30,21 @@ fn has_only_long_lines(source: Source, from: Size, to: Size, strides: Strides) -
 }
 
 fn plan_jobs(source: Source, size: Size, strides: Strides, may_skip: Bool) -> List<Job> {
-  // A job reads up to a line for nothing before its first one begins, so skipped jobs are larger.
   var jobs = List<Job>()
   for from in 0..size by 4 * strides.job {
     to = min(from + 4 * strides.job, size)
-    if may_skip and has_only_long_lines(source, from, to, strides) {
-      jobs.push(Job { from, to, is_skipped: true })
-    } else {
+    if not (may_skip and has_only_long_lines(source, from, to, strides)) {
       for start in from..to by strides.job {
-        jobs.push(Job { from: start, to: min(start + strides.job, to) })
+        jobs.push(Job { lines: Range { from: start, to: min(start + strides.job, to) } })
       }
+    } else if edit jobs.last() is some(last)
+        and last.is_skipped
+        and to - last.lines.from <= (size - to) / 8 {
+      // A job's first long line costs much more than the others. So these jobs are large, and get
+      // smaller toward the end, where the cores should finish together.
+      last.lines.to = to
+    } else {
+      jobs.push(Job { lines: Range { from, to }, is_skipped: true })
     }
   }
 
@@ -51,9 +57,9 @@ const shortest_line = "object  0\n".size + digests.max_width
 fn read_outline(source: Source, job: Job, strides: Strides) -> (Outline, Block?) {
   var lines = Outline {}
   if job.is_skipped { return (lines, none) }
-  lines.names.reserve((job.to - job.from) / shortest_line)
-  lines.sizes.low.reserve((job.to - job.from) / shortest_line)
-  each_chunk(source, job.from, job.to, strides, chunk => {
+  lines.names.reserve((job.lines.to - job.lines.from) / shortest_line)
+  lines.sizes.low.reserve((job.lines.to - job.lines.from) / shortest_line)
+  each_chunk(source, job.lines, strides, chunk => {
     lines.add_lines(chunk, if chunk.begins_mid_line { chunk.text.find_or_end('\n') + 1 } else { 0 })
   })
 
@@ -64,13 +70,18 @@ fn read_outline(source: Source, job: Job, strides: Strides) -> (Outline, Block?)
   (lines, if names.is_empty() { none } else { Block(copy names[..]) })
 }
 
-// What the first pass found out about the objects.
-data Objects { width: Width, index: Index, firsts: List<Int>, holders: Subset, tiling: Tiling }
+// Returns the number of each outline's first object, and then how many there are in all.
+fn first_objects(outlines: [Outline]) -> List<Int> {
+  var firsts: List<Int> = [0]
+  for i, lines in outlines { firsts.push(firsts[i] + lines.sizes.low.size) }
+  firsts
+}
 
-fn join_sizes(edit outlines: [Outline], firsts: [Int]) -> Sizes {
+fn join_sizes(outlines: [Outline]) -> Sizes {
+  firsts = first_objects(outlines)
   var sizes = Sizes { low: List.filled(firsts[outlines.size], 0) }, total = 0
   parallel.parts(edit sizes.low, firsts, (i, edit part) => part.copy_from(outlines[i].sizes.low))
-  for i, edit lines in outlines {
+  for i, lines in outlines {
     total = total.checked_add(lines.total_size) else fail Unusual {}
     if not lines.sizes.high.is_empty() { sizes.high.grow_to(firsts[i], 0) }
     sizes.high.extend(lines.sizes.high)
@@ -79,88 +90,27 @@ fn join_sizes(edit outlines: [Outline], firsts: [Int]) -> Sizes {
   sizes
 }
 
-fn Objects.new(
-  edit outlines: [Outline],
-  take blocks: List<Block>,
-  tile_bits: tiles.Bits,
-) -> Objects {
+fn index_objects(outlines: [Outline], take blocks: List<Block>, tile_bits: tiles.Bits) -> Objects {
   widths = outlines.filter_map(lines => lines.width)
   width = widths.first() else fail Unusual {}
   if widths.any(other => other != width) { fail Unusual {} }
 
-  var firsts: List<Int> = [0], holders = List<u32>()
-  for i, lines in outlines { firsts.push(firsts[i] + lines.sizes.low.size) }
+  firsts = first_objects(outlines)
   object_count = firsts[outlines.size]
   if object_count > listing.max_words { fail Unusual {} }
+  var holders = List<u32>()
   holders.reserve_exact(outlines.sum(lines => lines.holders.size))
-  for i, edit lines in outlines {
-    for holder in lines.holders.take() { holders.push(u32(firsts[i] + holder)) }
+  for i, lines in outlines {
+    for holder in lines.holders { holders.push(u32(firsts[i] + holder)) }
   }
 
   Objects {
     width,
     index: Index(width, blocks) else fail Unusual {},
-    firsts,
     holders: Subset(object_count, holders),
     tiling: Tiling { object_count, bits: tile_bits },
   }
 }
-
-// Gathers the references of one job's rows. Those in `starts` are still to be looked up.
-type Resolver { references: References = References {}, starts: List<u32> = [] }
-
-// Notes each word from `from` to the end of its line, which it returns. A word of another width
-// than a digest's either fails here, or has a separator among its digits.
-fn Resolver.add_words(edit self, chunk: Chunk, from: Size, width: Width) -> Size {
-  text = chunk.text[..chunk.size + 1]
-  var at = skip_blanks(text, from)
-  while text[at] != '\n' {
-    @starts.push(u32(at))
-    after = text.get(at + width) else fail Unusual {}
-    if not is_separator(after) { fail Unusual {} }
-    at += width
-    if after == ' ' and text[at + 1] > ' ' { at += 1 } else { at = skip_blanks(text, at) }
-  }
-
-  if at < chunk.size {
-    @references.bounds.push(@references.targets.size + @starts.size)
-  }
-
-  at
-}
-
-// Adds those of the job's rows that begin in this chunk, and looks up all the words.
-fn Resolver.finish_chunk(edit self, chunk: Chunk, rows: [Row], objects: Objects) {
-  for row in rows[min(@references.bounds.size - 1, rows.size)..] {
-    if row.offset >= chunk.offset + chunk.size or row.offset < chunk.offset { break }
-    _ = @add_words(chunk, row.offset - chunk.offset, objects.width)
-  }
-
-  done = @references.targets.size
-  @references.targets.grow_by(@starts.size, 0)
-  if not objects.index.find_all(chunk.text, @starts, edit @references.targets[done..]) {
-    fail Unusual {}
-  }
-
-  @starts.clear()
-}
-
-// Returns the holders' references, and then the releases'.
-fn split(take all: References, rows: [Row]) -> (References, References) {
-  if rows.all(row => row.is_release) { return (References {}, all) }
-  if not rows.any(row => row.is_release) { return (all, References {}) }
-  var (holders, releases) = (References {}, References {})
-  for i, row in rows {
-    edit side = if row.is_release { releases } else { holders }
-    side.targets.extend(all.targets[all.bounds[i]..all.bounds[i + 1]])
-    side.bounds.push(side.targets.size)
-  }
-
-  (holders, releases)
-}
-
-// `skipped` has the lines that the first pass left out.
-data Resolved { holders: Part, releases: Part, skipped: Outline, reference_count: Int }
 
 fn resolve(
   source: Source,
@@ -169,31 +119,11 @@ fn resolve(
   objects: Objects,
   strides: Strides,
 ) -> Resolved {
-  var resolver = Resolver {}, skipped = Outline {}
-  if job.is_skipped or not known.rows.is_empty() {
-    resolver.references.targets.reserve((job.to - job.from) / objects.width)
-    each_chunk(source, job.from, job.to, strides, chunk => {
-      from = if chunk.begins_mid_line { resolver.add_words(chunk, 0, objects.width) + 1 } else { 0 }
-      if job.is_skipped { skipped.add_lines(chunk, from) }
-      if not skipped.names.is_empty() { fail Unusual {} }
-      resolver.finish_chunk(
-        chunk,
-        if job.is_skipped { skipped.rows[..] } else { known.rows[..] },
-        objects,
-      )
-    })
+  if job.is_skipped {
+    return resolving.resolve_releases(source, job.lines, objects, strides)
   }
 
-  rows = if job.is_skipped { skipped.rows[..] } else { known.rows[..] }
-  if resolver.references.bounds.size != rows.size + 1 { fail Unusual {} }  // The file has changed.
-  reference_count = resolver.references.targets.size
-  (holders, releases) = split(take resolver.references, rows)
-  Resolved {
-    holders: Part(objects.holders, objects.tiling, holders),
-    releases: Part(objects.holders, objects.tiling, releases),
-    skipped,
-    reference_count,
-  }
+  resolving.resolve_rows(source, job.lines, known.rows, objects, strides)
 }
 
 fn check_releases(releases: [Release]) {
@@ -217,14 +147,14 @@ fn read_jobs(
     if take block is some(names) { blocks.push(names) }
   }
 
-  objects = Objects(edit outlines, blocks, tile_bits)
+  objects = index_objects(outlines, blocks, tile_bits)
   resolved = cores.map(
     List.filled_by(jobs.size, i => i),
     i => resolve(source, jobs[i], outlines[i], objects, strides),
   )
-  Objects { firsts, holders, tiling, index, .. } = take objects
-  _ = take index
-  sizes = join_sizes(edit outlines, firsts)
+  Objects { holders, tiling, index, .. } = take objects
+  _ = take index  // The names take most of the memory, so they go before anything else is made.
+  sizes = join_sizes(outlines)
 
   var parts = List<Part>(), release_parts = List<Part>(), releases = List<Release>()
   var most_words = 3 * tiling.object_count
@@ -232,8 +162,8 @@ fn read_jobs(
     lines = if jobs[i].is_skipped { job.skipped } else { outlines[i] }
     most_words += job.reference_count + 3 * lines.releases.size + lines.comment_bytes
     releases.extend(lines.releases)
-    parts.push(take job.holders)
-    release_parts.push(take job.releases)
+    parts.append(take job.holders)
+    release_parts.append(take job.releases)
   }
 
   if most_words > max_words { fail Unusual {} }

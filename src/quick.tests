@@ -3,7 +3,7 @@ import ./model { World }
 import ./samples
 
 // How to write a world as a listing.
-data Style { width: Width = 64, is_sorted: Bool = true, is_untidy: Bool = false }
+data Style { width: digests.Width = 64, is_sorted: Bool = true, is_untidy: Bool = false }
 
 fn write(edit rng: random.Rng, world: World, style: Style) -> List<u8> {
   var names =
@@ -165,4 +165,29 @@ test "skips long releases in the first pass, and still finds an object that hide
     read_text(text, strides) else panic("the quick reader gave up"),
     listing.parse(text),
   )
+}
+
+// The releases are long enough to be skipped, and each is a few changes or many from the one
+// before.
+test "reads long releases, whether or not they repeat the one before" (seed: u64) {
+  var rng = random.new(seed)
+  var world = varied_world(edit rng), references = List<Size>()
+  count = world.objects.size
+  changes = [2, 200][rng.below(2)]
+  world.roots = List.filled_by(8, _ => {
+    size = [0, 95, 100, 100, 100, 130][rng.below(6)]
+    references.truncate(size)
+    while references.size < size { references.push(rng.below(count)) }
+    for _ in 0..min(changes, size) { references[rng.below(size)] = rng.below(count) }
+    model.Root { cost: 1, references }
+  })
+
+  style = any_style(edit rng)
+  var text = write(edit rng, world, style)
+  strides = Strides { job: 3000 + rng.below(3000), window: 400 + rng.below(2000), margin: 200 }
+  found = read_text(text, strides) else panic("the quick reader gave up")
+  samples.expect_same(found, listing.parse(text))
+
+  text[rng.below(text.size)] = "0123456789:@`gABCDEFpqr"[rng.below(23)]
+  expect_plain_store(text, strides)
 }

@@ -61,14 +61,19 @@ pub simd fn Part.new(holders: Subset, tiling: Tiling, take references: Reference
   edit targets = references.targets[..]
   for edit bound in references.bounds[1..] {
     var least = no_leaf
-    for at in from..bound {
-      target = targets[at]
-      if holders.position_of(target) is some(node) {
-        links.targets.push(node)
-      } else {
-        least = min(least, target)
-        targets[leaf_count] = target
-        leaf_count += 1
+    if holders.members.is_empty() {
+      for target in targets[from..bound] { least = min(least, target) }
+      leaf_count = bound
+    } else {
+      for at in from..bound {
+        target = targets[at]
+        if holders.position_of(target) is some(node) {
+          links.targets.push(node)
+        } else {
+          least = min(least, target)
+          targets[leaf_count] = target
+          leaf_count += 1
+        }
       }
     }
 
