@@ -16,18 +16,18 @@ pub inline fn Group.absorb(edit self, more: Group) {
   (@bytes, @rank) = (@bytes + more.bytes, min(@rank, more.rank))
 }
 
+// Some of a page's groups, as a row of bits.
+pub type Mask = List<u64>
+
 // Groups come in pages, which can be made and searched on different cores.
-pub const page_size = 64 * 64
-
-// Some of a page's groups, with a bit for each.
-pub type Mask = [u64; 64]
-
 pub type Page {
-  pub readonly groups: List<Group> = [],
+  pub readonly groups: List<Group>,
   runs: List<Run> = [],
   first_runs: List<Size> = [0],
-  pub readonly held_by: List<Mask> = [],  // For each release, the groups that it's in.
+  members: List<u64> = [],  // For each release, a mask of the groups that it's in.
 }
+
+inline fn Page.width(self) -> Size { @groups.size.ceil_div(64) }
 
 // `label_of` gives each group's releases, as a row of bits.
 pub fn Page.new(
@@ -35,14 +35,15 @@ pub fn Page.new(
   take groups: List<Group>,
   label_of: fn(Size) -> [u64],
 ) -> Page {
-  require groups.size <= page_size
-
-  var page = Page { held_by: List.filled(release_count + 1, [u64(0); 64]) }
-  for i in 0..groups.size {
+  var page = Page { groups }
+  width = page.width()
+  var members = List.filled((release_count + 1) * width, u64(0))
+  page.first_runs.reserve_exact(page.groups.size)
+  for i in 0..page.groups.size {
     bits.each_run(label_of(i), (from, to) => {
       page.runs.push(Run { from: u32(from), to: u32(to) })
-      bits.add(edit page.held_by[from], i)
-      bits.add(edit page.held_by[to], i)
+      bits.add(edit members[from * width..], i)
+      bits.add(edit members[to * width..], i)
     })
 
     page.first_runs.push(page.runs.size)
@@ -50,44 +51,59 @@ pub fn Page.new(
 
   // So far, a release has a group's bit only where one of its runs begins or ends.
   for release in 1..release_count {
-    for k in 0..64 { page.held_by[release][k] ^= page.held_by[release - 1][k] }
+    at = release * width
+    toggle_all(edit members[at..], members[at - width..at])
   }
 
-  page.held_by.truncate(release_count)
-  page.groups = groups
+  members.truncate(release_count * width)
+  page.members = members
   page
 }
+
+simd fn toggle_all(edit mask: [u64], others: [u64]) {
+  require others.size <= mask.size
+
+  for k, word in others { mask[k] ^= word }
+}
+
+pub inline fn Page.groups_with(self, release: Size) -> [u64] { @members.chunk(release, @width()) }
 
 pub inline fn Page.runs_of(self, group: Size) -> [Run] {
   @runs[@first_runs[group]..@first_runs[group + 1]]
 }
 
-fn Page.groups_where(self, test: fn(Size) -> Bool) -> Mask {
-  var mask = [u64(0); 64]
-  for i in 0..@groups.size { mask[i / 64] |= u64(Int(test(i))) << (i % 64) }
-  mask
+pub inline fn Page.prefetch(self, group: Size) {
+  @groups.prefetch(group)
+  @first_runs.prefetch(group)
 }
 
-// Returns those of the groups in `among` that have no release outside `dropped`.
-pub simd fn Page.freed_by(self, dropped: BitSet, among: Mask) -> Mask {
+// Returns those of the groups in `among` that have none of the `kept` releases.
+pub simd fn Page.freed_without(self, kept: [Size], among: Mask) -> Mask {
   var freed = among
-  for release, held in @held_by {
-    if dropped.has(release) { continue }
-    for k in 0..64 { freed[k] &= ~held[k] }
+  for release in kept {
+    held = @groups_with(release)[..freed.size]
+    for k, edit word in freed { word &= ~held[k] }
   }
 
   freed
 }
 
-pub fn every_group(pages: [Page]) -> List<Mask> { pages.map(page => page.groups_where(_ => true)) }
+pub fn every_group(pages: [Page]) -> List<Mask> {
+  pages.map(page => {
+    var mask = List.filled(page.width(), u64(0))
+    bits.add_range(edit mask, 0, page.groups.size)
+    mask
+  })
+}
 
 pub fn bytes_of(pages: [Page], masks: [Mask]) -> Int {
-  var bytes = 0
-  for p, page in pages {
-    bits.each_number(masks[p], i => { bytes += page.groups[i].bytes })
-  }
-
-  bytes
+  parallel
+    .filled_by(pages.size, p => {
+      var bytes = 0
+      bits.each_number(masks[p], i => { bytes += pages[p].groups[i].bytes })
+      bytes
+    })
+    .sum()
 }
 
 // What each release costs, and the total for all those before it.
@@ -110,7 +126,14 @@ pub fn Costs.of_set(self, releases: BitSet) -> Int {
 }
 
 pub fn cheaper_than(pages: [Page], costs: Costs, ceiling: Int) -> List<Mask> {
-  parallel.map(pages, page => page.groups_where(i => costs.of_runs(page.runs_of(i)) < ceiling))
+  parallel.map(pages, page => {
+    var mask = List.filled(page.width(), u64(0))
+    for i in 0..page.groups.size {
+      mask[i / 64] |= u64(Int(costs.of_runs(page.runs_of(i)) < ceiling)) << (i % 64)
+    }
+
+    mask
+  })
 }
 
 // This only ranks choices, so its rounding can't make a plan wrong.

@@ -50,7 +50,7 @@ pub type Table {
   slots: List<Slot>,
 }
 
-pub fn Table.new(width: Size) -> Table { Table { width, slots: List.filled(64, Slot {}) } }
+pub fn Table.new(width: Size) -> Table { Table { width, slots: List.filled(8, Slot {}) } }
 
 pub inline fn Table.label(self, number: Size) -> [Quad] { @quads.chunk(number, @width) }
 
@@ -58,7 +58,13 @@ inline fn Table.home(self, hash: u32) -> Size { Int(hash) & (@slots.size - 1) }
 
 inline fn Table.after(self, at: Size) -> Size { (at + 1) & (@slots.size - 1) }
 
-pub inline fn Table.prefetch(self, hash: u32) { @slots.prefetch(@home(hash)) }
+pub inline fn Table.prefetch_slot(self, hash: u32) { @slots.prefetch(@home(hash)) }
+
+pub inline fn Table.prefetch_label(self, hash: u32) {
+  number = Int(@slots[@home(hash)].number) - 1
+  for q in 0..@width { @quads.prefetch(number * @width + q) }
+  @groups.prefetch(number)
+}
 
 fn Table.grow(edit self) {
   for slot in replace(edit @slots, List.filled(2 * @slots.size, Slot {})) {
@@ -90,63 +96,55 @@ pub inline fn Table.add(edit self, label: [Quad], hash: u32, more: Group) {
   @groups[number].absorb(more)
 }
 
-fn Table.pages(self, release_count: Size) -> List<Page> {
-  numbers = List.filled_by(@groups.size, i => i).filter(i => @groups[i].bytes > 0)
-  numbers.chunks(groups.page_size).list().map(part => {
-    var words = List<u64>()
-    words.reserve(4 * @width * part.size)
-    for number in part {
-      for quad in @label(number) { words.extend(quad) }
-    }
-
-    Page(release_count, part.map(number => @groups[number]), i => words.chunk(i, 4 * @width))
-  })
-}
-
-// Merges the labels whose hashes fall in one of `count` equal ranges.
-simd fn merge_range(tables: [Table], hashes: [List<u32>], range: Size, count: Size) -> Table {
-  var merged = Table(tables[0].width), numbers = List<u32>()
-  for t, table in tables {
-    numbers.grow_to(hashes[t].size, 0)
-    var found: Size = 0
-    for number, hash in hashes[t] {
-      numbers[found] = u32(number)
-      found += Int((Int(hash) * count) >> 32 == range)
-    }
-
-    for i, number in numbers[..found] {
-      if numbers.get(i + 8) is some(later) {
-        table.quads.prefetch(later * table.width)
-        table.groups.prefetch(later)
-      }
-
-      merged.add(table.label(number), hashes[t][number], table.groups[number])
-    }
+fn Table.page(self, release_count: Size) -> Page {
+  var numbers = List<u32>(), words = List<u64>()
+  words.reserve(4 * @quads.size)
+  for number, group in @groups {
+    if group.bytes == 0 { continue }
+    numbers.push(u32(number))
+    for quad in @label(number) { words.extend(quad) }
   }
 
-  merged
+  Page(release_count, numbers.map(number => @groups[number]), i => words.chunk(i, 4 * @width))
 }
 
-fn Table.hashes(self) -> List<u32> {
-  var hashes = List.filled(@groups.size, u32(0))
-  for slot in @slots {
-    if slot.number != 0 { hashes[slot.number - 1] = slot.hash }
+simd fn Table.absorb(edit self, other: Table) {
+  for number, group in other.groups {
+    @add(other.label(number), hash_of(other.label(number)), group)
   }
-
-  hashes
 }
 
-// Merges equal labels across the tables, and leaves out the groups that have no bytes.
-pub fn merge(tables: [Table], release_count: Size) -> List<Page> {
-  hashes = parallel.map(tables, table => table.hashes())
-  count = tables.sum(table => table.groups.size).ceil_div(2 * groups.page_size).clamp(1, 32)
-  var pages = List<Page>()
-  for more in take parallel.filled_by(
-    count,
-    range => merge_range(tables, hashes, range, count).pages(release_count),
-  ) {
-    pages.append(more)
+const range_bits = 4
+const range_count = 1 << range_bits
+
+// Has a table for each range of hashes, so that several of these can be merged on many cores.
+pub type Tables { by_range: List<Table> }
+
+pub fn Tables.new(width: Size) -> Tables {
+  Tables { by_range: List.filled(range_count, Table(width)) }
+}
+
+pub inline fn Tables.of(self, hash: u32) -> edit Table { @by_range[hash >> (32 - range_bits)] }
+
+pub simd fn Tables.absorb(edit self, other: Table) {
+  for number, group in other.groups {
+    hash = hash_of(other.label(number))
+    @of(hash).add(other.label(number), hash, group)
+  }
+}
+
+// Merges equal labels, and leaves out the groups that have no bytes.
+pub fn merge(take parts: List<Tables>, release_count: Size) -> List<Page> {
+  var by_range = List.filled(range_count, List<Table>())
+  for part in take parts {
+    for range, table in take part.by_range { by_range[range].push(table) }
   }
 
-  pages
+  parallel
+    .map_parts(edit by_range, List.filled_by(range_count + 1, i => i), (_, edit one) => {
+      var merged = one[0].pop() else panic("there's a part")
+      while one[0].pop() is some(table) { merged.absorb(table) }
+      merged.page(release_count)
+    })
+    .into_filtered(page => not page.groups.is_empty())
 }

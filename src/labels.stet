@@ -6,7 +6,7 @@
 import parallel
 import ./descent { Descent }
 import ./groups { Group, Page }
-import ./label_table { Quad, Table, hash_of, no_quad }
+import ./label_table { Quad, Tables, hash_of, no_quad }
 import ./node_labels { NodeLabels, pinned, unreached }
 import ./ranks
 import ./store { Store }
@@ -23,7 +23,8 @@ data Reference { label: u32, leaf: u16 }
 
 // Labels the leaves of some tiles. Between tiles, all of `states` and `labels` is zero.
 type Labeler {
-  table: Table,
+  width: Size,
+  tables: Tables,
   garbage: Int = 0,
   states: List<u8>,
   labels: List<Quad>,
@@ -34,7 +35,8 @@ type Labeler {
 
 fn Labeler.new(width: Size, tile_size: Size) -> Labeler {
   Labeler {
-    table: Table(width),
+    width,
+    tables: Tables(width),
     states: List.filled(tile_size, 0),
     labels: List.filled(tile_size * width, no_quad),
     leaves: List.filled(tile_size, 0),
@@ -48,7 +50,7 @@ inline fn Labeler.add_row(edit self, nodes: NodeLabels, label: u32, leaves: [u16
   if label == pinned {
     for leaf in leaves { states[leaf] |= is_settled }
   } else if label != unreached {
-    width = @table.width
+    width = @width
     for q, quad in nodes.table.label(label) {
       for k, word in quad {
         if word == 0 { continue }
@@ -91,7 +93,7 @@ simd fn Labeler.inherit(edit self, store: Store, nodes: NodeLabels, tile: Size) 
     kept += Int((states[reference.leaf] & is_settled) == 0)
   }
 
-  width = @table.width
+  width = @width
   edit labels = @labels[..]
   for reference in references[..kept] {
     label_table.add_all(
@@ -112,14 +114,18 @@ simd fn Labeler.collect(edit self, store: Store, first: Size, end: Size) {
     garbage += Int(state == 0) * store.sizes.of(first + leaf)
   }
 
-  width = @table.width
+  width = @width
   for i, leaf in leaves[..count] { @hashes[i] = hash_of(@labels.chunk(leaf, width)) }
   for i, leaf in leaves[..count] {
-    if i + 8 < count { @table.prefetch(@hashes[i + 8]) }
+    if i + 16 < count {
+      @tables.of(@hashes[i + 16]).prefetch_slot(@hashes[i + 16])
+      @tables.of(@hashes[i + 8]).prefetch_label(@hashes[i + 8])
+    }
+
     edit label = @labels.chunk(leaf, width)
     if @states[leaf] == has_label {
       object = first + leaf
-      @table.add(label, @hashes[i], Group {
+      @tables.of(@hashes[i]).add(label, @hashes[i], Group {
         bytes: store.sizes.of(object),
         rank: ranks.of_leaf(object),
       })
@@ -132,7 +138,7 @@ simd fn Labeler.collect(edit self, store: Store, first: Size, end: Size) {
   @states.fill(0)
 }
 
-fn label_leaves(store: Store, nodes: NodeLabels, from_tile: Size, to_tile: Size) -> (Int, Table) {
+fn label_leaves(store: Store, nodes: NodeLabels, from_tile: Size, to_tile: Size) -> (Int, Tables) {
   tile_size = store.tiling.size()
   var labeler = Labeler(nodes.table.width, min(tile_size, store.tiling.object_count))
   for tile in from_tile..to_tile {
@@ -146,7 +152,7 @@ fn label_leaves(store: Store, nodes: NodeLabels, from_tile: Size, to_tile: Size)
     labeler.collect(store, first, end)
   }
 
-  (labeler.garbage, take labeler.table)
+  (labeler.garbage, take labeler.tables)
 }
 
 // The work is cut into a part for each core, which doesn't affect the groups or their ranks.
@@ -172,7 +178,8 @@ pub fn find_sharing(store: Store, order: Descent, cores: Size) -> Sharing {
     label_leaves(store, nodes, tile_count * k / part_count, tile_count * (k + 1) / part_count)
   })
 
-  var tables: List<Table> = [take nodes.table]
+  var tables: List<Tables> = [Tables(nodes.table.width)]
+  tables[0].absorb(nodes.table)
   for (bytes, table) in take parts {
     garbage += bytes
     tables.push(table)

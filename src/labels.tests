@@ -71,7 +71,7 @@ test "finds the plain groups with more releases than a batch" {
   expect_plain_groups(model.random_world(each(1, 2), root_count: 2100), tile_bits: 8, cores: 3)
 }
 
-test "merges more groups than a page holds" {
+test "merges thousands of groups that two cores have both found" {
   var world = model.World {
     objects: [],
     roots: List.filled(150, model.Root { cost: 1, references: [] }),

@@ -67,6 +67,8 @@ fn best_groups(pages: [Page], among: [Mask], costs: Costs, limit: Size) -> List<
   })
 }
 
+const page_size = 1 << 14
+
 // Returns the bytes that `dropped` frees, and the other groups without its releases. Labels that
 // differ only in dropped releases are merged.
 fn merge_rest(
@@ -93,7 +95,7 @@ fn merge_rest(
   rest = merged.into_list()
   (
     freed,
-    parallel.map(rest.chunks(groups.page_size).list(), part => {
+    parallel.map(rest.chunks(page_size).list(), part => {
       Page(release_count, part.map(entry => entry.1), i => part[i].0)
     }),
   )

@@ -13,7 +13,7 @@ pub fn group(releases: [Size], bytes: Int) -> Group {
 // The groups are ranked in order and stored backward, so that only their ranks can break a tie.
 pub fn pages_of(given: [Group], release_count: Size) -> List<Page> {
   ranks = List.filled_by(given.size, rank => rank).reversed()
-  ranks.chunks(groups.page_size).list().map(part => {
+  ranks.chunks(150).list().map(part => {
     found = part.map(rank => groups.Group { bytes: given[rank].bytes, rank: u64(rank) })
     Page(release_count, found, i => given[part[i]].releases.key())
   })

@@ -32,8 +32,15 @@ fn Stakes.of(pages: [Page], freed: [Mask], release_count: Size) -> Stakes {
   )
 }
 
-// A plan that's being trimmed. `surplus` is the freed bytes beyond those that are needed.
-type Trim { dropped: BitSet, freed: List<Mask>, stakes: Stakes, surplus: Int }
+// A plan that's being trimmed. `surplus` is the freed bytes beyond those that are needed, and
+// `kept` is scratch space.
+type Trim {
+  dropped: BitSet,
+  freed: List<Mask>,
+  stakes: Stakes,
+  surplus: Int,
+  kept: List<(u32, u32)> = [],
+}
 
 // Of the releases that can be spared, returns the one that frees the least for what it costs.
 fn Trim.worst_value(self, costs: Costs) -> Size? {
@@ -50,22 +57,33 @@ fn Trim.worst_value(self, costs: Costs) -> Size? {
 
 simd fn Trim.spare(edit self, pages: [Page], release: Size) {
   @dropped.remove(release)
+
+  // The groups are listed first, so that they can all be loaded at once.
+  @kept.clear()
   for p, page in pages {
-    held = page.held_by[release]
-    edit freed = @freed[p]
-    var busy_words: u64 = 0
-    for k in 0..64 {
-      busy_words |= if (freed[k] & held[k]) != 0 { u64(1) << k } else { 0 }
+    if pages.get(p + 1) is some(next) {
+      for k in 0..next.groups_with(release).size by 8 { next.groups_with(release).prefetch(k) }
     }
 
-    bits.each_in_word(busy_words, 0, k => {
-      bits.each_in_word(freed[k] & held[k], 64 * k, i => {
-        @stakes.add(page.runs_of(i), -page.groups[i].bytes)
-        @surplus -= page.groups[i].bytes
+    for k, held in page.groups_with(release) {
+      edit freed = @freed[p][k]
+      bits.each_in_word(freed & held, 64 * k, group => {
+        page.prefetch(group)
+        @kept.push((u32(p), u32(group)))
       })
 
-      freed[k] &= ~held[k]
-    })
+      freed &= ~held
+    }
+  }
+
+  for i, (p, group) in @kept {
+    if @kept.get(i + 8) is some((later_page, later)) {
+      pages[later_page].runs_of(later).prefetch(0)
+    }
+
+    bytes = pages[p].groups[group].bytes
+    @stakes.add(pages[p].runs_of(group), -bytes)
+    @surplus -= bytes
   }
 }
 
@@ -78,7 +96,8 @@ pub fn trim(
   take dropped: BitSet,
   needed: Int,
 ) -> BitSet {
-  freed = parallel.filled_by(pages.size, p => pages[p].freed_by(dropped, among[p]))
+  kept = dropped.complement(costs.by_release.size).list()
+  freed = parallel.filled_by(pages.size, p => pages[p].freed_without(kept, among[p]))
   surplus = groups.bytes_of(pages, freed) - needed
   if surplus < 0 { panic("a plan that's trimmed meets the target") }
 
