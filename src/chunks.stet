@@ -22,7 +22,7 @@ pub data Unusual {}
 
 // A core takes the lines that begin in `job` bytes, and reads them `window` bytes at a time. A line
 // of less than `margin` bytes is never cut in two.
-pub data Strides { job: Size = 4 << 20, window: Size = 256 << 10, margin: Size = 4 << 10 }
+pub data Strides { job: Size = 4 << 20, window: Size = 128 << 10, margin: Size = 4 << 10 }
   where job > 3, 0 < margin <= window / 2
 
 // `text[..size]` is whole words, from `offset` in the listing. An extra LF follows, and then enough

@@ -6,8 +6,8 @@ import ./bits { Subset }
 import ./store { Links, Store }
 
 // It leaves out the nodes that link to no other, which is most of them, as those can all come last.
-// `components` are the cycles among the rest, whose members are positions in `forks`.
-pub type Descent { forks: List<u32>, components: graph.Components }
+// The rest are `forks`, and the graph and its cycles are of positions in that list.
+pub type Descent { forks: List<u32>, among_forks: Graph, components: graph.Components }
 
 pub fn Descent.new(links: Links) -> Descent {
   var nodes = List<u32>()
@@ -22,7 +22,11 @@ pub fn Descent.new(links: Links) -> Descent {
     }
   })
 
-  Descent { forks: forks.into_members(), components: among_forks.strongly_connected_components() }
+  Descent {
+    forks: forks.into_members(),
+    components: among_forks.strongly_connected_components(),
+    among_forks,
+  }
 }
 
 // Gives each node a word, with bit n set if `releases[n]` reaches the node.
@@ -58,15 +62,21 @@ pub fn Descent.spread(self, store: Store, releases: [Size]) -> List<List<u64>> {
 }
 
 // Lowers each node's value to the least among the nodes that it reaches.
-pub simd fn Descent.gather_least(self, links: Links, edit values: [u32]) {
+pub fn Descent.gather_least(self, links: Links, edit values: [u32]) {
+  var leasts = parallel.map(@forks, fork => {
+    var least = values[fork]
+    for next in links.successors(fork) { least = min(least, values[next]) }
+    least
+  })
+
   for component in 0..@components.count {
     members = @components.members(component)
     var least = u32.max_value()
     for member in members {
-      least = min(least, values[@forks[member]])
-      for next in links.successors(@forks[member]) { least = min(least, values[next]) }
+      least = min(least, leasts[member])
+      for next in @among_forks.successors(member) { least = min(least, leasts[next]) }
     }
 
-    for member in members { values[@forks[member]] = least }
+    for member in members { (leasts[member], values[@forks[member]]) = (least, least) }
   }
 }

@@ -138,11 +138,27 @@ pub spec fn bytes_not_kept(store: Store, is_kept: [Bool]) -> Int {
     .sum(object => if stays(store, is_kept, object) { 0 } else { store.sizes.exact(object) })
 }
 
-pub simd fn sweep(store: Store, is_marked: [Bool]) -> Freed {
+// With no overflow to test for, this is vectorized.
+simd fn sweep_small(sizes: [u32], is_marked: [Bool]) -> Freed {
+  require sizes.size == is_marked.size <= 1 << 30
+
+  var bytes = 0, objects = 0
+  for object, size in sizes {
+    bytes += if is_marked[object] { 0 } else { Int(size) }
+    objects += Int(not is_marked[object])
+  }
+
+  Freed { bytes, objects }
+}
+
+pub fn sweep(store: Store, is_marked: [Bool]) -> Freed {
+  if store.sizes.high.is_empty() { return sweep_small(store.sizes.low, is_marked) }
   var freed = Freed {}
   for object, is_kept in is_marked {
-    freed.bytes += Int(not is_kept) * store.sizes.of(object)
-    freed.objects += Int(not is_kept)
+    if not is_kept {
+      freed.bytes += store.sizes.of(object)
+      freed.objects += 1
+    }
   }
 
   freed

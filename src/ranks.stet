@@ -7,6 +7,7 @@
 // An object is finished in the turn of the first object that it reaches, which may be itself. A
 // leaf ends its own turn, and only the references within a turn can affect the order of the rest.
 import graph { Graph }
+import parallel
 import ./descent { Descent }
 import ./store { Store }
 
@@ -21,20 +22,18 @@ pub fn of_nodes(store: Store, descent: Descent) -> List<u64> {
   var turns = copy own_turns
   descent.gather_least(store.links, edit turns)
 
-  // Node 0 leads to all those beginnings, and the holders are numbered from 1.
-  var upward = List<(Int, Int)>()
-  upward.reserve(store.holders.size)
-  for node in 0..store.holders.size {
-    turn = turns[node]
-    if turn == own_turns[node] { upward.push((0, node + 1)) }
-    for next in store.links.successors(node) {
-      if turns[next] == turn { upward.push((next + 1, node + 1)) }
+  // The holders are numbered from 1 here, and the search begins at 0, which is below those holders.
+  within_turns = Graph.parallel_filled_by(store.holders.size + 1, (edit below, number) => {
+    if number == 0 { return }
+    turn = turns[number - 1]
+    if turn == own_turns[number - 1] { below.push(0) }
+    for next in store.links.successors(number - 1) {
+      if turns[next] == turn { below.push(next + 1) }
     }
-  }
+  })
 
-  search = Graph.from_edges(store.holders.size + 1, upward) else panic("links lead to holders")
-  places = search.strongly_connected_components().labels
-  List.filled_by(turns.size, node => {
+  places = within_turns.reversed().strongly_connected_components().labels
+  parallel.filled_by(turns.size, node => {
     if node < store.holders.size {
       rank(turns[node], places[node + 1])
     } else {

@@ -13,6 +13,21 @@ inline fn Tally.add(edit self, marks: u64, size: Int) {
   for i in 0..8 { @by_byte[i][(marks >> (8 * i)) & 255] += size }
 }
 
+// Holders in a row often have the same marks, and are then added together.
+fn Tally.add_holders(edit self, store: Store, is_kept: [Bool], holders: [u32], marks: [u64]) {
+  var last_marks: u64 = 0, bytes = 0
+  for i, object in holders {
+    if marks[i] == 0 or is_kept[object] { continue }
+    if marks[i] != last_marks {
+      @add(replace(edit last_marks, marks[i]), replace(edit bytes, 0))
+    }
+
+    bytes += store.sizes.of(object)
+  }
+
+  @add(last_marks, bytes)
+}
+
 fn Tally.bytes_with(self, bit: Size) -> Int {
   var bytes = 0
   for byte, total in @by_byte[bit / 8] { bytes += ((byte >> (bit % 8)) & 1) * total }
@@ -99,12 +114,9 @@ fn tally_part(
   count: Size,
 ) -> List<Tally> {
   var tallies = List.filled(node_marks.size, Tally {})
-  for node in store.holders.size * n / count..store.holders.size * (n + 1) / count {
-    object = store.holders[node]
-    if is_kept[object] { continue }
-    for k, column in node_marks {
-      if column[node] != 0 { tallies[k].add(column[node], store.sizes.of(object)) }
-    }
+  (from, to) = (store.holders.size * n / count, store.holders.size * (n + 1) / count)
+  for k, column in node_marks {
+    tallies[k].add_holders(store, is_kept, store.holders[from..to], column[from..to])
   }
 
   size = min(store.tiling.size(), is_kept.size)
