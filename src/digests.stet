@@ -214,60 +214,42 @@ simd fn Index.search(self, digest: read Digest) -> u32? {
   if after == 0 { none } else { @blocks[after - 1].find(digest) }
 }
 
-// A lookup reads a bucket and then a digest, and both miss the cache. So names go through the steps
-// in batches, and other batches are worked on while the loads for one are under way.
-const batch_size = 16
-
-// `guesses` are first spots, and then positions in the blocks. A bad one only leads to a search.
-data Batch {
-  wanted: [Digest; batch_size] = [[0; 32]; batch_size],
-  blocks: [u32; batch_size] = [0; batch_size],
-  guesses: [u32; batch_size] = [0; batch_size],
-}
-
-inline fn load_buckets(blocks: [Block], routes: [u16], edit batch: Batch) {
-  require routes.size == route_count
-
-  for i in 0..batch_size {
-    prefix = prefix_of(batch.wanted[i])
-    route = routes[prefix >> route_shift]
-    block = blocks[route]
-    spot = block.spot(prefix)
-    block.buckets.prefetch(spot / 256)
-    (batch.blocks[i], batch.guesses[i]) = (u32(route), spot)
-  }
-}
-
-inline fn load_digests(blocks: [Block], edit batch: Batch) {
-  for i in 0..batch_size {
-    block = blocks[batch.blocks[i]]
-    bucket = block.buckets.get(batch.guesses[i] / 256) else continue
-    tag = u8.wrap(batch.guesses[i])
-    slot = u32.wrap(masks.bitmask_x16(k => bucket[k] == tag).trailing_zeros())
-    batch.guesses[i] = bucket.load_le32(tag_count) +% slot
-    block.digests.prefetch(batch.guesses[i])
-  }
-}
-
-// Returns a bit for each of the guesses that was wrong.
-inline fn confirm(blocks: [Block], batch: Batch, edit found: [u32]) -> u64 {
-  require found.size <= batch_size
-
-  var wrong: u64 = 0
-  for i, edit position in found {
-    block = blocks[batch.blocks[i]]
-    position = block.first_position +% batch.guesses[i]
-    if not (block.digests.get(batch.guesses[i]) is some(guess)
-        and is_same(guess, batch.wanted[i])) {
-      wrong |= u64(1) << i
-    }
-  }
-
-  wrong
-}
-
 pub inline fn is_same(a: read Digest, b: read Digest) -> Bool {
   masks.bitmask_x32(k => a[k] == b[k]) == u32.max_value()
+}
+
+// A lookup reads a bucket and then a digest, and both miss the cache. So each step of it is taken
+// `lag` names after the step that began loading what it needs.
+const lag = 16
+const ring_size = 4 * lag
+
+// The lookups that are under way. A guess is first a spot, and then a position in its block.
+data Ring {
+  wanted: [Digest; ring_size] = [[0; 32]; ring_size],
+  blocks: [u32; ring_size] = [0; ring_size],
+  guesses: [u32; ring_size] = [0; ring_size],
+}
+
+inline fn Ring.load_bucket(edit self, slot: Size, blocks: [Block], routes: [u16]) {
+  prefix = prefix_of(@wanted[slot])
+  route = routes[prefix >> route_shift]
+  spot = blocks[route].spot(prefix)
+  blocks[route].buckets.prefetch(spot / 256)
+  (@blocks[slot], @guesses[slot]) = (u32(route), spot)
+}
+
+inline fn Ring.load_digest(edit self, slot: Size, blocks: [Block]) {
+  block = blocks[@blocks[slot]]
+  bucket = block.buckets.get(@guesses[slot] / 256) else return
+  tag = u8.wrap(@guesses[slot])
+  guess = bucket.load_le32(tag_count)
+    +% u32.wrap(masks.bitmask_x16(k => bucket[k] == tag).trailing_zeros())
+  @guesses[slot] = guess
+  if block.digests.get(guess) is some(digest) { digest.prefetch(0) }
+}
+
+inline fn Block.has_at(self, at: Int, digest: read Digest) -> Bool {
+  @digests.get(at) is some(found) and is_same(found, digest)
 }
 
 // Looks up the names that begin at `starts`, and returns false if one isn't an object's name. The
@@ -275,36 +257,26 @@ pub inline fn is_same(a: read Digest, b: read Digest) -> Bool {
 pub simd fn Index.find_all(self, text: [u8], starts: [u32], edit found: [u32]) -> Bool {
   require found.size == starts.size
 
-  var batches = [Batch {}; 4], faults = [u8(0); max_width]
+  var ring = Ring {}, faults = [u8(0); max_width]
   (stencil, blocks, routes) = (@stencil, @blocks[..], @routes[..route_count])
-  batch_count = starts.size.ceil_div(batch_size)
-  for step in 0..batch_count + 3 {
-    if step < batch_count {
-      edit batch = batches[step % 4]
-      for i, start in starts[step * batch_size..].first_items(batch_size) {
-        batch.wanted[i] = decode(text[start..Int(start) + max_width], stencil, edit faults)
-      }
+  for step in 0..starts.size + 3 * lag {
+    if starts.get(step) is some(start) {
+      ring.wanted[step % ring_size] =
+        decode(text[start..Int(start) + max_width], stencil, edit faults)
     }
 
-    if step >= 1 { load_buckets(blocks, routes, edit batches[(step - 1) % 4]) }
-    if step >= 2 { load_digests(blocks, edit batches[(step - 2) % 4]) }
-    if step >= 3 {
-      batch = batches[(step - 3) % 4]
-      edit positions = found.chunk_up_to(step - 3, batch_size)
-      var wrong = confirm(blocks, batch, edit positions)
-      while wrong != 0 {
-        i = wrong.trailing_zeros()
+    ring.load_bucket((step + 3 * lag) % ring_size, blocks, routes)
+    ring.load_digest((step + 2 * lag) % ring_size, blocks)
+    if step < 3 * lag { continue }
 
-        // Most wrong guesses are the digest just before, which has the same tag.
-        next = blocks[batch.blocks[i]].digests.get(Int(batch.guesses[i]) + 1)
-        if next is some(digest) and is_same(digest, batch.wanted[i]) {
-          positions[i] += 1
-        } else {
-          positions[i] = @search(batch.wanted[i]) else return false
-        }
-
-        wrong &= wrong - 1
-      }
+    slot = (step + lag) % ring_size
+    (block, guess) = (blocks[ring.blocks[slot]], ring.guesses[slot])
+    found[step - 3 * lag] = if block.has_at(guess, ring.wanted[slot]) {
+      block.first_position +% guess
+    } else if block.has_at(Int(guess) + 1, ring.wanted[slot]) {
+      block.first_position + guess + 1  // The digest before it has the same tag.
+    } else {
+      @search(ring.wanted[slot]) else return false
     }
   }
 
