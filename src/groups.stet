@@ -29,24 +29,27 @@ pub type Page {
 
 inline fn Page.width(self) -> Size { @groups.size.ceil_div(64) }
 
-// `label_of` gives each group's releases, as a row of bits.
+pub inline fn add_runs(edit runs: List<Run>, label: [u64]) {
+  bits.each_run(label, (from, to) => runs.push(Run { from: u32(from), to: u32(to) }))
+}
+
+// `add_runs_of` appends a group's releases, as runs that are in order and don't touch.
 pub fn Page.new(
   release_count: Size,
   take groups: List<Group>,
-  label_of: fn(Size) -> [u64],
+  add_runs_of: fn(Size, edit List<Run>),
 ) -> Page {
   var page = Page { groups }
   width = page.width()
   var members = List.filled((release_count + 1) * width, u64(0))
   page.first_runs.reserve_exact(page.groups.size)
   for i in 0..page.groups.size {
-    bits.each_run(label_of(i), (from, to) => {
-      page.runs.push(Run { from: u32(from), to: u32(to) })
-      bits.add(edit members[from * width..], i)
-      bits.add(edit members[to * width..], i)
-    })
-
+    add_runs_of(i, edit page.runs)
     page.first_runs.push(page.runs.size)
+    for run in page.runs_of(i) {
+      bits.add(edit members[run.from * width..], i)
+      bits.add(edit members[run.to * width..], i)
+    }
   }
 
   // So far, a release has a group's bit only where one of its runs begins or ends.

@@ -4,7 +4,7 @@ import bitset { BitSet }
 import masks
 import ./bits
 import ./groups { Costs, Mask, Page, bytes_per_cost }
-import ./offers { Offer, order_of }
+import ./offers { order_of }
 
 // These bound the work of a step. They affect how cheap a plan is, and never whether it's right.
 pub data Effort { offers: Size = 20_000, comparisons: Size = 200_000 } where offers > 0
@@ -21,39 +21,43 @@ inline fn digest_of(label: [u64]) -> u32 {
   digest
 }
 
-// The offers that begin with one release, in any order.
-type Shelf { offers: List<u32> = [], digests: List<u32> = [] }
+// The offers that begin with one release. Those from `first_new` on were changed by the last step.
+type Shelf { offers: List<u32> = [], digests: List<u32> = [], first_new: Size = 0 }
 
-// `shelf` and `slot` say where the offer is.
-data Terms { bytes: Int, cost: Int, shelf: u32 = 0, slot: u32 = 0 }
+// An offer is a group that isn't freed yet. `cost` is that of the releases that still hold it, and
+// `shelf` and `slot` say where it is.
+data Terms { bytes: Int, cost: Int, digest: u32 = 0, shelf: u32 = 0, slot: u32 = 0 }
 
-data Place { order: Int, offer: u32, digest: u32 }
+// An offer's entry in the ranking. `included` is the bytes of the offers that it included at the
+// step `weighed_at`, which is 0 if it hasn't been weighed since it changed.
+data Place { order: Int, included: Int = 0, offer: u32, weighed_at: u32 = 0 }
 
-// Offers are known by their positions in `terms`, and each has `width` words of `labels`.
+// Offers are known by their positions in `opening`, and each has `width` words of `labels`.
 type Market {
+  opening: Page,  // The offers as they were at first.
   width: Size,
   labels: List<u64>,
   terms: List<Terms>,
-  ranking: List<Place> = [],  // The offers that are still open, best first.
+  ranking: List<Place>,  // The offers that are still open, best first.
   shelves: List<Shelf>,
+  step: u32 = 2,
 }
 
 inline fn Market.label(self, offer: Size) -> edit [u64] { @labels.chunk(offer, @width) }
 
-// Puts an offer on the shelf of its first release, and returns its entry for the ranking.
-inline fn Market.shelve(edit self, offer: u32) -> Place {
+// Puts an offer on the shelf of its first release. One that has none left gets a digest of 0.
+inline fn Market.shelve(edit self, offer: Size) {
   label = @labels.chunk(offer, @width)
-  word = label.find_where(word => word != 0) else panic("an offer has a release")
-  first = 64 * word + label[word].trailing_zeros()
-  digest = digest_of(label)
   edit terms = @terms[offer]
+  terms.digest = digest_of(label)
+  word = label.find_where(word => word != 0) else return
+  first = 64 * word + label[word].trailing_zeros()
   (terms.shelf, terms.slot) = (u32(first), u32(@shelves[first].offers.size))
-  @shelves[first].offers.push(offer)
-  @shelves[first].digests.push(digest)
-  Place { order: order_of(terms.bytes, terms.cost), offer, digest }
+  @shelves[first].offers.push(u32(offer))
+  @shelves[first].digests.push(terms.digest)
 }
 
-inline fn Market.unshelve(edit self, offer: u32) {
+inline fn Market.unshelve(edit self, offer: Size) {
   slot = @terms[offer].slot
   edit shelf = @shelves[@terms[offer].shelf]
   @terms[shelf.offers[shelf.offers.size - 1]].slot = slot
@@ -61,35 +65,47 @@ inline fn Market.unshelve(edit self, offer: u32) {
   shelf.digests.swap_remove(slot)
 }
 
-fn Market.new(best_first: [Offer], release_count: Size) -> Market {
-  width = release_count.ceil_div(64)
+fn Market.new(take best_first: Page, costs: Costs) -> Market {
+  width = costs.by_release.size.ceil_div(64)
+  terms = List.filled_by(best_first.groups.size, i => Terms {
+    bytes: best_first.groups[i].bytes,
+    cost: costs.of_runs(best_first.runs_of(i)),
+  })
+
   var market = Market {
+    opening: best_first,
     width,
-    labels: List.filled(best_first.size * width, 0),
-    terms: best_first.map(offer => Terms { bytes: offer.bytes, cost: offer.cost }),
-    shelves: List.filled(release_count, Shelf {}),
+    labels: List.filled(terms.size * width, 0),
+    ranking: List.filled_by(terms.size, i => Place {
+      order: order_of(terms[i].bytes, terms[i].cost),
+      offer: u32(i),
+    }),
+    terms,
+    shelves: List.filled(costs.by_release.size, Shelf {}),
   }
 
-  for i, offer in best_first {
-    for run in offer.releases { bits.add_range(edit market.label(i), run.from, run.to) }
-    place = market.shelve(u32(i))
-    market.ranking.push(place)
+  for i in 0..market.terms.size {
+    for run in market.opening.runs_of(i) {
+      bits.add_range(edit market.labels.chunk(i, width), run.from, run.to)
+    }
+
+    market.shelve(i)
   }
 
   market
 }
 
-// Returns the bytes of the shelf's offers that have no release outside `label`.
-inline fn Market.included_bytes(self, shelf: Shelf, label: [u64], digest: u32) -> Int {
+// Returns the bytes of the offers from slot `from` on that have no release outside `label`.
+inline fn Market.included_bytes(self, shelf: Shelf, from: Size, label: [u64], digest: u32) -> Int {
   var bytes = 0
   each_match(
-    shelf.digests,
+    shelf.digests[from..],
     other => (other & ~digest) == 0,
-    slot => {
-      other = @label(shelf.offers[slot])
+    at => {
+      offer = shelf.offers[from + at]
       var outside: u64 = 0
-      for k, word in label { outside |= other[k] & ~word }
-      bytes += Int(outside == 0) * @terms[shelf.offers[slot]].bytes
+      for k, word in @label(offer) { outside |= word & ~label[k] }
+      bytes += Int(outside == 0) * @terms[offer].bytes
     },
   )
 
@@ -117,18 +133,34 @@ inline fn each_match(digests: [u32], test: fn(u32) -> Bool, visit: fn(Size)) {
 
 // Returns the offer that frees the most for its cost. That counts the other offers that it
 // includes, and no bytes beyond those that are missing.
-simd fn Market.best_offer(self, missing: Int, effort: Effort) -> Size {
+simd fn Market.best_offer(edit self, missing: Int, effort: Effort) -> Size {
   var best = @ranking[0].offer, best_value = 0.0, comparisons = 0
-  for place in @ranking {
-    // An offer can include only those that begin with one of its releases.
-    label = @label(place.offer)
-    var bytes = 0
+  for at in 0..@ranking.size {
+    // An offer that the last step didn't change includes all that it did, and perhaps some that
+    // changed.
+    place = @ranking[at]
+    is_known = place.weighed_at == @step - 1
+    var included = if is_known { place.included } else { 0 }
+    if @ranking.get(at + 4) is some(later) {
+      @terms.prefetch(later.offer)
+      @label(later.offer).prefetch(0)
+    }
+
+    // It can include only those that begin with one of its releases.
+    (label, terms) = (@label(place.offer), @terms[place.offer])
     bits.each_number(label, release => {
-      comparisons += @shelves[release].offers.size
-      bytes += @included_bytes(@shelves[release], label, place.digest)
+      shelf = @shelves[release]
+      comparisons += shelf.offers.size
+      included += @included_bytes(
+        shelf,
+        if is_known { shelf.first_new } else { 0 },
+        label,
+        terms.digest,
+      )
     })
 
-    value = bytes_per_cost(min(bytes, missing), @terms[place.offer].cost)
+    @ranking[at] = Place { ..place, included, weighed_at: @step }
+    value = bytes_per_cost(min(included, missing), terms.cost)
     if value > best_value { (best, best_value) = (place.offer, value) }
     if comparisons >= effort.comparisons { break }
   }
@@ -138,48 +170,64 @@ simd fn Market.best_offer(self, missing: Int, effort: Effort) -> Size {
 
 // Takes these releases out of every offer, and returns the bytes of the offers that this completes.
 simd fn Market.accept(edit self, costs: Costs, releases: [u64]) -> Int {
-  digest = digest_of(releases)
-  var freed = 0, improved = List<Place>(), kept: Size = 0
-  for at in 0..@ranking.size {
-    var place = @ranking[at]
-    if (place.digest & digest) != 0 and has_any(@label(place.offer), releases) {
-      @unshelve(place.offer)
-      var left: u64 = 0
-      for k, edit word in @labels.chunk(place.offer, @width) {
-        bits.each_in_word(word & releases[k], 64 * k, release => {
-          @terms[place.offer].cost -= costs.by_release[release]
-        })
+  var is_changed = List.filled(@terms.size.ceil_div(64), u64(0)), changed = List<u32>()
+  bits.each_number(releases, release => {
+    for k, word in @opening.groups_with(release) { is_changed[k] |= word }
+  })
 
-        word &= ~releases[k]
-        left |= word
-      }
+  bits.each_number(is_changed, offer => {
+    changed.push(u32(offer))
+    @terms.prefetch(offer)
+    @label(offer).prefetch(0)
+  })
 
-      if left == 0 {
-        freed += @terms[place.offer].bytes
-        continue
-      }
+  for offer in changed {
+    @unshelve(offer)
+    for k, edit word in @labels.chunk(offer, @width) {
+      bits.each_in_word(word & releases[k], 64 * k, release => {
+        @terms[offer].cost -= costs.by_release[release]
+      })
 
-      place = @shelve(place.offer)
-      if place.order != @ranking[at].order {
-        improved.push(place)
-        continue
-      }
+      word &= ~releases[k]
     }
-
-    @ranking[kept] = place
-    kept += 1
   }
 
-  @ranking.truncate(kept)
-  improved.sort_by_int(place => place.order)
-  merge_into(edit @ranking, improved)
+  var freed = 0
+  for edit shelf in @shelves { shelf.first_new = shelf.offers.size }
+  for offer in changed {
+    @shelve(offer)
+    if @terms[offer].digest == 0 { freed += @terms[offer].bytes }
+  }
+
+  rerank(edit @ranking, @terms, is_changed)
+  @step += 1
   freed
 }
 
-inline fn has_any(label: [u64], releases: [u64]) -> Bool {
-  var shared: u64 = 0
-  for k, word in releases { shared |= label[k] & word }
-  shared != 0
+// Does what a stable sort would, and leaves out the offers that are complete.
+fn rerank(edit ranking: List<Place>, all_terms: [Terms], is_changed: [u64]) {
+  var improved = List<Place>(), kept: Size = 0
+  edit places = ranking[..]
+  for at in 0..places.size {
+    places[kept] = places[at]
+    offer = places[at].offer
+    if bits.has(is_changed, offer) {
+      if all_terms[offer].digest == 0 { continue }
+      place = Place { order: order_of(all_terms[offer].bytes, all_terms[offer].cost), offer }
+      if place.order != places[at].order {
+        improved.push(place)
+        continue
+      }
+
+      places[kept] = place
+    }
+
+    kept += 1
+  }
+
+  ranking.truncate(kept)
+  improved.sort_by_int(place => place.order)
+  merge_into(edit ranking, improved)
 }
 
 // An improved offer goes after its equals, since they were ahead of it before.
@@ -209,13 +257,14 @@ pub fn grow(
   loop {
     // Only the best offers are weighed. If those run out, this starts again from all the groups.
     var (freed, best_first) = offers.find(pages, among, costs, dropped, effort.offers)
-    if freed < needed and best_first.is_empty() {
+    if freed < needed and best_first.groups.is_empty() {
       panic("the groups hold the bytes that are needed")
     }
 
-    var market = Market(best_first, costs.by_release.size)
+    var market = Market(best_first, costs)
     while freed < needed and not market.ranking.is_empty() {
-      chosen = copy market.label(market.best_offer(needed - freed, effort))
+      best = market.best_offer(needed - freed, effort)
+      chosen = copy market.label(best)
       freed += market.accept(costs, chosen)
       dropped.add_all(BitSet.of_words(chosen))
     }

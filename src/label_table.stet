@@ -97,15 +97,13 @@ pub inline fn Table.add(edit self, label: [Quad], hash: u32, more: Group) {
 }
 
 fn Table.page(self, release_count: Size) -> Page {
-  var numbers = List<u32>(), words = List<u64>()
-  words.reserve(4 * @quads.size)
-  for number, group in @groups {
-    if group.bytes == 0 { continue }
-    numbers.push(u32(number))
-    for quad in @label(number) { words.extend(quad) }
-  }
-
-  Page(release_count, numbers.map(number => @groups[number]), i => words.chunk(i, 4 * @width))
+  numbers =
+    List.filled_by(@groups.size, number => u32(number)).filter(number => @groups[number].bytes > 0)
+  var words = List.filled(4 * @width, u64(0))
+  Page(release_count, numbers.map(number => @groups[number]), (i, edit runs) => {
+    for q, quad in @label(numbers[i]) { words.chunk(q, 4).copy_from(quad) }
+    groups.add_runs(edit runs, words)
+  })
 }
 
 simd fn Table.absorb(edit self, other: Table) {

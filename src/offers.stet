@@ -2,10 +2,7 @@
 import bitset { BitSet }
 import parallel
 import ./bits
-import ./groups { Costs, Mask, Page, Run, bytes_per_cost }
-
-// A group that isn't freed yet, with the releases that still hold it and what those cost.
-pub data Offer { releases: List<Run>, bytes: Int, cost: Int }
+import ./groups { Costs, Mask, Page, bytes_per_cost }
 
 // Lower is better. Floats that aren't negative are in the same order as their bits.
 pub inline fn order_of(bytes: Int, cost: Int) -> Int { -Int(bytes_per_cost(bytes, cost).bits()) }
@@ -26,7 +23,7 @@ const band_count = 1 << 14
 inline fn Candidate.band(self) -> Size { -@order >> 49 }
 
 // Returns the best `limit` groups, best first.
-fn best_groups(pages: [Page], among: [Mask], costs: Costs, limit: Size) -> List<Offer> {
+fn best_groups(pages: [Page], among: [Mask], costs: Costs, limit: Size) -> Page {
   counts = parallel.fold(
     pages.size,
     4,
@@ -57,14 +54,12 @@ fn best_groups(pages: [Page], among: [Mask], costs: Costs, limit: Size) -> List<
     .flatten()
 
   parallel.sort_with(edit best, (a, b) => (a.order, a.rank) < (b.order, b.rank))
-  best.first_items(limit).map(one => {
-    runs = pages[one.page].runs_of(one.group)
-    Offer {
-      releases: runs,
-      bytes: pages[one.page].groups[one.group].bytes,
-      cost: costs.of_runs(runs),
-    }
-  })
+  best.truncate(limit)
+  Page(
+    costs.by_release.size,
+    best.map(one => pages[one.page].groups[one.group]),
+    (i, edit runs) => { runs.extend(pages[best[i].page].runs_of(best[i].group)) },
+  )
 }
 
 const page_size = 1 << 14
@@ -96,7 +91,11 @@ fn merge_rest(
   (
     freed,
     parallel.map(rest.chunks(page_size).list(), part => {
-      Page(release_count, part.map(entry => entry.1), i => part[i].0)
+      Page(
+        release_count,
+        part.map(entry => entry.1),
+        (i, edit runs) => groups.add_runs(edit runs, part[i].0),
+      )
     }),
   )
 }
@@ -108,7 +107,7 @@ pub fn find(
   costs: Costs,
   dropped: BitSet,
   limit: Size,
-) -> (Int, List<Offer>) {
+) -> (Int, Page) {
   if dropped.is_empty() { return (0, best_groups(pages, among, costs, limit)) }
   (freed, rest) = merge_rest(pages, among, dropped, costs.by_release.size)
   (freed, best_groups(rest, groups.every_group(rest), costs, limit))

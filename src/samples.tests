@@ -15,7 +15,11 @@ pub fn pages_of(given: [Group], release_count: Size) -> List<Page> {
   ranks = List.filled_by(given.size, rank => rank).reversed()
   ranks.chunks(150).list().map(part => {
     found = part.map(rank => groups.Group { bytes: given[rank].bytes, rank: u64(rank) })
-    Page(release_count, found, i => given[part[i]].releases.key())
+    Page(
+      release_count,
+      found,
+      (i, edit runs) => groups.add_runs(edit runs, given[part[i]].releases.key()),
+    )
   })
 }
 
