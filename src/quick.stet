@@ -63,11 +63,13 @@ fn read_outline(source: Source, job: Job, strides: Strides) -> (Outline, Block?)
     lines.add_lines(chunk, if chunk.begins_mid_line { chunk.text.find_or_end('\n') + 1 } else { 0 })
   })
 
-  // These are copied to lists of just their size, so that the next job can reuse the large ones.
-  // Holes in the heap would be given back to the system, which breaks up its huge pages.
-  names = lines.names.take()
+  // These last until both passes are over, so they keep no room to spare. They were reserved ahead
+  // since growing leaves holes in the heap, and giving those back breaks up its huge pages.
+  var names = lines.names.take()
+  names.shrink_to_fit()
   lines.sizes.low = copy lines.sizes.low[..]
-  (lines, if names.is_empty() { none } else { Block(copy names[..]) })
+  (lines.holders, lines.rows) = (copy lines.holders[..], copy lines.rows[..])
+  (lines, if names.is_empty() { none } else { Block(names) })
 }
 
 // Returns the number of each outline's first object, and then how many there are in all.

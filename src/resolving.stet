@@ -146,6 +146,7 @@ simd fn Template.add_words(edit self, chunk: Chunk, from: Size, objects: Objects
   edit starts = @starts[..]
   edit places = @places[..]
   line_end = each_word(chunk, from, objects.width, at => {
+    names.prefetch(size + 32)
     (starts[count], places[count]) = (u32(at), u32(size))
     is_repeat = is_comparing
       and digests.is_same(
