@@ -1,7 +1,7 @@
 // Works out what a mark-and-sweep collection would free. It reads only the object graph, so that it
 // can check a plan that was found some other way.
 import bitset { BitSet }
-import ./store { Store }
+import ./store { Sizes, Store }
 import ./tiles { Shard }
 
 pub data Freed { bytes: Int = 0, objects: Int = 0 }
@@ -14,6 +14,7 @@ pub spec fn has_roots(store: Store, dropped: BitSet, is_kept: [Bool]) -> Bool {
 
 pub spec fn has_links(store: Store, node: Int, is_kept: [Bool]) -> Bool {
   0 <= node < store.links.node_count()
+    and store.links.bounds[node] <= store.links.bounds[node + 1] <= store.links.targets.size
     and every next in store.links.successors(node) { next < is_kept.size and is_kept[next] }
 }
 
@@ -36,7 +37,7 @@ pub spec fn is_least(store: Store, dropped: BitSet, is_kept: [Bool]) -> Bool {
 }
 
 // Says for each node whether it's reached by a release that isn't dropped.
-pub fn mark_nodes(store: Store, dropped: BitSet) -> List<Bool> {
+fn mark_nodes(store: Store, dropped: BitSet) -> List<Bool> {
   claim is_safe(store, dropped, result)
   claim is_least(store, dropped, result)
 
@@ -88,62 +89,121 @@ pub fn mark_nodes(store: Store, dropped: BitSet) -> List<Bool> {
   is_marked
 }
 
-// Whether one of the shard's references to this leaf of the tile comes from a node that's kept.
+// Whether one of the shard's references in `from..to` leads from a node that's kept to this leaf.
+spec fn holds_within(shard: Shard, is_kept: [Bool], from: Int, to: Int, leaf: Int) -> Bool {
+  any at in from..to {
+    0 <= at < shard.leaves.size
+      and shard.leaves[at] == leaf
+      and is_kept.get(shard.node_at(at)) == true
+  }
+}
+
 spec fn holds_leaf(shard: Shard, is_kept: [Bool], tile: Int, leaf: Int) -> Bool {
   0 <= tile < shard.starts.size - 1
-    and any at in Int(shard.starts[tile])..Int(shard.starts[tile + 1]) {
-      shard.leaves.get(at) is some(found)
-        and found == leaf
-        and is_kept.get(shard.node_at(at)) == true
-    }
+    and holds_within(shard, is_kept, shard.starts[tile], shard.starts[tile + 1], leaf)
+}
+
+spec fn is_kept_leaf(store: Store, is_kept: [Bool], object: Int) -> Bool {
+  any shard in store.shards {
+    holds_leaf(shard, is_kept, object / store.tiling.size(), object % store.tiling.size())
+  }
 }
 
 // Whether the object stays if just these nodes do: it's one of them, or a leaf of one.
 pub spec fn stays(store: Store, is_kept: [Bool], object: Int) -> Bool {
-  (any node, holder in store.holders { holder == object and is_kept.get(node) == true })
-    or any shard in store.shards {
-      holds_leaf(shard, is_kept, object / store.tiling.size(), object % store.tiling.size())
+  is_kept_leaf(store, is_kept, object)
+    or any node, holder in store.holders { holder == object and is_kept.get(node) == true }
+}
+
+inline fn mark_shard(shard: Shard, is_node_marked: [Bool], tile: Size, edit is_marked: [Bool]) {
+  claim every leaf in 0..is_marked.size {
+    is_marked[leaf] == ((old is_marked)[leaf] or holds_leaf(shard, is_node_marked, tile, leaf))
+  }
+
+  (leaves, is_row_marked) = (shard.leaves_in(tile), is_node_marked[shard.first_node..])
+  spec from = Int(shard.starts[tile])
+  if not shard.has_one_row() {
+    for i, row in shard.rows_in(tile) {
+      invariant every leaf in 0..is_marked.size {
+        is_marked[leaf]
+          == ((old is_marked)[leaf] or holds_within(shard, is_node_marked, from, from + i, leaf))
+      }
+
+      is_marked[leaves[i]] |= is_row_marked[row]
     }
+  } else if is_row_marked[0] {
+    for i, found in leaves {
+      invariant every leaf in 0..is_marked.size {
+        is_marked[leaf]
+          == ((old is_marked)[leaf] or holds_within(shard, is_node_marked, from, from + i, leaf))
+      }
+
+      is_marked[found] = true
+    }
+  }
 }
 
 // Marks the objects in one tile that are marked nodes' leaves.
-fn mark_tile(store: Store, is_node_marked: [Bool], tile: Size, edit is_marked: [Bool]) {
-  tiles.each_shard(store.shards, tile, shard => {
-    (leaves, is_row_marked) = (shard.leaves_in(tile), is_node_marked[shard.first_node..])
-    if not shard.has_one_row() {
-      for i, row in shard.rows_in(tile) { is_marked[leaves[i]] |= is_row_marked[row] }
-    } else if is_row_marked[0] {
-      for leaf in leaves { is_marked[leaf] = true }
+fn mark_tile(store: Store, is_node_marked: [Bool], first: Size, edit is_marked: [Bool]) {
+  require first % store.tiling.size() == 0, is_marked.size <= store.tiling.size()
+  claim every leaf in 0..is_marked.size {
+    is_marked[leaf] == ((old is_marked)[leaf] or is_kept_leaf(store, is_node_marked, first + leaf))
+  }
+
+  tile = first / store.tiling.size()
+  for i, shard in store.shards {
+    invariant every leaf in 0..is_marked.size {
+      is_marked[leaf]
+        == ((old is_marked)[leaf]
+          or any j in 0..i { holds_leaf(store.shards[j], is_node_marked, tile, leaf) })
     }
-  })
+
+    tiles.load_ahead(store.shards, i, tile)
+    mark_shard(shard, is_node_marked, tile, edit is_marked)
+  }
 }
 
 // Says for each object whether it's a marked node, or a leaf of one.
-pub fn mark_objects(store: Store, is_node_marked: [Bool]) -> List<Bool> {
+fn mark_objects(store: Store, is_node_marked: [Bool]) -> List<Bool> {
+  claim result.size == store.tiling.object_count
+  claim every object, is_kept in result { is_kept == stays(store, is_node_marked, object) }
+
   var is_marked = List.filled(store.tiling.object_count, false)
   is_marked.parallel_chunks(store.tiling.size(), (first, edit part) => {
-    mark_tile(store, is_node_marked, first / store.tiling.size(), edit part)
+    invariant every object in 0..is_marked.size {
+      is_marked[object] == (object < first and is_kept_leaf(store, is_node_marked, object))
+    }
+
+    mark_tile(store, is_node_marked, first, edit part)
   })
 
-  for node, object in store.holders { is_marked[object] |= is_node_marked[node] }
+  for node, holder in store.holders {
+    invariant is_marked.size == store.tiling.object_count
+    invariant every object in 0..is_marked.size {
+      is_marked[object]
+        == (is_kept_leaf(store, is_node_marked, object) or any done in 0..node {
+          store.holders[done] == object and is_node_marked.get(done) == true
+        })
+    }
+
+    is_marked[holder] |= is_node_marked[node]
+  }
+
   is_marked
 }
 
-pub fn mark(store: Store, dropped: BitSet) -> List<Bool> {
-  mark_objects(store, mark_nodes(store, dropped))
-}
-
-pub spec fn bytes_not_kept(store: Store, is_kept: [Bool]) -> Int {
-  range_list(0, store.tiling.object_count)
-    .sum(object => if stays(store, is_kept, object) { 0 } else { store.sizes.exact(object) })
+spec fn bytes_not_marked(sizes: Sizes, is_marked: [Bool]) -> Int {
+  range_list(0, is_marked.size)
+    .sum(object => if is_marked.get(object) == true { 0 } else { sizes.exact(object) })
 }
 
 // With no overflow to test for, this is vectorized.
-simd fn sweep_small(sizes: [u32], is_marked: [Bool]) -> Freed {
-  require sizes.size == is_marked.size <= 1 << 30
+simd fn sweep_small(sizes: Sizes, is_marked: [Bool]) -> Freed {
+  require sizes.high.is_empty(), sizes.low.size == is_marked.size <= 1 << 30
+  claim result.bytes == bytes_not_marked(sizes, is_marked)
 
   var bytes = 0, objects = 0
-  for object, size in sizes {
+  for object, size in sizes.low {
     bytes += if is_marked[object] { 0 } else { Int(size) }
     objects += Int(not is_marked[object])
   }
@@ -151,17 +211,24 @@ simd fn sweep_small(sizes: [u32], is_marked: [Bool]) -> Freed {
   Freed { bytes, objects }
 }
 
-pub fn sweep(store: Store, is_marked: [Bool]) -> Freed {
-  if store.sizes.high.is_empty() { return sweep_small(store.sizes.low, is_marked) }
+fn sweep(sizes: Sizes, is_marked: [Bool]) -> Freed {
+  claim result.bytes == bytes_not_marked(sizes, is_marked)
+
+  if sizes.high.is_empty() { return sweep_small(sizes, is_marked) }
   var freed = Freed {}
   for object, is_kept in is_marked {
     if not is_kept {
-      freed.bytes += store.sizes.of(object)
+      freed.bytes += sizes.of(object)
       freed.objects += 1
     }
   }
 
   freed
+}
+
+pub spec fn bytes_not_kept(store: Store, is_kept: [Bool]) -> Int {
+  range_list(0, store.tiling.object_count)
+    .sum(object => if stays(store, is_kept, object) { 0 } else { store.sizes.exact(object) })
 }
 
 // Whether `bytes` is what a collection frees, if it keeps all that it has to and nothing else.
@@ -171,4 +238,17 @@ pub spec fn frees_exactly(store: Store, dropped: BitSet, bytes: Int) -> Bool {
       and is_least(store, dropped, is_kept)
       and bytes == bytes_not_kept(store, is_kept)
   }
+}
+
+// `is_kept` has an item for each object.
+pub data Collection { is_kept: List<Bool>, freed: Freed }
+
+pub fn collect(store: Store, dropped: BitSet) -> Collection {
+  claim frees_exactly(store, dropped, result.freed.bytes)
+
+  is_node_marked = mark_nodes(store, dropped)
+  is_kept = mark_objects(store, is_node_marked)
+  freed = sweep(store.sizes, is_kept)
+  prove freed.bytes == bytes_not_kept(store, is_node_marked)
+  Collection { is_kept, freed }
 }

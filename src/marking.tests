@@ -1,7 +1,7 @@
 import ./listing
 import ./model
 
-fn collect(store: Store, dropped: [Size]) -> Freed { sweep(store, mark(store, BitSet.of(dropped))) }
+fn freed_by(store: Store, dropped: [Size]) -> Freed { collect(store, BitSet.of(dropped)).freed }
 
 test "a shared cycle is freed only when both of its releases go, and garbage always is" {
   store = listing.parse("""
@@ -12,9 +12,9 @@ test "a shared cycle is freed only when both of its releases go, and garbage alw
     object garbage 4 x
     """)
     .to_store()
-  expect collect(store, []) == Freed { bytes: 4, objects: 1 }
-  expect collect(store, [0]) == Freed { bytes: 4, objects: 1 }
-  expect collect(store, [0, 1]) == Freed { bytes: 34, objects: 3 }
+  expect freed_by(store, []) == Freed { bytes: 4, objects: 1 }
+  expect freed_by(store, [0]) == Freed { bytes: 4, objects: 1 }
+  expect freed_by(store, [0, 1]) == Freed { bytes: 34, objects: 3 }
 }
 
 test "frees what the model frees, for every choice of releases" (seed: u64) {
@@ -22,6 +22,6 @@ test "frees what the model frees, for every choice of releases" (seed: u64) {
   store = listing.parse(world.listing()).to_store(tile_bits: 2)
   for dropped in world.choices() {
     objects = world.objects.size - world.left_after(dropped).size
-    expect collect(store, dropped) == Freed { bytes: world.bytes_freed(dropped), objects }
+    expect freed_by(store, dropped) == Freed { bytes: world.bytes_freed(dropped), objects }
   }
 }

@@ -37,16 +37,16 @@ fn unprotected(store: Store) -> BitSet {
 
 pub fn answer(store: Store, target: Int, cores: Size = 1) -> Answer {
   require cores > 0
-  tested claim if result is :plan(plan, _) {
+  claim if result is :plan(plan, _) {
     any chosen: BitSet { verifying.is_sound(store, chosen, target, plan) }
   }
 
-  tested claim if result is :impossible(freed) {
+  claim if result is :impossible(freed) {
     freed.bytes < target and marking.frees_exactly(store, unprotected(store), freed.bytes)
   }
 
   // Nobody is told to give up while some choice of releases would safely free more.
-  tested claim if result is :impossible(freed) {
+  claim if result is :impossible(freed) {
     every chosen: BitSet {
       every is_kept: List<Bool> {
         if verifying.keeps_protected(store, chosen) and marking.is_safe(store, chosen, is_kept) {
@@ -60,7 +60,7 @@ pub fn answer(store: Store, target: Int, cores: Size = 1) -> Answer {
   order = Descent(store.links)
   sharing = labels.find_sharing(store, order, cores)
   if sharing.garbage + groups.bytes_of(sharing.pages, groups.every_group(sharing.pages)) < target {
-    most = marking.sweep(store, marking.mark(store, everything))
+    most = marking.collect(store, everything).freed
     if most.bytes >= target { panic("the labels hold all the bytes that can be freed") }
     return :impossible(most)
   }

@@ -94,7 +94,7 @@ pub data Store {
   least_leaves: List<u32>,  // For each node, the first leaf in the listing that it refers to.
   tiling: Tiling,
   shards: List<Shard>,
-}
+} where links.bounds.size == holders.size + releases.size + 1, sizes.low.size == tiling.object_count
 
 // The parts have to cover the holders and then the releases, in order.
 pub fn Store.new(
@@ -124,7 +124,6 @@ pub fn Store.new(
     least_leaves.extend(part.least_leaves)
   }
 
-  if links.node_count() != node_count { panic("the parts cover every node") }
   Store { sizes, releases, holders: holders.into_members(), links, least_leaves, tiling, shards }
 }
 

@@ -79,20 +79,20 @@ pub fn sort(tiling: Tiling, bounds: [Size], targets: [u32]) -> List<Shard> {
   shards
 }
 
-// Visits every shard, and meanwhile starts loading what the next few have for this tile.
+// Starts loading what the shards after number `i` have for this tile.
+pub inline fn load_ahead(shards: [Shard], i: Size, tile: Size) {
+  if shards.get(i + 8) is some(later) { later.starts.prefetch(tile) }
+  soon = shards.get(i + 4) else return
+  (from, to) = (Int(soon.starts[tile]), Int(soon.starts[tile + 1]))
+  for at in from..min(to + 32, from + 256) by 32 {
+    soon.leaves.prefetch(at)
+    soon.rows.prefetch(at)
+  }
+}
+
 pub inline fn each_shard(shards: [Shard], tile: Size, visit: fn(Shard)) {
   for i, shard in shards {
-    if shards.get(i + 8) is some(later) { later.starts.prefetch(tile) }
-    if shards.get(i + 4) is some(soon) {
-      for at in Int(soon.starts[tile])..min(
-        Int(soon.starts[tile + 1]) + 32,
-        Int(soon.starts[tile]) + 256,
-      ) by 32 {
-        soon.leaves.prefetch(at)
-        soon.rows.prefetch(at)
-      }
-    }
-
+    load_ahead(shards, i, tile)
     visit(shard)
   }
 }

@@ -29,16 +29,15 @@ pub spec fn is_sound(store: Store, dropped: BitSet, target: Int, plan: Plan) -> 
 }
 
 pub fn verify(store: Store, order: Descent, dropped: BitSet, target: Int, cores: Size) -> Plan {
-  tested claim if succeeds { is_sound(store, dropped, target, result) }
+  claim if succeeds { is_sound(store, dropped, target, result) }
 
   releases = dropped.list()
   if releases.any(release => store.releases[release].is_protected()) { fail Flaw.drops_protected }
 
-  is_marked = marking.mark(store, dropped)
-  freed = marking.sweep(store, is_marked)
+  marking.Collection { is_kept, freed } = marking.collect(store, dropped)
   if freed.bytes < target { fail Flaw.misses_target }
 
-  at_stake = stakes.unmarked_bytes_reached(store, order, is_marked, releases, cores)
+  at_stake = stakes.unmarked_bytes_reached(store, order, is_kept, releases, cores)
   drops = List.filled_by(releases.size, i => Drop { release: releases[i], at_stake: at_stake[i] })
   if drops.any(drop => freed.bytes - drop.at_stake >= target) { fail Flaw.can_spare }
   Plan { drops, freed }
