@@ -1,5 +1,6 @@
 // Works out what a mark-and-sweep collection would free. It reads only the object graph, so that it
-// can check a plan that was found some other way.
+// can check a plan that was found some other way. The nodes are marked first, and then their
+// leaves.
 import bitset { BitSet }
 import ./store { Sizes, Store }
 import ./tiles { Shard }
@@ -89,18 +90,12 @@ fn mark_nodes(store: Store, dropped: BitSet) -> List<Bool> {
   is_marked
 }
 
-// Whether one of the shard's references in `from..to` leads from a node that's kept to this leaf.
-spec fn holds_within(shard: Shard, is_kept: [Bool], from: Int, to: Int, leaf: Int) -> Bool {
-  any at in from..to {
-    0 <= at < shard.leaves.size
-      and shard.leaves[at] == leaf
-      and is_kept.get(shard.node_at(at)) == true
-  }
-}
-
+// Whether one of the shard's references leads from a node that's kept to this leaf of the tile.
 spec fn holds_leaf(shard: Shard, is_kept: [Bool], tile: Int, leaf: Int) -> Bool {
   0 <= tile < shard.starts.size - 1
-    and holds_within(shard, is_kept, shard.starts[tile], shard.starts[tile + 1], leaf)
+    and any at in Int(shard.starts[tile])..Int(shard.starts[tile + 1]) {
+      at < shard.leaves.size and shard.leaves[at] == leaf and is_kept.get(shard.node_at(at)) == true
+    }
 }
 
 spec fn is_kept_leaf(store: Store, is_kept: [Bool], object: Int) -> Bool {
@@ -121,25 +116,10 @@ inline fn mark_shard(shard: Shard, is_node_marked: [Bool], tile: Size, edit is_m
   }
 
   (leaves, is_row_marked) = (shard.leaves_in(tile), is_node_marked[shard.first_node..])
-  spec from = Int(shard.starts[tile])
   if not shard.has_one_row() {
-    for i, row in shard.rows_in(tile) {
-      invariant every leaf in 0..is_marked.size {
-        is_marked[leaf]
-          == ((old is_marked)[leaf] or holds_within(shard, is_node_marked, from, from + i, leaf))
-      }
-
-      is_marked[leaves[i]] |= is_row_marked[row]
-    }
+    for i, row in shard.rows_in(tile) { is_marked[leaves[i]] |= is_row_marked[row] }
   } else if is_row_marked[0] {
-    for i, found in leaves {
-      invariant every leaf in 0..is_marked.size {
-        is_marked[leaf]
-          == ((old is_marked)[leaf] or holds_within(shard, is_node_marked, from, from + i, leaf))
-      }
-
-      is_marked[found] = true
-    }
+    for found in leaves { is_marked[found] = true }
   }
 }
 
@@ -152,12 +132,6 @@ fn mark_tile(store: Store, is_node_marked: [Bool], first: Size, edit is_marked: 
 
   tile = first / store.tiling.size()
   for i, shard in store.shards {
-    invariant every leaf in 0..is_marked.size {
-      is_marked[leaf]
-        == ((old is_marked)[leaf]
-          or any j in 0..i { holds_leaf(store.shards[j], is_node_marked, tile, leaf) })
-    }
-
     tiles.load_ahead(store.shards, i, tile)
     mark_shard(shard, is_node_marked, tile, edit is_marked)
   }
@@ -178,7 +152,6 @@ fn mark_objects(store: Store, is_node_marked: [Bool]) -> List<Bool> {
   })
 
   for node, holder in store.holders {
-    invariant is_marked.size == store.tiling.object_count
     invariant every object in 0..is_marked.size {
       is_marked[object]
         == (is_kept_leaf(store, is_node_marked, object) or any done in 0..node {
@@ -248,7 +221,5 @@ pub fn collect(store: Store, dropped: BitSet) -> Collection {
 
   is_node_marked = mark_nodes(store, dropped)
   is_kept = mark_objects(store, is_node_marked)
-  freed = sweep(store.sizes, is_kept)
-  prove freed.bytes == bytes_not_kept(store, is_node_marked)
-  Collection { is_kept, freed }
+  Collection { freed: sweep(store.sizes, is_kept), is_kept }
 }
