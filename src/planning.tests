@@ -1,5 +1,7 @@
 import ./listing
 import ./model { World }
+import ./plain_labels
+import ./plain_search
 
 fn expect_right_answer(world: World, target: Int) {
   most = world.bytes_freed(world.unprotected())
@@ -74,4 +76,26 @@ test "plans are usually the cheapest there is, and never far from it" {
   }
 
   expect cheapest_count >= 190
+}
+
+test "chooses the plan that the plain labeling and search do" (
+  seed: u64,
+  share: u8,
+  is_tangled: Bool,
+) {
+  world = if is_tangled {
+    model.tangled_world(seed)
+  } else {
+    model.random_world(seed, root_count: Int(seed % 80))
+  }
+
+  given = listing.parse(world.listing())
+  sharing = plain_labels.find_sharing(given)
+  needed = sharing.groups.sum(group => group.bytes) * share / 255
+  costs = world.roots.map(root => root.cost else 0)
+  expected = plain_search.choose(sharing.groups, costs, BitSet.of(world.unprotected()), needed)
+
+  :plan(plan, _) = answer(given.to_store(tile_bits: 4), sharing.garbage + needed, cores: 2)
+    else panic("there's no plan")
+  expect plan.drops.map(drop => drop.release) == expected.list()
 }

@@ -26,10 +26,10 @@ class Store:
         self.links.append(links)
         return len(self.sizes) - 1
 
-    def write(self, out):
+    def write(self, out, naming="%040x"):
         # Names look like content hashes, so that they are no help to the program.
         rng = random.Random(2)
-        names = ["%040x" % rng.getrandbits(160) for _ in self.sizes]
+        names = [naming % rng.getrandbits(160) for _ in self.sizes]
         for r, roots in enumerate(self.roots):
             cost = "protected" if r in PROTECTED else 10 + r // 10 + rng.randrange(40)
             out.write(f"release r{r} {cost} {' '.join([names[i] for i in roots])}\n")
@@ -80,6 +80,17 @@ def scattered(count):
     return store
 
 
+def chunks(count):
+    """Each release names its objects directly, and replaces a tenth of those of the one before."""
+    store = Store()
+    current = [store.add() for _ in range(count * 10 // RELEASES)]
+    for roots in store.roots:
+        roots.extend(current)
+        for at in store.rng.sample(range(len(current)), len(current) // 10):
+            current[at] = store.add()
+    return store
+
+
 def run(target, expected_code):
     start = time.monotonic()
     command = [os.environ["PROGRAM"], "--target", str(target), "listing"]
@@ -88,7 +99,7 @@ def run(target, expected_code):
     print(f"  target {target}: {time.monotonic() - start:.1f} s")
     promised = re.search(r"^(?:Frees|At most): ([\d,]+) byte", done.stdout, re.M)[1]
     dropped = {int(r) for r in re.findall(r"^drop +r(\d+) ", done.stdout, re.M)}
-    return int(promised.replace(",", "")), dropped
+    return int(promised.replace(",", "")), dropped, done.stdout
 
 
 def check(shape, count):
@@ -97,19 +108,25 @@ def check(shape, count):
     with open("listing", "w") as out:
         store.write(out)
     most = store.collect(set(range(RELEASES)) - PROTECTED)
-    assert run(most + 1, 1) == (most, set())
+    assert run(most + 1, 1)[:2] == (most, set())
     for target in most // 50, most // 2:
-        promised, dropped = run(target, 0)
+        promised, dropped, plan = run(target, 0)
         assert not dropped & PROTECTED
         assert store.collect(dropped) == promised >= target
         assert store.collect(dropped - {min(dropped)}) < target
+
+    # Names that aren't hex digests go through the plain reader, which has to give the same plan.
+    with open("listing", "w") as out:
+        store.write(out, naming="o%x")
+    assert run(target, 0)[2] == plan
     os.remove("listing")
 
 
 if len(sys.argv) == 3:
-    shapes = {shape.__name__: shape for shape in (history, ring, scattered)}
+    shapes = {shape.__name__: shape for shape in (history, ring, scattered, chunks)}
     shapes[sys.argv[1]](int(sys.argv[2])).write(sys.stdout)
 else:
     check(history, 2_000_000)
     check(ring, 2_000_000)
     check(scattered, 500_000)
+    check(chunks, 300_000)

@@ -25,6 +25,21 @@ expect_text out 'drop  v1'
 cat in | expect_exit 1 "$PROGRAM" --target 2
 expect_text out 'At most: 1 byte in 1 object'
 
+# Names that are digests take the quick reader, from a file, a redirection or a pipe.
+digest=0123456789abcdef0123456789abcdef
+printf 'release v1 1 %s\nobject %s 1' $digest $digest > hashed
+expect_exit 0 "$PROGRAM" --target 1 hashed
+expect_text out 'drop  v1'
+mv out expected
+expect_exit 0 "$PROGRAM" --target 1 < hashed
+cmp out expected
+cat hashed | expect_exit 0 "$PROGRAM" --target 1
+cmp out expected
+mkfifo pipe
+cat hashed > pipe &
+expect_exit 0 "$PROGRAM" --target 1 pipe
+cmp out expected
+
 code=0
 "$PROGRAM" --target 1 in > /dev/full 2> err || code=$?
 [ "$code" = 3 ]
