@@ -1,7 +1,5 @@
 // Names that are content hashes: lowercase hex digits, all of one width. They're kept as numbers,
 // which takes half the space and loses nothing, so that equal digests still mean equal names.
-import arrays
-import hint
 import masks
 import parallel
 
@@ -17,7 +15,9 @@ pub type Width = Int where 32 <= it <= max_width
 pub type Stencil = [u8; max_width]
 
 pub fn stencil(width: Width) -> Stencil {
-  arrays.filled_by(k => if k < width { 255 } else { 0 })
+  var bytes = [u8(0); max_width]
+  bytes[..width].fill(255)
+  bytes
 }
 
 const hex: [u8; 16] = [
@@ -198,7 +198,6 @@ pub fn Index.new(width: Width, take blocks: List<Block>) -> Index? {
 pub fn Index.first_entry(self) -> (Digest, u32) { (@blocks[0].digests[0], @numbers.first() else 0) }
 
 simd fn Index.search(self, digest: read Digest) -> u32? {
-  hint.no_inline()
   if @blocks[@routes[prefix_of(digest) >> route_shift]].find(digest) is some(position) {
     return position
   }

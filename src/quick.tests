@@ -191,3 +191,8 @@ test "reads long releases, whether or not they repeat the one before" (seed: u64
   text[rng.below(text.size)] = "0123456789:@`gABCDEFpqr"[rng.below(23)]
   expect_plain_store(text, strides)
 }
+
+test "leaves a file that has shrunk to the plain reader" {
+  text = "release r 1 {a}\nobject {a} 1\n"
+  expect read_store(Source.bytes(text.bytes), text.size + each(1, 100)) is none
+}
