@@ -2,6 +2,8 @@
 //
 //     object NAME SIZE [OBJECT...]
 //     release NAME COST|protected [OBJECT...]
+//
+// This is the plain reader, which takes any listing. src/quick.stet is quicker for most large ones.
 import graph { Graph }
 import parallel
 import ./bits { Subset }
