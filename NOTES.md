@@ -28,5 +28,6 @@
 - A release that costs 0 is still left out of a plan that doesn't need it.
 - A plan lists its releases in the listing's order. The same listing and target give the same plan,
   on any number of cores, but reordering the lines may give another.
-- A file may be read twice. If its size or time changes meanwhile, it's read once more, whole.
+- A file may be read twice. If its size or time changes meanwhile, it's read again, whole, so that
+  a plan never mixes two versions of it.
 - A fraction of a byte in a target such as `1.1KiB` is dropped. A lowercase `m` alone isn't a unit.

@@ -14,13 +14,14 @@ fn read_quickly(source: Source, size: Size) -> Store? {
   quick.read_store(source, size)
 }
 
-// A file that changes between the two passes is read again, whole.
+// A file that changes between the two passes is read again, whole. `File.read_all` starts over if
+// it changes during that too, which a Reader would not.
 fn read_file(take file: io.File) -> Store {
   before = file.stat()
   source = Source.file(file)
   :file(open) = source else panic("the source is a file")
   if read_quickly(source, before.size) is some(found) and open.stat() == before { return found }
-  listing.parse(open.reader().read_all()).to_store()
+  listing.parse(open.read_all()).to_store()
 }
 
 fn read_stream(take reader: io.Reader) -> Store {

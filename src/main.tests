@@ -1,5 +1,7 @@
 // These tests run the real main on a simulated machine.
-import server/scenarios { CommandResult, run_command, start_command }
+import sim
+import tasks
+import server/scenarios { CommandResult, run_command, start_command, write_file }
 
 const payments: [u8] = embed "../examples/payments.txt"
 
@@ -106,5 +108,32 @@ test "a listing of digests gets the same plan or fault from a file and from a pi
       expect outcome
         == CommandResult { exit_code: 2, stderr: "letgo: line 2: this object isn't listed: {b}\n" }
     }
+  })
+}
+
+// The second listing has other sizes and other roots. So a plan that takes its sizes from one and
+// its references from the other is wrong for both.
+test "a file that's rewritten at any point gets the old plan or the new one" with scenarios {
+  width = each(64, 1)  // Only digests take the quick reader.
+  (a, b) = ("a".repeat(width), "b".repeat(width))
+  before = "object {a} 5\nobject {b} 1\nrelease v1 1 {a}\nrelease v2 1 {b}\n"
+  more = each("", "release v3 protected\n")  // If it's no longer, only its time shows the change.
+  after = "object {a} 7\nobject {b} 2\nrelease v1 1 {b}\nrelease v2 1 {a}\n{more}"
+  operation = each(1..=20)
+  scenarios.run(main, autostart: false, files: [("listing", before)], () => {
+    (outcome, change) = sim.pause_at_file_operation(
+      operation,
+      1m,
+      () => run_command("-t 5 listing"),
+      _ => {
+        _ = tasks.sleep(1s)
+        write_file("listing", after)
+      },
+    )
+
+    if operation == 20 { expect change is none }  // So no operation was left out.
+    expect outcome.exit_code == 0
+    expect outcome == run_command("-t 5", input: before)
+      or outcome == run_command("-t 5", input: after)
   })
 }

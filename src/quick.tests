@@ -196,3 +196,29 @@ test "leaves a file that has shrunk to the plain reader" {
   text = "release r 1 {a}\nobject {a} 1\n"
   expect read_store(Source.bytes(text.bytes), text.size + each(1, 100)) is none
 }
+
+// The store is thrown away if the file has changed, but only if the reader gets that far.
+test "a listing that changes between the passes never causes a panic" (seed: u64) {
+  var rng = random.new(seed)
+  world = varied_world(edit rng)
+  style = any_style(edit rng)
+  before = write(edit rng, world, style)
+  strides = any_strides(edit rng)
+  jobs = plan_jobs(Source.bytes(before), before.size, strides, may_skip: false)
+  found = jobs.map(job => read_outline(Source.bytes(before), job, strides))
+  objects = index_objects(found.map(one => one.0), found.filter_map(one => one.1), tile_bits: 3)
+  for _ in 0..10 {
+    var after = if rng.below(4) == 0 { write(edit rng, world, style) } else { copy before }
+    at = rng.below(after.size)
+    byte = " \n\r#0ag"[rng.below(7)]
+    match rng.below(3) {
+      0 => after[at] = byte
+      1 => after.remove_range(at, min(at + [1, 70, 9000][rng.below(3)], after.size))
+      else => after.replace_range(at, at, List.filled(rng.below(700), byte))
+    }
+
+    for i, job in jobs {
+      _ = resolve(Source.bytes(after), job, found[i].0, objects, strides) catch Unusual(_) { break }
+    }
+  }
+}
