@@ -1,5 +1,6 @@
 // Sets of small numbers as rows of words, which are usually slices of one long list. Number n is
 // bit n % 64 of word n / 64.
+part proofs/subset
 
 pub inline fn has(row: [u64], n: Size) -> Bool { ((row[n / 64] >> (n % 64)) & 1) == 1 }
 
@@ -50,28 +51,74 @@ pub inline fn each_run(row: [u64], visit: fn(Size, Size)) {
   if carry == 1 { visit(from, 64 * row.size) }
 }
 
+pub spec fn is_ascending(numbers: [u32]) -> Bool {
+  every j in 0..numbers.size {
+    every i in 0..j { numbers[i] < numbers[j] }
+  }
+}
+
+pub fn check_ascending(numbers: [u32]) -> Bool {
+  claim result == is_ascending(numbers)
+
+  for i in 1..numbers.size {
+    invariant is_ascending(numbers[..min(i, numbers.size)])
+
+    if numbers[i - 1] >= numbers[i] { return false }
+  }
+
+  true
+}
+
 // A set that can say at once where a number comes among its members.
 pub type Subset {
   pub readonly members: List<u32>,
+  pub readonly limit: Size,
   row: List<u64>,
   count_before: List<u32>,  // For each word of the row.
-}
+} where limit <= 64 * row.size, count_before.size == row.size
+  claim is_ascending(@members) and every member in @members { member < @limit }
+  claim is_index(@members, @row, @count_before)
 
-// The members have to be in ascending order, and below `limit`.
 pub fn Subset.new(limit: Size, take members: List<u32>) -> Subset {
+  require limit <= u32.max_value(), check_ascending(members)
+  require members.is_empty() or members[members.size - 1] < limit
+  claim result.members == members and result.limit == limit
+
   var row = List.filled(limit.ceil_div(64), u64(0)), count = 0
-  for member in members { add(edit row, member) }
-  var count_before = List.filled(row.size, u32(0))
-  for k, word in row {
-    count_before[k] = u32(count)
-    count += word.count_ones()
+  for i, member in members {
+    invariant row.size == limit.ceil_div(64) and is_row_of(members[..i], row)
+
+    spec before = row
+    add(edit row, member)
+    proof adds_member(members[..i], member, before, row)
   }
 
-  Subset { members, row, count_before }
+  var count_before = List.filled(row.size, u32(0))
+  for k, word in row {
+    invariant count_before.size == row.size and count == count_below(members, 64 * k)
+    invariant every j in 0..k { count_before[j] == count_below(members, 64 * j) }
+
+    count_before[k] = u32(count)
+    count += word.count_ones()
+    proof counts_word(members, row, k, 63)
+  }
+
+  Subset { members, limit, row, count_before }
 }
 
 pub inline fn Subset.position_of(self, n: Size) -> u32? {
+  claim if result is some(at) {
+    at < @members.size and @members[at] == n
+  } else {
+    every member in @members { member != n }
+  }
+
   up_to_n = @row[n / 64] <<% (63 - n % 64)
+  proof {
+    counts_word(@members, @row, n / 64, n % 64)
+    finds_member(@members, n)
+  }
+
   if up_to_n >> 63 == 0 { return none }
   @count_before[n / 64] + u32(up_to_n.count_ones() - 1)
 }
