@@ -51,6 +51,10 @@ pub inline fn each_run(row: [u64], visit: fn(Size, Size)) {
   if carry == 1 { visit(from, 64 * row.size) }
 }
 
+pub spec fn is_member(members: [u32], n: Int) -> Bool {
+  any member in members { member == n }
+}
+
 pub spec fn is_ascending(numbers: [u32]) -> Bool {
   every j in 0..numbers.size {
     every i in 0..j { numbers[i] < numbers[j] }
@@ -110,7 +114,7 @@ pub inline fn Subset.position_of(self, n: Size) -> u32? {
   claim if result is some(at) {
     at < @members.size and @members[at] == n
   } else {
-    every member in @members { member != n }
+    not is_member(@members, n)
   }
 
   up_to_n = @row[n / 64] <<% (63 - n % 64)

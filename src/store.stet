@@ -2,9 +2,11 @@
 //
 // An object that refers to others is a holder, and the rest are leaves. The holders and then the
 // releases are the nodes of a much smaller graph, and the references to leaves are kept apart.
+part proofs/store
+
 import parallel
-import ./bits { Subset }
-import ./tiles { Shard, Tiling }
+import ./bits { Subset, is_member }
+import ./tiles { Shard, Tiling, are_bounds, has_between, row_has }
 
 pub type Amount = Int where it >= 0
 
@@ -39,6 +41,14 @@ pub data Links { bounds: List<u32> = [0], targets: List<u32> = [] }
 
 pub inline fn Links.node_count(self) -> Int { @bounds.size - 1 }
 
+pub spec fn Links.has(self, node: Int, next: Int) -> Bool { row_has(@bounds, @targets, node, next) }
+
+pub spec fn Links.is_valid(self) -> Bool {
+  are_bounds(@bounds, @targets.size)
+    and @bounds[0] == 0
+    and @bounds[@bounds.size - 1] == @targets.size
+}
+
 pub inline fn Links.successors(self, node: Size) -> [u32] {
   @targets[@bounds[node]..@bounds[node + 1]]
 }
@@ -47,43 +57,166 @@ pub inline fn Links.successors(self, node: Size) -> [u32] {
 // `targets[bounds[n]..bounds[n + 1]]`.
 pub data References { bounds: List<Size> = [0], targets: List<u32> = [] }
 
+pub spec fn References.is_valid(self, object_count: Int) -> Bool {
+  are_bounds(@bounds, @targets.size)
+    and @bounds[0] == 0
+    and every target in @targets { target < object_count }
+}
+
+// For each node, the objects that it refers to.
+pub spec fn References.rows(self) -> List<List<u32>> {
+  require are_bounds(@bounds, @targets.size)
+  claim result.size == @bounds.size - 1
+  claim every node: Int, object: Int {
+    refers(result, node, object) == row_has(@bounds, @targets, node, object)
+  }
+
+  range_list(0, @bounds.size - 1).map(node => @targets[@bounds[node]..@bounds[node + 1]])
+}
+
+pub spec fn refers(rows: [List<u32>], node: Int, object: Int) -> Bool {
+  0 <= node < rows.size and is_member(rows[node], object)
+}
+
+// What a reader hands over isn't proved, so this checks all that the layout relies on.
+simd fn References.check(self, object_count: Size) -> Bool {
+  claim if result { @is_valid(object_count) }
+
+  var greatest: u32 = 0
+  for target in @targets { greatest = max(greatest, target) }
+  (@targets.is_empty() or greatest < object_count)
+    and @bounds.first() == 0
+    and @bounds.last() == @targets.size
+    and @bounds.is_sorted()
+}
+
+// Whether the links are just the rows' references to holders, and the shards have just the rest.
+pub spec fn lays_out(
+  rows: [List<u32>],
+  holders: [u32],
+  tiling: Tiling,
+  links: Links,
+  shards: [Shard],
+) -> Bool {
+  links.is_valid()
+    and links.node_count() == rows.size
+    and (every shard in shards { shard.fits(tiling, rows.size) })
+    and (every node: Int, object: Int {
+      if refers(rows, node, object) { 0 <= object < tiling.object_count }
+    })
+    and (every node: Int, next: Int {
+      links.has(node, next) == (0 <= next < holders.size and refers(rows, node, holders[next]))
+    })
+    and every tile: Int, node: Int, leaf: Int {
+      tiles.holds(shards, tile, node, leaf)
+        == (0 <= leaf < tiling.size()
+          and refers(rows, node, tiling.object_at(tile, leaf))
+          and not is_member(holders, tiling.object_at(tile, leaf)))
+    }
+}
+
 pub const no_leaf = u32.max_value()
 
 // Some consecutive nodes of a store, which can be laid out on a core of their own.
-pub type Part { links: Links, least_leaves: List<u32>, shards: List<Shard> }
+pub type Part {
+  links: Links,
+  least_leaves: List<u32>,
+  shards: List<Shard>,
+
+  // What it was made from.
+  pub readonly rows: ProofOnly<List<List<u32>>>,
+  holders: ProofOnly<List<u32>>,
+  tiling: ProofOnly<Tiling>,
+}
+  claim is_part(@rows, @holders, @tiling, @links, @shards) and @least_leaves.size == @rows.size
+
+pub spec fn Part.is_for(self, holders: Subset, tiling: Tiling) -> Bool {
+  @holders == holders.members and @tiling == tiling
+}
+
+// Moves the leaves in `targets[from..to]` down to `first`, and adds the holders to `nodes`. Returns
+// where those leaves end, and the least of them.
+inline fn split_row(
+  holders: Subset,
+  edit targets: [u32],
+  from: Size,
+  to: Size,
+  first: Size,
+  edit nodes: List<u32>,
+) -> (Size, u32) {
+  proved require first <= from <= to <= targets.size and (holders.members.size > 0 or first == from)
+  claim first <= result.0 <= to and (holders.members.size > 0 or result.0 == to)
+  claim is_split(holders.members, old targets, from, to, targets, first, result.0)
+  claim are_linked(holders.members, old targets, from, to, old nodes, nodes)
+
+  var least = no_leaf, end = first
+  if holders.members.is_empty() {
+    for target in targets[from..to] { least = min(least, target) }
+    return (to, least)
+  }
+
+  for at in from..to {
+    invariant first <= end <= at
+    invariant is_split(holders.members, old targets, from, at, targets, first, end)
+    invariant are_linked(holders.members, old targets, from, at, old nodes, nodes)
+
+    target = targets[at]
+    if holders.position_of(target) is some(node) {
+      proof links_next(holders.members, old targets, from, at, old nodes, nodes, node)
+      nodes.push(node)
+    } else {
+      least = min(least, target)
+      proof moves_next(holders.members, old targets, from, at, targets, first, end)
+      targets[end] = target
+      end += 1
+    }
+  }
+
+  (end, least)
+}
 
 pub simd fn Part.new(holders: Subset, tiling: Tiling, take references: References) -> Part {
-  var links = Links {}, least_leaves = List<u32>(), from: Size = 0, leaf_count: Size = 0
+  require references.check(tiling.object_count)
+  claim result.is_for(holders, tiling) and result.rows == references.rows()
+
+  spec given = references
+  rows: ProofOnly<List<List<u32>>> = proof_only(references.rows())
+  var links = Links {}, least_leaves = List<u32>(), from: Size = 0
   links.bounds.reserve(references.bounds.size)
   least_leaves.reserve(references.bounds.size)
 
   // The references to leaves move to the front.
   edit targets = references.targets[..]
-  for edit bound in references.bounds[1..] {
-    var least = no_leaf
-    if holders.members.is_empty() {
-      for target in targets[from..bound] { least = min(least, target) }
-      leaf_count = bound
-    } else {
-      for at in from..bound {
-        target = targets[at]
-        if holders.position_of(target) is some(node) {
-          links.targets.push(node)
-        } else {
-          least = min(least, target)
-          targets[leaf_count] = target
-          leaf_count += 1
-        }
-      }
-    }
+  edit bounds = references.bounds[..]
+  for row in 0..bounds.size - 1 {
+    invariant from == given.bounds[row] and least_leaves.size == row
+    invariant holders.members.size > 0 or bounds[row] == from
+    invariant has_leaves(holders.members, given, bounds, targets, row)
+    invariant has_links(holders.members, given, links, row)
 
+    spec (bounds_before, targets_before, links_before) = (bounds, targets, links)
+    to = bounds[row + 1]
+    (end, least) = split_row(holders, edit targets, from, to, bounds[row], edit links.targets)
     links.bounds.push(u32(links.targets.size))
     least_leaves.push(least)
-    (from, bound) = (bound, leaf_count)
+    (from, bounds[row + 1]) = (to, end)
+    proof {
+      adds_leaves(holders.members, given, bounds_before, targets_before, targets, row, end)
+      adds_links(holders.members, given, targets_before, links_before, links, row)
+    }
   }
 
   links.targets.shrink_to_fit()
-  Part { links, least_leaves, shards: tiles.sort(tiling, references.bounds, references.targets) }
+  shards = tiles.sort(tiling, bounds, targets)
+  proof makes_part(holders.members, tiling, given, bounds, targets, links, shards)
+  Part {
+    links,
+    least_leaves,
+    shards,
+    rows,
+    holders: proof_only(holders.members),
+    tiling: proof_only(tiling),
+  }
 }
 
 pub data Store {
@@ -117,11 +250,13 @@ pub fn Store.new(
   var least_leaves = List<u32>(), shards = List<Shard>()
   links.bounds.reserve_exact(node_count)
   least_leaves.reserve_exact(node_count)
-  for i, edit part in parts {
-    for edit shard in part.shards { shard.first_node += least_leaves.size }
-    shards.append(part.shards.take())
+  for i, part in take parts {
     for bound in part.links.bounds[1..] { links.bounds.push(u32(first_links[i] + bound)) }
+    first_node = least_leaves.size
     least_leaves.extend(part.least_leaves)
+    var moved = take part.shards
+    for edit shard in moved { shard.first_node += first_node }
+    shards.append(moved)
   }
 
   Store { sizes, releases, holders: holders.into_members(), links, least_leaves, tiling, shards }

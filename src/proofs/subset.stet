@@ -3,10 +3,6 @@ part of bits
 
 spec fn count_below(members: [u32], n: Int) -> Int { members.count(member => member < n) }
 
-spec fn is_member(members: [u32], n: Int) -> Bool {
-  any member in members { member == n }
-}
-
 spec fn is_row_of(members: [u32], row: [u64]) -> Bool {
   every k in 0..row.size {
     every bit in 0..64 { has_bit(row[k], bit) == is_member(members, 64 * k + bit) }
