@@ -7,6 +7,7 @@
 import graph { Graph }
 import parallel
 import ./bits { Subset }
+import ./listed { Listed }
 import ./names { Index, Word }
 import ./store { Amount, Part, Release, Sizes, Store }
 import ./tiles { Tiling }
@@ -196,6 +197,53 @@ pub fn parse(input: [u8]) -> Listing {
   Listing { sizes: entries.sizes, releases: entries.releases, links }
 }
 
+// Whether these are the references of these nodes.
+spec fn Listing.has_rows(self, nodes: [u32], rows: [List<u32>]) -> Bool {
+  rows.size == nodes.size and every i, node in nodes { rows[i] == @row(node) }
+}
+
+// The objects that the line of an object or a release names.
+pub spec fn Listing.row(self, node: Int) -> List<u32> {
+  if not (0 <= node < @links.node_count) { return [] }
+  (from, to) = (@links.first_edge(node), @links.first_edge(node + 1))
+  if from <= to { @links.targets[from..to] } else { [] }
+}
+
+pub spec fn Listing.listed(self) -> Listed {
+  Listed { sizes: @sizes, references: range_list(0, @links.node_count).map(node => @row(node)) }
+}
+
+fn Listing.part(self, nodes: [u32], holders: Subset, tiling: Tiling) -> Part {
+  claim result.is_for(holders, tiling) and @has_rows(nodes, result.rows)
+
+  var references = store.References {}
+  for i, node in nodes {
+    invariant references.bounds.size == i + 1 and references.bounds[i] == references.targets.size
+    invariant tiles.are_bounds(references.bounds, references.targets.size)
+    invariant every k in 0..i {
+      references.targets[references.bounds[k]..references.bounds[k + 1]] == @row(nodes[k])
+    }
+
+    references.targets.extend(@links.successors(node))
+    references.bounds.push(references.targets.size)
+  }
+
+  Part(holders, tiling, references)
+}
+
+proof fn joins_rows(listing: Listing, nodes: [u32], cuts: [Size], parts: [Part], count: Int) {
+  require cuts.size == parts.size + 1, cuts[0] == 0, tiles.are_bounds(cuts, nodes.size)
+  require every job, part in parts { listing.has_rows(nodes[cuts[job]..cuts[job + 1]], part.rows) }
+  require 0 <= count <= parts.size
+  decreases count
+  claim listing.has_rows(nodes[..cuts[count]], store.rows_of(parts[..count]))
+
+  if count > 0 {
+    joins_rows(listing, nodes, cuts, parts, count - 1)
+    prove store.rows_of(parts[..count]) == store.rows_of(parts[..count - 1]) + parts[count - 1].rows
+  }
+}
+
 // Cuts these nodes into parts that have about `job_size` references each.
 fn Listing.parts(
   self,
@@ -204,8 +252,14 @@ fn Listing.parts(
   tiling: Tiling,
   job_size: Size,
 ) -> List<Part> {
+  claim every part in result { part.is_for(holders, tiling) }
+  claim @has_rows(nodes, store.rows_of(result))
+
   var cuts: List<Size> = [0], count = 0
   for i, node in nodes {
+    invariant tiles.are_bounds(cuts, i) and cuts[0] == 0
+    invariant i < nodes.size or cuts[cuts.size - 1] == i
+
     count += @links.successors(node).size
     if count >= job_size or i + 1 == nodes.size {
       cuts.push(i + 1)
@@ -213,27 +267,55 @@ fn Listing.parts(
     }
   }
 
-  parallel.filled_by(cuts.size - 1, job => {
-    var references = store.References {}
-    for node in nodes[cuts[job]..cuts[job + 1]] {
-      references.targets.extend(@links.successors(node))
-      references.bounds.push(references.targets.size)
-    }
+  parts = parallel.filled_by(
+    cuts.size - 1,
+    job => @part(nodes[cuts[job]..cuts[job + 1]], holders, tiling),
+  )
+  proof joins_rows(self, nodes, cuts, parts, parts.size)
+  parts
+}
 
-    Part(holders, tiling, references)
-  })
+fn Listing.holders(self) -> List<u32> {
+  claim every object in 0..@sizes.size { bits.is_member(result, object) or @row(object).size == 0 }
+
+  var holders = List<u32>()
+  for object in 0..@sizes.size {
+    invariant every done in 0..object { bits.is_member(holders, done) or @row(done).size == 0 }
+
+    if not @links.successors(object).is_empty() { holders.push(u32(object)) }
+  }
+
+  holders
 }
 
 pub fn Listing.to_store(self, tile_bits: tiles.Bits = tiles.best_bits) -> Store {
-  var nodes = List<u32>()
-  for object in 0..@sizes.size {
-    if not @links.successors(object).is_empty() { nodes.push(u32(object)) }
+  claim result.listed == @listed() and result.releases == @releases
+
+  var nodes = @holders()
+  holders = Subset(@sizes.size, nodes)
+  for release in 0..@releases.size {
+    invariant nodes.size == holders.members.size + release
+    invariant every node, item in nodes { item == store.item_of(@listed(), holders.members, node) }
+
+    nodes.push(u32(@node_of(release)))
   }
 
-  holders = Subset(@sizes.size, nodes)
-  for release in 0..@releases.size { nodes.push(u32(@node_of(release))) }
   tiling = Tiling { object_count: @sizes.size, bits: tile_bits }
   var sizes = Sizes {}
-  for size in @sizes { sizes.push(size) }
-  Store(sizes, @releases, holders, tiling, @parts(nodes, holders, tiling, 8 * tiling.size()))
+  for i, size in @sizes {
+    invariant sizes.high.size <= sizes.low.size and sizes.list() == @sizes[..i]
+
+    sizes.push(size)
+  }
+
+  spec members = holders.members
+  parts = @parts(nodes, holders, tiling, 8 * tiling.size())
+  spec rows = store.rows_of(parts)
+  made = Store(sizes, @releases, holders, tiling, parts)
+  prove every item in @sizes.size..@links.node_count {
+    made.listed.references[item] == rows[item - @sizes.size + members.size] == @row(item)
+  }
+
+  prove every item in 0..@sizes.size { made.listed.references[item] == @row(item) }
+  made
 }

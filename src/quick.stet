@@ -121,11 +121,30 @@ fn resolve(
   objects: Objects,
   strides: Strides,
 ) -> Resolved {
+  claim if succeeds { result.is_for(objects) }
+
   if job.is_skipped {
     return resolving.resolve_releases(source, job.lines, objects, strides)
   }
 
   resolving.resolve_rows(source, job.lines, known.rows, objects, strides)
+}
+
+fn resolve_all(
+  source: Source,
+  jobs: [Job],
+  outlines: [Outline],
+  objects: Objects,
+  strides: Strides,
+) -> List<Resolved> {
+  claim if succeeds {
+    every job in result { job.is_for(objects) }
+  }
+
+  cores.map(
+    List.filled_by(jobs.size, i => i),
+    i => resolve(source, jobs[i], outlines[i], objects, strides),
+  )
 }
 
 fn check_releases(releases: [Release]) {
@@ -150,10 +169,7 @@ fn read_jobs(
   }
 
   objects = index_objects(outlines, blocks, tile_bits)
-  resolved = cores.map(
-    List.filled_by(jobs.size, i => i),
-    i => resolve(source, jobs[i], outlines[i], objects, strides),
-  )
+  resolved = resolve_all(source, jobs, outlines, objects, strides)
   Objects { holders, tiling, index, .. } = take objects
   _ = take index  // The names take most of the memory, so they go before anything else is made.
   sizes = join_sizes(outlines)
@@ -161,6 +177,9 @@ fn read_jobs(
   var parts = List<Part>(), release_parts = List<Part>(), releases = List<Release>()
   var most_words = 3 * tiling.object_count
   for i, job in take resolved {
+    invariant every part in parts { part.is_for(holders, tiling) }
+    invariant every part in release_parts { part.is_for(holders, tiling) }
+
     lines = if jobs[i].is_skipped { job.skipped } else { outlines[i] }
     most_words += job.reference_count + 3 * lines.releases.size + lines.comment_bytes
     releases.extend(lines.releases)

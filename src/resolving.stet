@@ -18,6 +18,11 @@ pub data Resolved {
   reference_count: Int = 0,
 }
 
+pub spec fn Resolved.is_for(self, objects: Objects) -> Bool {
+  (every part in @holders { part.is_for(objects.holders, objects.tiling) })
+    and every part in @releases { part.is_for(objects.holders, objects.tiling) }
+}
+
 // Visits the start of each word from `from` to the end of its line, which it returns. A word that
 // isn't as wide as a digest either fails here, or has a separator among what's taken for its
 // digits.
@@ -93,6 +98,8 @@ pub fn resolve_rows(
   objects: Objects,
   strides: Strides,
 ) -> Resolved {
+  claim if succeeds { result.is_for(objects) }
+
   if rows.is_empty() { return Resolved {} }
   var references = References {}, starts = List<u32>()
   references.targets.reserve((range.to - range.from) / objects.width)
@@ -183,6 +190,8 @@ fn Template.add_row(
   objects: Objects,
   edit resolved: Resolved,
 ) -> Size {
+  claim if (old resolved).is_for(objects) { resolved.is_for(objects) }
+
   line_end = @add_words(chunk, from, objects)
   if line_end == chunk.size { return line_end }
 
@@ -201,8 +210,12 @@ pub fn resolve_releases(
   objects: Objects,
   strides: Strides,
 ) -> Resolved {
+  claim if succeeds { result.is_for(objects) }
+
   var resolved = Resolved {}, template = Template {}, lines = Outline {}
   each_chunk(source, range, strides, chunk => {
+    invariant resolved.is_for(objects)
+
     from = if chunk.begins_mid_line {
       template.add_row(chunk, 0, objects, edit resolved) + 1
     } else {
@@ -212,6 +225,8 @@ pub fn resolve_releases(
     lines.add_lines(chunk, from)
     if not lines.names.is_empty() { fail Unusual {} }
     for row in lines.rows.take() {
+      invariant resolved.is_for(objects)
+
       _ = template.add_row(chunk, row.offset - chunk.offset, objects, edit resolved)
     }
   })

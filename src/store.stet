@@ -6,7 +6,10 @@ part proofs/store
 
 import parallel
 import ./bits { Subset, is_member }
+import ./listed { Listed }
 import ./tiles { Shard, Tiling, are_bounds, has_between, row_has }
+
+pub const max_objects = 1 << 30
 
 pub type Amount = Int where it >= 0
 
@@ -23,17 +26,47 @@ pub spec fn Sizes.exact(self, object: Int) -> Int {
   Int(@low.get(object) else 0) + Int(@high.get(object) else 0) * (1 << 32)
 }
 
+pub spec fn Sizes.list(self) -> List<Int> {
+  claim result.size == @low.size and every object, size in result { size == @exact(object) >= 0 }
+
+  range_list(0, @low.size).map(object => @exact(object))
+}
+
 pub inline fn Sizes.of(self, object: Size) -> Int {
   Int(@low[object]) + if object < @high.size { Int(@high[object]) * (1 << 32) } else { 0 }
 }
 
 pub inline fn Sizes.push(edit self, size: Amount) {
+  claim if old @high.size <= old @low.size {
+    @high.size <= @low.size and @list() == (old self).list() + [size]
+  }
+
   if size >= 1 << 32 {
     @high.grow_to(@low.size, 0)
     @high.push(u32(size >> 32))
   }
 
   @low.push(u32.wrap(size))
+}
+
+// Small sizes can't add up to too much, so this seldom has to look at them.
+fn Sizes.has_total_that_fits(self) -> Bool {
+  require @low.size <= max_objects
+  claim if result { @list().sum() <= Int.max_value() }
+
+  if @high.is_empty() {
+    proof sum_bounds(@list(), size => size, 0, 1 << 32)
+    return true
+  }
+
+  var total = 0
+  for object in 0..@low.size {
+    invariant total == @list()[..object].sum()
+
+    total = total.checked_add(@of(object)) else return false
+  }
+
+  true
 }
 
 // For each of some nodes, the nodes that it refers to.
@@ -219,15 +252,112 @@ pub simd fn Part.new(holders: Subset, tiling: Tiling, take references: Reference
   }
 }
 
-pub data Store {
-  sizes: Sizes,
-  releases: List<Release>,
-  holders: List<u32>,       // The object that each of the first nodes stands for.
-  links: Links,             // Nothing links to a release's node.
-  least_leaves: List<u32>,  // For each node, the first leaf in the listing that it refers to.
+pub type Store {
+  pub readonly sizes: Sizes,
+  pub readonly releases: List<Release>,
+  pub readonly holders: List<u32>,  // The object that each of the first nodes stands for.
+  pub readonly links: Links,        // Nothing links to a release's node.
+  // For each node, the first leaf in the listing that it refers to.
+  pub readonly least_leaves: List<u32>,
+  pub readonly tiling: Tiling,
+  pub readonly shards: List<Shard>,
+  // The graph as it was read, which all the rules are about.
+  pub readonly listed: ProofOnly<Listed>,
+}
+  where links.bounds.size == holders.size + releases.size + 1,
+    sizes.low.size == tiling.object_count <= max_objects
+  claim @listed.sizes == @sizes.list() and @listed.sizes.sum() <= Int.max_value()
+  claim @listed.release_count() == @releases.size
+  claim is_layout_of(@listed, @holders, @tiling, @links, @shards)
+
+// The listing's number for the object or release that a node stands for.
+pub spec fn item_of(listed: Listed, holders: [u32], node: Int) -> Int {
+  if 0 <= node < holders.size { holders[node] } else { listed.sizes.size + node - holders.size }
+}
+
+// Every reference of the listing is a link if it leads to a holder, and else is in a shard. There
+// are no other links and nothing else is in a shard, and no object that refers to any is a leaf.
+pub spec fn is_layout_of(
+  listed: Listed,
+  holders: [u32],
   tiling: Tiling,
-  shards: List<Shard>,
-} where links.bounds.size == holders.size + releases.size + 1, sizes.low.size == tiling.object_count
+  links: Links,
+  shards: [Shard],
+) -> Bool {
+  opaque
+  links.is_valid()
+    and bits.is_ascending(holders)
+    and (every holder in holders { holder < tiling.object_count })
+    and (every shard in shards { shard.fits(tiling, links.node_count()) })
+    and (every from: Int, to: Int {
+      if listed.refers(from, to) {
+        0 <= to < tiling.object_count and (from >= tiling.object_count or is_member(holders, from))
+      }
+    })
+    and (every node: Int, next: Int {
+      links.has(node, next)
+        == (0 <= node < links.node_count()
+          and 0 <= next < holders.size
+          and listed.refers(item_of(listed, holders, node), holders[next]))
+    })
+    and every tile: Int, node: Int, leaf: Int {
+      tiles.holds(shards, tile, node, leaf)
+        == (0 <= node < links.node_count()
+          and 0 <= leaf < tiling.size()
+          and listed.refers(item_of(listed, holders, node), tiling.object_at(tile, leaf))
+          and not is_member(holders, tiling.object_at(tile, leaf)))
+    }
+}
+
+pub spec fn rows_of(parts: [Part]) -> List<List<u32>> { parts.flat_map(part => part.rows) }
+
+// Whether this is the graph in which the holders and then the releases have these rows, and the
+// other objects refer to nothing.
+pub spec fn is_graph_of(listed: Listed, holders: [u32], rows: [List<u32>]) -> Bool {
+  listed.release_count() == rows.size - holders.size >= 0
+    and (every node, row in rows { listed.references.get(item_of(listed, holders, node)) == row })
+    and every object in 0..listed.sizes.size {
+      is_member(holders, object) or listed.references[object].size == 0
+    }
+}
+
+// Returns the parts' links as one list, and where each part's begin.
+fn join_targets(parts: [Part]) -> (List<u32>, List<Int>) {
+  claim are_joined(parts, result.0, result.1)
+
+  var firsts: List<Int> = [0]
+  for i, part in parts {
+    invariant firsts.size == i + 1 and firsts[0] == 0 and are_bounds(firsts, firsts[i])
+    invariant every k in 0..i { firsts[k + 1] == firsts[k] + parts[k].links.targets.size }
+
+    firsts.push(firsts[i] + part.links.targets.size)
+  }
+
+  var targets = List.filled(firsts[parts.size], u32(0))
+  parallel.parts(edit targets, firsts, (i, edit into) => {
+    invariant targets.size == firsts[parts.size]
+    invariant every k in 0..i { targets[firsts[k]..firsts[k + 1]] == parts[k].links.targets }
+
+    into.copy_from(parts[i].links.targets)
+  })
+
+  (targets, firsts)
+}
+
+inline fn add_bounds(edit bounds: List<u32>, more: [u32], first_link: Int) {
+  claim bounds.size == old bounds.size + more.size and bounds[..old bounds.size] == old bounds
+  claim every i, bound in more { bounds[old bounds.size + i] == first_link + bound }
+
+  for bound in more { bounds.push(u32(first_link + bound)) }
+}
+
+inline fn renumbered(take shards: List<Shard>, first_node: Size) -> List<Shard> {
+  claim are_renumbered(shards, result, first_node)
+
+  var moved = shards
+  for edit shard in moved { shard.first_node += first_node }
+  moved
+}
 
 // The parts have to cover the holders and then the releases, in order.
 pub fn Store.new(
@@ -237,29 +367,57 @@ pub fn Store.new(
   tiling: Tiling,
   take parts: List<Part>,
 ) -> Store {
-  var first_links: List<Int> = [0]
-  for i, part in parts { first_links.push(first_links[i] + part.links.targets.size) }
-  var links = Links { targets: List.filled(first_links[parts.size], 0) }
-  parallel.parts(
-    edit links.targets,
-    first_links,
-    (i, edit into) => into.copy_from(parts[i].links.targets),
-  )
+  require holders.limit == tiling.object_count == sizes.low.size, sizes.low.size <= max_objects
+  require sizes.has_total_that_fits()
+  proved require every part in parts { part.is_for(holders, tiling) }
+  claim result.releases == releases and result.listed.sizes == sizes.list()
+  claim is_graph_of(result.listed, holders.members, rows_of(parts))
 
+  spec given = parts
+  (targets, first_links) = join_targets(parts)
   node_count = holders.members.size + releases.size
-  var least_leaves = List<u32>(), shards = List<Shard>()
-  links.bounds.reserve_exact(node_count)
+  var bounds: List<u32> = [0], least_leaves = List<u32>(), shards = List<Shard>()
+  bounds.reserve_exact(node_count)
   least_leaves.reserve_exact(node_count)
+  rows: ProofOnly<List<List<u32>>> = proof_only(rows_of(parts))
   for i, part in take parts {
-    for bound in part.links.bounds[1..] { links.bounds.push(u32(first_links[i] + bound)) }
+    spec so_far = Links { bounds, targets: targets[..first_links[i]] }
+
+    invariant least_leaves.size == rows_of(given[..i]).size == bounds.size - 1
+    invariant is_part(rows_of(given[..i]), holders.members, tiling, so_far, shards)
+
+    spec (before, whole) = (so_far, part)
+    add_bounds(edit bounds, part.links.bounds[1..], first_links[i])
     first_node = least_leaves.size
     least_leaves.extend(part.least_leaves)
-    var moved = take part.shards
-    for edit shard in moved { shard.first_node += first_node }
+    moved = renumbered(take part.shards, first_node)
+    proof adds_part(
+      rows_of(given[..i]),
+      before,
+      shards,
+      whole,
+      Links { bounds, targets: targets[..first_links[i + 1]] },
+      moved,
+    )
     shards.append(moved)
   }
 
-  Store { sizes, releases, holders: holders.into_members(), links, least_leaves, tiling, shards }
+  if least_leaves.size != node_count { panic("the parts have a row for each holder and release") }
+  links = Links { bounds, targets }
+  listed: ProofOnly<Listed> = proof_only(graph_of(sizes.list(), holders.members, rows))
+  proof makes_store(listed, rows, holders.members, tiling, links, shards)
+  Store {
+    sizes,
+    releases,
+    holders: holders.into_members(),
+    links,
+    least_leaves,
+    tiling,
+    shards,
+    listed,
+  }
 }
+
+pub spec fn Store.item_of(self, node: Int) -> Int { item_of(@listed, @holders, node) }
 
 pub inline fn Store.node_of(self, release: Size) -> Size { @holders.size + release }

@@ -171,3 +171,131 @@ proof fn makes_part(
 
   unfold is_part(given.rows(), holders, tiling, links, shards)
 }
+
+spec fn are_joined(parts: [Part], targets: [u32], firsts: [Int]) -> Bool {
+  firsts.size == parts.size + 1
+    and firsts[0] == 0
+    and firsts[parts.size] == targets.size
+    and every k, part in parts {
+      0 <= firsts[k] <= firsts[k + 1] <= targets.size
+        and targets[firsts[k]..firsts[k + 1]] == part.links.targets
+    }
+}
+
+spec fn are_renumbered(before: [Shard], after: [Shard], first_node: Int) -> Bool {
+  after.size == before.size and every i, shard in after {
+    shard.first_node == before[i].first_node + first_node
+      and shard.starts == before[i].starts
+      and shard.leaves == before[i].leaves
+      and shard.rows == before[i].rows
+  }
+}
+
+proof fn joins_links(before: Links, more: Links, after: Links) {
+  require before.is_valid(), more.is_valid(), after.targets == before.targets + more.targets
+  require after.bounds.size == before.bounds.size + more.bounds.size - 1
+  require after.bounds[..before.bounds.size] == before.bounds
+  require every i, bound in more.bounds[1..] {
+    after.bounds[before.bounds.size + i] == before.targets.size + bound
+  }
+
+  claim after.is_valid()
+  claim every node: Int, next: Int {
+    after.has(node, next) == (before.has(node, next) or more.has(node - before.node_count(), next))
+  }
+
+  prove every k in before.node_count()..after.bounds.size {
+    after.bounds[k] == before.targets.size + more.bounds[k - before.node_count()]
+  }
+}
+
+proof fn renumbers(before: [Shard], after: [Shard], first_node: Int) {
+  require are_renumbered(before, after, first_node)
+  claim every tile: Int, node: Int, leaf: Int {
+    tiles.holds(after, tile, node, leaf) == tiles.holds(before, tile, node - first_node, leaf)
+  }
+}
+
+proof fn adds_part(
+  rows: [List<u32>],
+  before: Links,
+  shards: [Shard],
+  part: Part,
+  after: Links,
+  moved: [Shard],
+) {
+  require is_part(rows, part.holders, part.tiling, before, shards)
+  require after.targets == before.targets + part.links.targets
+  require after.bounds.size == before.bounds.size + part.links.bounds.size - 1
+  require part.links.bounds.size > 0, after.bounds[..before.bounds.size] == before.bounds
+  require every i, bound in part.links.bounds[1..] {
+    after.bounds[before.bounds.size + i] == before.targets.size + bound
+  }
+
+  require are_renumbered(part.shards, moved, rows.size)
+  claim is_part(rows + part.rows, part.holders, part.tiling, after, shards + moved)
+  claim after.node_count() == rows.size + part.rows.size
+
+  unfold is_part(rows, part.holders, part.tiling, before, shards)
+  unfold is_part(part.rows, part.holders, part.tiling, part.links, part.shards)
+  unfold is_part(rows + part.rows, part.holders, part.tiling, after, shards + moved)
+  joins_links(before, part.links, after)
+  renumbers(part.shards, moved, rows.size)
+  prove every node: Int, object: Int {
+    refers(rows + part.rows, node, object)
+      == (refers(rows, node, object) or refers(part.rows, node - rows.size, object))
+  }
+
+  prove every tile: Int, node: Int, leaf: Int {
+    tiles.holds(shards + moved, tile, node, leaf)
+      == (tiles.holds(shards, tile, node, leaf) or tiles.holds(moved, tile, node, leaf))
+  }
+}
+
+spec fn row_of_object(holders: [u32], rows: [List<u32>], object: Int) -> List<u32> {
+  if holders.find_where(holder => holder == object) is some(node) and node < rows.size {
+    rows[node]
+  } else {
+    []
+  }
+}
+
+spec fn graph_of(sizes: [Int], holders: [u32], rows: [List<u32>]) -> Listed {
+  require bits.is_ascending(holders), holders.size <= rows.size
+  require every holder in holders { holder < sizes.size }
+  claim result.sizes == sizes and is_graph_of(result, holders, rows)
+
+  Listed {
+    sizes,
+    references: range_list(0, sizes.size).map(object => row_of_object(holders, rows, object))
+      + rows[holders.size..],
+  }
+}
+
+proof fn makes_store(
+  listed: Listed,
+  rows: [List<u32>],
+  holders: [u32],
+  tiling: Tiling,
+  links: Links,
+  shards: [Shard],
+) {
+  require is_graph_of(listed, holders, rows), is_part(rows, holders, tiling, links, shards)
+  require listed.sizes.size == tiling.object_count, bits.is_ascending(holders)
+  require every holder in holders { holder < tiling.object_count }
+  claim is_layout_of(listed, holders, tiling, links, shards)
+
+  unfold is_part(rows, holders, tiling, links, shards)
+  unfold is_layout_of(listed, holders, tiling, links, shards)
+  prove every node in 0..rows.size {
+    every object: Int {
+      refers(rows, node, object) == listed.refers(item_of(listed, holders, node), object)
+    }
+  }
+
+  prove every from: Int, to: Int {
+    if listed.refers(from, to) and from >= tiling.object_count {
+      refers(rows, from - tiling.object_count + holders.size, to)
+    }
+  }
+}
