@@ -41,11 +41,15 @@ pub spec fn Listed.bytes_freed(self, dropped: [Int]) -> Int {
   range_list(0, @sizes.size).sum(object => @freed_of(dropped, object))
 }
 
+pub spec fn Listed.objects_freed(self, dropped: [Int]) -> Int {
+  range_list(0, @sizes.size).count(object => not @stays(dropped, object))
+}
+
 pub spec fn Listed.freed_of(self, dropped: [Int], object: Int) -> Int {
   if @stays(dropped, object) { 0 } else { @sizes.get(object) else 0 }
 }
 
-// The next four lemmas are all that the other proofs know about reaching.
+// These lemmas are all that the other proofs know about reaching.
 pub proof fn reaches_itself(graph: Listed, item: Int) {
   claim graph.reaches(item, item)
 
@@ -62,6 +66,25 @@ pub proof fn reaches_next(graph: Listed, from: Int, via: Int, to: Int) {
   } by {
     prove graph.reaches_in(Steps { count: max(steps.count, 0) + 1 }.count, from, to)
   }
+}
+
+pub proof fn has_last_step(graph: Listed, from: Int, to: Int) {
+  claim if graph.reaches(from, to) and from != to {
+    any via in 0..graph.references.size { graph.reaches(from, via) and graph.refers(via, to) }
+  }
+
+  prove every steps: Steps {
+    every via in 0..graph.references.size {
+      not graph.reaches_in(steps.count - 1, from, via) or graph.reaches(from, via)
+    }
+  } by {
+    prove Steps { count: steps.count - 1 }.count == steps.count - 1
+    has_steps(graph, Steps { count: steps.count - 1 }, from, via)
+  }
+}
+
+proof fn has_steps(graph: Listed, steps: Steps, from: Int, to: Int) {
+  claim if graph.reaches_in(steps.count, from, to) { graph.reaches(from, to) }
 }
 
 // What's true of an item, and is passed on by every reference, is true of all that it reaches.
@@ -109,4 +132,16 @@ pub proof fn reaches_onward(graph: Listed, from: Int, via: Int) {
   }
 
   spreads(graph, via, item => graph.reaches(from, item))
+}
+
+pub proof fn frees_more(graph: Listed, fewer: [Int], more: [Int]) {
+  require every size in graph.sizes { size >= 0 }
+  require every release in fewer { more.has(release) }
+  claim 0 <= graph.bytes_freed(fewer) <= graph.bytes_freed(more) <= graph.sizes.sum()
+
+  sum_le(
+    range_list(0, graph.sizes.size),
+    object => graph.freed_of(fewer, object),
+    object => graph.freed_of(more, object),
+  )
 }

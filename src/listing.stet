@@ -295,7 +295,7 @@ pub fn Listing.to_store(self, tile_bits: tiles.Bits = tiles.best_bits) -> Store 
   holders = Subset(@sizes.size, nodes)
   for release in 0..@releases.size {
     invariant nodes.size == holders.members.size + release
-    invariant every node, item in nodes { item == store.item_of(@listed(), holders.members, node) }
+    invariant every node, item in nodes { item == store.item_at(@listed(), holders.members, node) }
 
     nodes.push(u32(@node_of(release)))
   }

@@ -1,59 +1,39 @@
 // Works out what a mark-and-sweep collection would free. It reads only the object graph, so that it
 // can check a plan that was found some other way. The nodes are marked first, and then their
 // leaves.
+part proofs/marking
+
 import bitset { BitSet }
-import ./store { Sizes, Store }
+import ./bits
+import ./store {
+  Sizes, Store, covers, follows_link, keeps_leaf, keeps_own_node, layout_is_well_formed,
+}
 import ./tiles { Shard }
 
 pub data Freed { bytes: Int = 0, objects: Int = 0 }
 
-pub spec fn has_roots(store: Store, dropped: BitSet, is_kept: [Bool]) -> Bool {
-  is_kept.size == store.links.node_count() and every release in 0..store.releases.size {
-    dropped.has(release) or is_kept[store.holders.size + release]
-  }
-}
-
-pub spec fn has_links(store: Store, node: Int, is_kept: [Bool]) -> Bool {
-  0 <= node < store.links.node_count()
-    and store.links.bounds[node] <= store.links.bounds[node + 1] <= store.links.targets.size
-    and every next in store.links.successors(node) { next < is_kept.size and is_kept[next] }
-}
-
-// Whether a collection that keeps just these nodes leaves every remaining release whole.
-pub spec fn is_safe(store: Store, dropped: BitSet, is_kept: [Bool]) -> Bool {
-  has_roots(store, dropped, is_kept) and every node in 0..is_kept.size {
-    if is_kept[node] { has_links(store, node, is_kept) }
-  }
-}
-
-// Whether every safe collection has to keep all of these nodes.
-pub spec fn is_least(store: Store, dropped: BitSet, is_kept: [Bool]) -> Bool {
-  is_kept.size == store.links.node_count() and every other: List<Bool> {
-    if is_safe(store, dropped, other) {
-      every node in 0..is_kept.size {
-        if is_kept[node] { other[node] }
-      }
-    }
-  }
-}
-
 // Says for each node whether it's reached by a release that isn't dropped.
-fn mark_nodes(store: Store, dropped: BitSet) -> List<Bool> {
-  claim is_safe(store, dropped, result)
-  claim is_least(store, dropped, result)
+fn mark_nodes(store: Store, dropped: [Size]) -> List<Bool> {
+  claim are_kept_nodes(store, dropped, result)
 
+  proof layout_is_well_formed(store)
+  is_dropped = BitSet.of(dropped)
   var is_marked = List.filled(store.links.node_count(), false), to_visit = List<Size>()
   for release in 0..store.releases.size {
-    invariant is_marked.size == store.links.node_count()
+    invariant all_stay(store, dropped, is_marked)
+    invariant every n in to_visit { n < is_marked.size and is_marked[n] }
+    invariant every n in 0..is_marked.size { not is_marked[n] or to_visit.has(n) }
+    invariant every r in 0..release { dropped.has(r) or is_marked[store.holders.size + r] }
 
-    if not dropped.has(release) {
+    if not is_dropped.has(release) {
+      proof keeps_own_node(store, release)
       is_marked[store.node_of(release)] = true
       to_visit.push(store.node_of(release))
     }
   }
 
   while to_visit.pop() is some(node) {
-    invariant has_roots(store, dropped, is_marked)
+    invariant all_stay(store, dropped, is_marked) and has_roots(store, dropped, is_marked)
     invariant every n in to_visit { n < is_marked.size and is_marked[n] }
 
     // A marked node is waiting for its visit, or all that it refers to is marked.
@@ -61,12 +41,9 @@ fn mark_nodes(store: Store, dropped: BitSet) -> List<Bool> {
       if is_marked[n] { to_visit.has(n) or has_links(store, n, is_marked) }
     }
 
-    // Nothing is ever marked that could safely be freed.
-    invariant is_least(store, dropped, is_marked)
-
     for at, next in store.links.successors(node) {
-      invariant is_marked.size == store.links.node_count() and is_marked[node]
-      invariant has_roots(store, dropped, is_marked)
+      invariant all_stay(store, dropped, is_marked) and has_roots(store, dropped, is_marked)
+      invariant is_marked[node]
       invariant every n in to_visit { n < is_marked.size and is_marked[n] }
       invariant every n in 0..is_marked.size {
         if is_marked[n] {
@@ -78,8 +55,7 @@ fn mark_nodes(store: Store, dropped: BitSet) -> List<Bool> {
         done < is_marked.size and is_marked[done]
       }
 
-      invariant is_least(store, dropped, is_marked)
-
+      proof follows_link(store, node, next)
       if not is_marked[next] {
         is_marked[next] = true
         to_visit.push(next)
@@ -87,27 +63,8 @@ fn mark_nodes(store: Store, dropped: BitSet) -> List<Bool> {
     }
   }
 
+  proof marks_all(store, dropped, is_marked)
   is_marked
-}
-
-// Whether one of the shard's references leads from a node that's kept to this leaf of the tile.
-spec fn holds_leaf(shard: Shard, is_kept: [Bool], tile: Int, leaf: Int) -> Bool {
-  0 <= tile < shard.starts.size - 1
-    and any at in Int(shard.starts[tile])..Int(shard.starts[tile + 1]) {
-      at < shard.leaves.size and shard.leaves[at] == leaf and is_kept.get(shard.node_at(at)) == true
-    }
-}
-
-spec fn is_kept_leaf(store: Store, is_kept: [Bool], object: Int) -> Bool {
-  any shard in store.shards {
-    holds_leaf(shard, is_kept, object / store.tiling.size(), object % store.tiling.size())
-  }
-}
-
-// Whether the object stays if just these nodes do: it's one of them, or a leaf of one.
-pub spec fn stays(store: Store, is_kept: [Bool], object: Int) -> Bool {
-  is_kept_leaf(store, is_kept, object)
-    or any node, holder in store.holders { holder == object and is_kept.get(node) == true }
 }
 
 inline fn mark_shard(shard: Shard, is_node_marked: [Bool], tile: Size, edit is_marked: [Bool]) {
@@ -165,15 +122,11 @@ fn mark_objects(store: Store, is_node_marked: [Bool]) -> List<Bool> {
   is_marked
 }
 
-spec fn bytes_not_marked(sizes: Sizes, is_marked: [Bool]) -> Int {
-  range_list(0, is_marked.size)
-    .sum(object => if is_marked.get(object) == true { 0 } else { sizes.exact(object) })
-}
-
 // With no overflow to test for, this is vectorized.
 simd fn sweep_small(sizes: Sizes, is_marked: [Bool]) -> Freed {
   require sizes.high.is_empty(), sizes.low.size == is_marked.size <= 1 << 30
   claim result.bytes == bytes_not_marked(sizes, is_marked)
+  claim result.objects == is_marked.count(is_kept => not is_kept)
 
   var bytes = 0, objects = 0
   for object, size in sizes.low {
@@ -186,6 +139,7 @@ simd fn sweep_small(sizes: Sizes, is_marked: [Bool]) -> Freed {
 
 fn sweep(sizes: Sizes, is_marked: [Bool]) -> Freed {
   claim result.bytes == bytes_not_marked(sizes, is_marked)
+  claim result.objects == is_marked.count(is_kept => not is_kept)
 
   if sizes.high.is_empty() { return sweep_small(sizes, is_marked) }
   var freed = Freed {}
@@ -199,27 +153,31 @@ fn sweep(sizes: Sizes, is_marked: [Bool]) -> Freed {
   freed
 }
 
-pub spec fn bytes_not_kept(store: Store, is_kept: [Bool]) -> Int {
-  range_list(0, store.tiling.object_count)
-    .sum(object => if stays(store, is_kept, object) { 0 } else { store.sizes.exact(object) })
-}
-
-// Whether `bytes` is what a collection frees, if it keeps all that it has to and nothing else.
-pub spec fn frees_exactly(store: Store, dropped: BitSet, bytes: Int) -> Bool {
-  any is_kept: List<Bool> {
-    is_safe(store, dropped, is_kept)
-      and is_least(store, dropped, is_kept)
-      and bytes == bytes_not_kept(store, is_kept)
-  }
-}
-
 // `is_kept` has an item for each object.
 pub data Collection { is_kept: List<Bool>, freed: Freed }
 
-pub fn collect(store: Store, dropped: BitSet) -> Collection {
-  claim frees_exactly(store, dropped, result.freed.bytes)
+pub spec fn Freed.is_exact(self, store: Store, dropped: [Int]) -> Bool {
+  @bytes == store.listed.bytes_freed(dropped) and @objects == store.listed.objects_freed(dropped)
+}
+
+pub spec fn are_kept(store: Store, dropped: [Int], is_kept: [Bool]) -> Bool {
+  is_kept.size == store.listed.sizes.size
+    and every object, kept in is_kept { kept == store.listed.stays(dropped, object) }
+}
+
+pub fn collect(store: Store, dropped: [Size]) -> Collection {
+  // It keeps all that a remaining release reaches in the listing, and nothing else.
+  claim are_kept(store, dropped, result.is_kept)
+  claim result.freed.is_exact(store, dropped)
 
   is_node_marked = mark_nodes(store, dropped)
   is_kept = mark_objects(store, is_node_marked)
+  prove every object in 0..is_kept.size {
+    is_kept[object] == store.listed.stays(dropped, object)
+  } by {
+    marks_object(store, dropped, is_node_marked, object)
+  }
+
+  proof sweeps_exactly(store, dropped, is_kept)
   Collection { freed: sweep(store.sizes, is_kept), is_kept }
 }

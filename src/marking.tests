@@ -1,7 +1,7 @@
 import ./listing
 import ./model
 
-fn freed_by(store: Store, dropped: [Size]) -> Freed { collect(store, BitSet.of(dropped)).freed }
+fn freed_by(store: Store, dropped: [Size]) -> Freed { collect(store, dropped).freed }
 
 test "a shared cycle is freed only when both of its releases go, and garbage always is" {
   store = listing.parse("""

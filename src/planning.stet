@@ -3,6 +3,7 @@ import bitset { BitSet }
 import ./descent { Descent }
 import ./groups { Costs }
 import ./labels
+import ./listed
 import ./marking { Freed }
 import ./search
 import ./store { Store }
@@ -24,43 +25,55 @@ fn breakdown(store: Store, sharing: labels.Sharing) -> Breakdown {
   Breakdown { garbage: sharing.garbage, alone }
 }
 
-fn unprotected(store: Store) -> BitSet {
-  claim every i, release in store.releases { result.has(i) == (release.cost is not none) }
+fn unprotected(store: Store) -> List<Size> {
+  claim verifying.may_drop(store, result)
+  claim every i, release in store.releases { release.cost is none or result.has(i) }
 
-  var releases = BitSet.new()
+  var releases = List<Size>()
   for i, release in store.releases {
-    if not release.is_protected() { releases.add(i) }
+    if not release.is_protected() { releases.push(i) }
   }
 
   releases
 }
 
-pub fn answer(store: Store, target: Int, cores: Size = 1) -> Answer {
-  require cores > 0
-  claim if result is :plan(plan, _) {
-    any chosen: BitSet { verifying.is_sound(store, chosen, target, plan) }
-  }
-
-  claim if result is :impossible(freed) {
-    freed.bytes < target and marking.frees_exactly(store, unprotected(store), freed.bytes)
-  }
-
-  // Nobody is told to give up while some choice of releases would safely free more.
-  claim if result is :impossible(freed) {
-    every chosen: BitSet {
-      every is_kept: List<Bool> {
-        if verifying.keeps_protected(store, chosen) and marking.is_safe(store, chosen, is_kept) {
-          marking.bytes_not_kept(store, is_kept) <= freed.bytes
-        }
-      }
+// Whether some choice of unprotected releases frees exactly this much, and none frees more.
+pub spec fn is_the_most(store: Store, freed: Freed) -> Bool {
+  (any dropped: List<Size> {
+    verifying.may_drop(store, dropped) and freed.is_exact(store, dropped)
+  })
+    and every dropped: List<Size> {
+      if verifying.may_drop(store, dropped) { store.listed.bytes_freed(dropped) <= freed.bytes }
     }
-  }
+}
+
+fn most_freed(store: Store) -> Freed {
+  claim is_the_most(store, result)
 
   everything = unprotected(store)
+  prove every dropped: List<Size> {
+    if verifying.may_drop(store, dropped) {
+      store.listed.bytes_freed(dropped) <= store.listed.bytes_freed(everything)
+    }
+  } by {
+    listed.frees_more(store.listed, dropped, everything)
+  }
+
+  marking.collect(store, everything).freed
+}
+
+pub fn answer(store: Store, target: Int, cores: Size = 1) -> Answer {
+  require cores > 0
+  claim if result is :plan(plan, _) { verifying.is_sound(store, target, plan) }
+
+  // Nobody is told to give up while some choice of releases would free enough.
+  claim if result is :impossible(most) { most.bytes < target and is_the_most(store, most) }
+
+  everything = BitSet.of(unprotected(store))
   order = Descent(store.links)
   sharing = labels.find_sharing(store, order, cores)
   if sharing.garbage + groups.bytes_of(sharing.pages, groups.every_group(sharing.pages)) < target {
-    most = marking.collect(store, everything).freed
+    most = most_freed(store)
     if most.bytes >= target { panic("the labels hold all the bytes that can be freed") }
     return :impossible(most)
   }

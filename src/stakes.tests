@@ -1,11 +1,10 @@
-import bitset { BitSet }
 import ./listing
 import ./marking
 import ./model { World }
 
 fn expect_stakes(world: World, tile_bits: tiles.Bits, dropped: [Size], checked: [Size]) {
   store = listing.parse(world.listing()).to_store(tile_bits)
-  is_kept = marking.collect(store, BitSet.of(dropped)).is_kept
+  is_kept = marking.collect(store, dropped).is_kept
   found = unmarked_bytes_reached(store, Descent(store.links), is_kept, dropped, cores: 3)
   expect found.size == dropped.size
   for i in checked {

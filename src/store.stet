@@ -2,7 +2,7 @@
 //
 // An object that refers to others is a holder, and the rest are leaves. The holders and then the
 // releases are the nodes of a much smaller graph, and the references to leaves are kept apart.
-part proofs/store
+part proofs/reaching, proofs/store
 
 import parallel
 import ./bits { Subset, is_member }
@@ -271,7 +271,7 @@ pub type Store {
   claim is_layout_of(@listed, @holders, @tiling, @links, @shards)
 
 // The listing's number for the object or release that a node stands for.
-pub spec fn item_of(listed: Listed, holders: [u32], node: Int) -> Int {
+pub spec fn item_at(listed: Listed, holders: [u32], node: Int) -> Int {
   if 0 <= node < holders.size { holders[node] } else { listed.sizes.size + node - holders.size }
 }
 
@@ -298,13 +298,13 @@ pub spec fn is_layout_of(
       links.has(node, next)
         == (0 <= node < links.node_count()
           and 0 <= next < holders.size
-          and listed.refers(item_of(listed, holders, node), holders[next]))
+          and listed.refers(item_at(listed, holders, node), holders[next]))
     })
     and every tile: Int, node: Int, leaf: Int {
       tiles.holds(shards, tile, node, leaf)
         == (0 <= node < links.node_count()
           and 0 <= leaf < tiling.size()
-          and listed.refers(item_of(listed, holders, node), tiling.object_at(tile, leaf))
+          and listed.refers(item_at(listed, holders, node), tiling.object_at(tile, leaf))
           and not is_member(holders, tiling.object_at(tile, leaf)))
     }
 }
@@ -315,7 +315,7 @@ pub spec fn rows_of(parts: [Part]) -> List<List<u32>> { parts.flat_map(part => p
 // other objects refer to nothing.
 pub spec fn is_graph_of(listed: Listed, holders: [u32], rows: [List<u32>]) -> Bool {
   listed.release_count() == rows.size - holders.size >= 0
-    and (every node, row in rows { listed.references.get(item_of(listed, holders, node)) == row })
+    and (every node, row in rows { listed.references.get(item_at(listed, holders, node)) == row })
     and every object in 0..listed.sizes.size {
       is_member(holders, object) or listed.references[object].size == 0
     }
@@ -418,6 +418,10 @@ pub fn Store.new(
   }
 }
 
-pub spec fn Store.item_of(self, node: Int) -> Int { item_of(@listed, @holders, node) }
+pub spec fn Store.item_of(self, node: Int) -> Int { item_at(@listed, @holders, node) }
+
+pub spec fn Store.keeps(self, release: Int, node: Int) -> Bool {
+  @listed.keeps(release, @item_of(node))
+}
 
 pub inline fn Store.node_of(self, release: Size) -> Size { @holders.size + release }

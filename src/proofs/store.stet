@@ -289,7 +289,7 @@ proof fn makes_store(
   unfold is_layout_of(listed, holders, tiling, links, shards)
   prove every node in 0..rows.size {
     every object: Int {
-      refers(rows, node, object) == listed.refers(item_of(listed, holders, node), object)
+      refers(rows, node, object) == listed.refers(item_at(listed, holders, node), object)
     }
   }
 
