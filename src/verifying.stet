@@ -1,5 +1,6 @@
 // Checks a proposed plan against the object graph, without the labels that it was found by.
 import bitset { BitSet }
+import parallel
 import ./descent { Descent }
 import ./marking { Freed }
 import ./stakes
@@ -11,7 +12,7 @@ pub data Drop { release: Size, at_stake: Int }
 // Only `verify` can make one.
 pub type Plan { pub readonly drops: List<Drop>, pub readonly freed: Freed }
 
-pub type Flaw = drops_protected | misses_target | can_spare
+pub type Flaw = drops_protected | misses_target | wrong_order | can_spare
 
 pub spec fn Plan.releases(self) -> List<Size> { @drops.map(drop => drop.release) }
 
@@ -39,8 +40,11 @@ pub fn verify(store: Store, order: Descent, dropped: BitSet, target: Int, cores:
   releases = dropped.list()
   if releases.any(release => store.releases[release].is_protected()) { fail Flaw.drops_protected }
 
-  marking.Collection { is_kept, freed } = marking.collect(store, releases)
+  (collection, is_order_right) =
+    parallel.both_complete(() => marking.collect(store, releases), () => order.check(store))
+  marking.Collection { is_kept, freed } = collection
   if freed.bytes < target { fail Flaw.misses_target }
+  if not is_order_right { fail Flaw.wrong_order }
 
   at_stake = stakes.unmarked_bytes_reached(store, order, is_kept, releases, cores)
   drops = List.filled_by(releases.size, i => Drop { release: releases[i], at_stake: at_stake[i] })
