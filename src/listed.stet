@@ -49,6 +49,15 @@ pub spec fn Listed.freed_of(self, dropped: [Int], object: Int) -> Int {
   if @stays(dropped, object) { 0 } else { @sizes.get(object) else 0 }
 }
 
+// What's left of a choice of releases if one of them is spared.
+pub spec fn sparing(dropped: [Int], release: Int) -> List<Int> {
+  claim every other: Int {
+    result.has(other) == (dropped.has(other) and other != release)
+  }
+
+  dropped.filter(other => other != release)
+}
+
 // These lemmas are all that the other proofs know about reaching.
 pub proof fn reaches_itself(graph: Listed, item: Int) {
   claim graph.reaches(item, item)

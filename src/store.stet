@@ -265,7 +265,8 @@ pub type Store {
   pub readonly listed: ProofOnly<Listed>,
 }
   where links.bounds.size == holders.size + releases.size + 1,
-    sizes.low.size == tiling.object_count <= max_objects
+    sizes.low.size == tiling.object_count <= max_objects,
+    releases.size <= max_objects
   claim @listed.sizes == @sizes.list() and @listed.sizes.sum() <= Int.max_value()
   claim @listed.release_count() == @releases.size
   claim is_layout_of(@listed, @holders, @tiling, @links, @shards)

@@ -2,6 +2,7 @@
 import bitset { BitSet }
 import parallel
 import ./descent { Descent }
+import ./listed
 import ./marking { Freed }
 import ./stakes
 import ./store { Store }
@@ -24,14 +25,31 @@ pub spec fn may_drop(store: Store, dropped: [Int]) -> Bool {
 }
 
 // Whether the plan lists no protected release, and none twice, and promises exactly what a
-// collection would then free, which meets the target. The last line relies on `at_stake`, which is
-// only tested.
+// collection would then free, which meets the target. With any one of its releases spared, a
+// collection would free `at_stake` less, and miss the target.
 pub spec fn is_sound(store: Store, target: Int, plan: Plan) -> Bool {
-  may_drop(store, plan.releases())
-    and (every i in 1..plan.drops.size { plan.drops[i - 1].release < plan.drops[i].release })
-    and plan.freed.is_exact(store, plan.releases())
+  dropped = plan.releases()
+  may_drop(store, dropped)
+    and (every i in 1..dropped.size { dropped[i - 1] < dropped[i] })
+    and plan.freed.is_exact(store, dropped)
     and plan.freed.bytes >= target
-    and every drop in plan.drops { plan.freed.bytes - drop.at_stake < target }
+    and every drop in plan.drops {
+      if_spared = store.listed.bytes_freed(listed.sparing(dropped, drop.release))
+      if_spared == plan.freed.bytes - drop.at_stake and if_spared < target
+    }
+}
+
+proof fn loses_stake(store: Store, dropped: [Int], is_kept: [Bool], release: Int) {
+  require marking.are_kept(store, dropped, is_kept), 0 <= release < store.releases.size
+
+  spec rest = listed.sparing(dropped, release)
+  claim store.listed.bytes_freed(rest)
+    == store.listed.bytes_freed(dropped) - stakes.unkept_bytes(store, is_kept, release)
+
+  prove every object in 0..is_kept.size {
+    store.listed.freed_of(rest, object) + stakes.unkept_of(store, is_kept, release, object)
+      == store.listed.freed_of(dropped, object)
+  }
 }
 
 pub fn verify(store: Store, order: Descent, dropped: BitSet, target: Int, cores: Size) -> Plan {
@@ -49,6 +67,12 @@ pub fn verify(store: Store, order: Descent, dropped: BitSet, target: Int, cores:
   at_stake = stakes.unmarked_bytes_reached(store, order, is_kept, releases, cores)
   drops = List.filled_by(releases.size, i => Drop { release: releases[i], at_stake: at_stake[i] })
   if drops.any(drop => freed.bytes - drop.at_stake >= target) { fail Flaw.can_spare }
+  prove every drop in drops {
+    store.listed.bytes_freed(listed.sparing(releases, drop.release)) == freed.bytes - drop.at_stake
+  } by {
+    loses_stake(store, releases, is_kept, drop.release)
+  }
+
   prove drops.map(drop => drop.release) == releases
   Plan { drops, freed }
 }
