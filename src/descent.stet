@@ -22,6 +22,8 @@ pub type Descent {
 }
 
 pub fn Descent.new(links: Links) -> Descent {
+  claim result.fits(links)
+
   var nodes = List<u32>()
   for node in 0..links.node_count() {
     if not links.successors(node).is_empty() { nodes.push(u32(node)) }
@@ -35,13 +37,28 @@ pub fn Descent.new(links: Links) -> Descent {
   })
 
   components = among_forks.strongly_connected_components()
-  var cycles = Links { targets: parallel.map(components.order, fork => forks.members[fork]) }
+  var cycles = Links {}
   cycles.bounds.reserve_exact(components.count)
+  cycles.targets.reserve_exact(forks.members.size)
   for c in 0..components.count {
-    cycles.bounds.push(cycles.bounds[c] + u32(components.members(c).size))
+    invariant cycles.is_valid() and every node in cycles.targets { node < links.node_count() }
+
+    for fork in components.members(c) {
+      invariant tiles.are_bounds(cycles.bounds, cycles.targets.size) and cycles.bounds[0] == 0
+      invariant every node in cycles.targets { node < links.node_count() }
+
+      cycles.targets.push(forks.members[fork])
+    }
+
+    cycles.bounds.push(u32(cycles.targets.size))
   }
 
   Descent { forks: forks.into_members(), among_forks, components, cycles }
+}
+
+// This much is enough for spreading to be safe, though not for it to be right.
+pub spec fn Descent.fits(self, links: Links) -> Bool {
+  @cycles.is_valid() and every node in @cycles.targets { node < links.node_count() }
 }
 
 // Whether each node that has links is in a cycle, which may be just that node, no link leads to a
@@ -144,11 +161,12 @@ inline fn check_cycle(
 
 // The graph library's search for cycles isn't proved, so this checks its answer, in one pass.
 pub fn Descent.check(self, store: Store) -> Bool {
+  proved require @fits(store.links)
+  claim never panics
   claim if result { @is_right_for(store) }
 
   proof layout_is_well_formed(store)
   (bounds, order) = (@cycles.bounds, @cycles.targets)
-  if bounds.first() != 0 or bounds.last() != order.size or not bounds.is_sorted() { return false }
   places = find_places(store.links, order) else return false
   var has_parent = List.filled(order.size, false), highest = List.filled(order.size, u32(0))
   for c in 0..bounds.size - 1 {
@@ -182,6 +200,10 @@ pub spec fn are_marks_of(store: Store, releases: [Int], marks: [u64]) -> Bool {
 
 // Gives all that the members link to the marks that any of them has.
 inline fn pass_on(links: Links, members: [u32], edit marks: [u64]) {
+  proved require links.is_valid() and marks.size == links.node_count()
+  proved require every node: Int, next: Int { not links.has(node, next) or next < marks.size }
+  proved require every member in members { member < marks.size }
+  claim never panics
   claim is_passed_on(links, members, old marks, marks)
 
   var mark: u64 = 0
@@ -218,6 +240,7 @@ inline fn pass_on(links: Links, members: [u32], edit marks: [u64]) {
           }
       }
 
+      prove links.has(member, next)
       marks[next] |= mark
     }
   }
@@ -225,10 +248,12 @@ inline fn pass_on(links: Links, members: [u32], edit marks: [u64]) {
 
 fn Descent.spread_word(self, store: Store, releases: [Size]) -> List<u64> {
   require releases.size <= 64
+  proved require @fits(store.links) and every release in releases { release < store.releases.size }
   spec is_valid = @is_right_for(store)
-    and every release in releases { release < store.releases.size }
+  claim never panics
   claim if is_valid { are_marks_of(store, releases, result) }
 
+  proof layout_is_well_formed(store)
   var marks = List.filled(store.links.node_count(), u64(0))
   for bit, release in releases {
     invariant if is_valid { is_spreading(store, releases[..bit], marks) }
@@ -269,8 +294,10 @@ pub const batch_size = 1024
 // Marks from each of these releases. Bit n of `result[k][node]` says whether `releases[64 * k + n]`
 // reaches the node.
 pub fn Descent.spread(self, store: Store, releases: [Size]) -> List<List<u64>> {
+  proved require @fits(store.links) and every release in releases { release < store.releases.size }
+  claim never panics
   claim result.size == releases.size.ceil_div(64)
-  claim if @is_right_for(store) and (every release in releases { release < store.releases.size }) {
+  claim if @is_right_for(store) {
     every k, marks in result {
       are_marks_of(store, releases[64 * k..min(64 * k + 64, releases.size)], marks)
     }

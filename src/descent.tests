@@ -35,7 +35,7 @@ test "the check refuses each kind of wrong order" {
     Links { bounds: [0, 3, 4], targets: [2, 1, 0, 3] },  // The last doesn't reach its members.
     Links { bounds: [0, 2, 3, 4], targets: [1, 0, 3, 2] },  // A link leads to a later cycle.
     Links { bounds: [0, 2, 3], targets: [1, 0, 2] },  // A node is missing.
-    Links { bounds: [0, 2, 3], targets: [1, 0, 2, 3] },  // A node is in no cycle.
+    Links { bounds: [0, 2, 3, 4, 5], targets: [1, 0, 2, 3, 2] },  // A node is there twice.
   )
   expect not Descent { ..found, cycles }.check(store)
 }

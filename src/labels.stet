@@ -158,6 +158,7 @@ fn label_leaves(store: Store, nodes: NodeLabels, from_tile: Size, to_tile: Size)
 // The work is cut into a part for each core, which doesn't affect the groups or their ranks.
 pub fn find_sharing(store: Store, order: Descent, cores: Size) -> Sharing {
   require cores > 0
+  proved require order.fits(store.links)
 
   var (node_ranks, nodes) = parallel.both_complete(
     () => ranks.of_nodes(store, order),

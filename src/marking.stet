@@ -7,6 +7,7 @@ import bitset { BitSet }
 import ./bits
 import ./store {
   Sizes, Store, covers, follows_link, keeps_leaf, keeps_own_node, layout_is_well_formed,
+  shards_are_within,
 }
 import ./tiles { Shard }
 
@@ -14,6 +15,8 @@ pub data Freed { bytes: Int = 0, objects: Int = 0 }
 
 // Says for each node whether it's reached by a release that isn't dropped.
 fn mark_nodes(store: Store, dropped: [Size]) -> List<Bool> {
+  claim never panics
+  claim terminates
   claim are_kept_nodes(store, dropped, result)
 
   proof layout_is_well_formed(store)
@@ -33,6 +36,7 @@ fn mark_nodes(store: Store, dropped: [Size]) -> List<Bool> {
   }
 
   while to_visit.pop() is some(node) {
+    decreases work_left(is_marked, to_visit)
     invariant all_stay(store, dropped, is_marked) and has_roots(store, dropped, is_marked)
     invariant every n in to_visit { n < is_marked.size and is_marked[n] }
 
@@ -41,7 +45,9 @@ fn mark_nodes(store: Store, dropped: [Size]) -> List<Bool> {
       if is_marked[n] { to_visit.has(n) or has_links(store, n, is_marked) }
     }
 
+    spec work = work_left(is_marked, to_visit)
     for at, next in store.links.successors(node) {
+      invariant work_left(is_marked, to_visit) == work
       invariant all_stay(store, dropped, is_marked) and has_roots(store, dropped, is_marked)
       invariant is_marked[node]
       invariant every n in to_visit { n < is_marked.size and is_marked[n] }
@@ -68,6 +74,8 @@ fn mark_nodes(store: Store, dropped: [Size]) -> List<Bool> {
 }
 
 inline fn mark_shard(shard: Shard, is_node_marked: [Bool], tile: Size, edit is_marked: [Bool]) {
+  proved require shard.is_within(tile, is_node_marked.size, is_marked.size)
+  claim never panics
   claim every leaf in 0..is_marked.size {
     is_marked[leaf] == ((old is_marked)[leaf] or holds_leaf(shard, is_node_marked, tile, leaf))
   }
@@ -83,11 +91,15 @@ inline fn mark_shard(shard: Shard, is_node_marked: [Bool], tile: Size, edit is_m
 // Marks the objects in one tile that are marked nodes' leaves.
 fn mark_tile(store: Store, is_node_marked: [Bool], first: Size, edit is_marked: [Bool]) {
   require first % store.tiling.size() == 0, is_marked.size <= store.tiling.size()
+  proved require is_node_marked.size == store.links.node_count()
+  proved require store.tiling.is_tile(first / store.tiling.size(), is_marked.size)
+  claim never panics
   claim every leaf in 0..is_marked.size {
     is_marked[leaf] == ((old is_marked)[leaf] or is_kept_leaf(store, is_node_marked, first + leaf))
   }
 
   tile = first / store.tiling.size()
+  proof shards_are_within(store, tile, is_marked.size)
   for i, shard in store.shards {
     tiles.load_ahead(store.shards, i, tile)
     mark_shard(shard, is_node_marked, tile, edit is_marked)
@@ -96,9 +108,12 @@ fn mark_tile(store: Store, is_node_marked: [Bool], first: Size, edit is_marked: 
 
 // Says for each object whether it's a marked node, or a leaf of one.
 fn mark_objects(store: Store, is_node_marked: [Bool]) -> List<Bool> {
+  proved require is_node_marked.size == store.links.node_count()
+  claim never panics
   claim result.size == store.tiling.object_count
   claim every object, is_kept in result { is_kept == stays(store, is_node_marked, object) }
 
+  proof layout_is_well_formed(store)
   var is_marked = List.filled(store.tiling.object_count, false)
   is_marked.parallel_chunks(store.tiling.size(), (first, edit part) => {
     invariant every object in 0..is_marked.size {
@@ -138,12 +153,18 @@ simd fn sweep_small(sizes: Sizes, is_marked: [Bool]) -> Freed {
 }
 
 fn sweep(sizes: Sizes, is_marked: [Bool]) -> Freed {
+  proved require sizes.low.size == is_marked.size <= 1 << 30
+    and sizes.list().sum() <= Int.max_value()
+  claim never panics
   claim result.bytes == bytes_not_marked(sizes, is_marked)
   claim result.objects == is_marked.count(is_kept => not is_kept)
 
   if sizes.high.is_empty() { return sweep_small(sizes, is_marked) }
   var freed = Freed {}
   for object, is_kept in is_marked {
+    invariant 0 <= freed.bytes <= sizes.list()[..object].sum() and 0 <= freed.objects <= object
+
+    prove sizes.list()[..object + 1].sum() <= sizes.list().sum()
     if not is_kept {
       freed.bytes += sizes.of(object)
       freed.objects += 1
@@ -166,6 +187,9 @@ pub spec fn are_kept(store: Store, dropped: [Int], is_kept: [Bool]) -> Bool {
 }
 
 pub fn collect(store: Store, dropped: [Size]) -> Collection {
+  claim never panics
+  claim terminates
+
   // It keeps all that a remaining release reaches in the listing, and nothing else.
   claim are_kept(store, dropped, result.is_kept)
   claim result.freed.is_exact(store, dropped)

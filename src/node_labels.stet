@@ -61,6 +61,7 @@ simd fn NodeLabels.append(edit self, more: NodeLabels) {
 
 pub fn NodeLabels.new(store: Store, order: Descent, cores: Size) -> NodeLabels {
   require cores > 0
+  proved require order.fits(store.links)
 
   count = store.links.node_count()
   var labels = NodeLabels { table: Table(0), numbers: List.filled(count, unreached) }

@@ -5,7 +5,7 @@ part proofs/stakes
 import parallel
 import ./bits
 import ./descent { Descent }
-import ./store { Sizes, Store, keeps_leaf, layout_is_well_formed }
+import ./store { Sizes, Store, keeps_leaf, layout_is_well_formed, shards_are_within }
 import ./tiles { Shard }
 
 // The bytes that each of 64 releases reaches. Adding an object by each byte of its marks takes 8
@@ -116,6 +116,8 @@ inline fn add_references(
   count: Size,
 ) -> Size {
   proved require count <= references.size and not shard.has_one_row()
+  proved require shard.is_within(tile, u32.max_value(), is_kept.size)
+  claim never panics
   claim result <= references.size
   claim every node: Int, leaf: Int {
     lists(references, result, node, leaf)
@@ -151,11 +153,12 @@ fn find_references(
   is_kept: [Bool],
   edit references: List<Reference>,
 ) -> Size {
-  proved require is_tile(store, tile, is_kept.size)
+  proved require store.tiling.is_tile(tile, is_kept.size)
+  claim never panics
   claim result <= references.size
     and are_references(store.shards, tile, is_kept, references, result)
 
-  proof layout_is_well_formed(store)
+  proof shards_are_within(store, tile, is_kept.size)
   var count: Size = 0
   for i, shard in store.shards {
     invariant count <= references.size
@@ -195,13 +198,14 @@ inline fn mark_leaves(
   column: [u64],
   edit marks: [u64],
 ) {
-  proved require is_tile(store, tile, is_kept.size) and is_kept.size <= marks.size
+  proved require store.tiling.is_tile(tile, is_kept.size) and is_kept.size <= marks.size
   proved require column.size == store.links.node_count() and every word in marks { word == 0 }
   proved require are_references(store.shards, tile, is_kept, references, references.size)
+  claim never panics
   claim are_leaf_marks(store, tile, is_kept, column, marks)
 
   proof {
-    layout_is_well_formed(store)
+    shards_are_within(store, tile, is_kept.size)
     references_fit(store, tile, is_kept, references)
   }
 
@@ -234,7 +238,8 @@ inline fn mark_leaves(
 }
 
 inline fn mark_row(shard: Shard, tile: Size, word: u64, edit marks: [u64]) {
-  proved require shard.has_one_row()
+  proved require shard.has_one_row() and shard.is_within(tile, u32.max_value(), marks.size)
+  claim never panics
   claim every leaf, now in marks {
     every bit in 0..=any_bit {
       counts(now, bit)
@@ -336,6 +341,7 @@ simd fn Marker.add_tile(
   proved require tile < store.tiling.count() and @is_ready(store)
   proved require share.to_object == tile_start(store.tiling, tile)
   proved require are_tallies(store, is_kept, node_marks, share, tallies)
+  claim never panics
   claim @is_ready(store)
   claim are_tallies(
     store,
@@ -378,6 +384,7 @@ fn tally_part(
 ) -> List<Tally> {
   proved require n < count <= max_cores and is_kept.size == store.tiling.object_count
   proved require every column in node_marks { fits(store, is_kept, column) }
+  claim never panics
   claim are_tallies(store, is_kept, node_marks, share_of(store, n, n + 1, count), result)
 
   (holder_count, tile_count) = (store.holders.size, store.tiling.count())
@@ -481,6 +488,7 @@ pub fn unmarked_bytes_reached(
   require 0 < cores <= max_cores, is_kept.size == store.tiling.object_count
   proved require order.is_right_for(store)
     and every release in releases { release < store.releases.size }
+  claim never panics
   claim result.size == releases.size
   claim every i, bytes in result { bytes == unkept_bytes(store, is_kept, releases[i]) }
 

@@ -15,6 +15,11 @@ pub inline fn Tiling.count(self) -> Size { @object_count.ceil_div(@size()) }
 
 pub spec fn Tiling.object_at(self, tile: Int, leaf: Int) -> Int { tile * @size() + leaf }
 
+// Whether there's such a tile, and it has `size` objects.
+pub spec fn Tiling.is_tile(self, tile: Int, size: Int) -> Bool {
+  0 <= tile < @count() and size == min(@size(), @object_count - tile * @size())
+}
+
 // The references to leaves from some consecutive nodes, which are its rows. Each reference is an
 // item of `leaves`, which is a position in the tile, and one of `rows`. If they all come from the
 // first row, `rows` is empty.
@@ -38,6 +43,17 @@ pub spec fn Shard.fits(self, tiling: Tiling, node_count: Int) -> Bool {
     and (@rows.size == 0 or @rows.size == @leaves.size)
     and @starts.size == tiling.count() + 1
     and every tile in 0..tiling.count() { @starts[tile] <= @starts[tile + 1] <= @leaves.size }
+}
+
+// Whether the shard's references into the tile are from these many nodes to these many leaves.
+pub spec fn Shard.is_within(self, tile: Int, node_count: Int, leaf_count: Int) -> Bool {
+  @first_node < node_count
+    and (@rows.size == 0 or @rows.size == @leaves.size)
+    and 0 <= tile < @starts.size - 1
+    and @starts[tile] <= @starts[tile + 1] <= @leaves.size
+    and every at in Int(@starts[tile])..Int(@starts[tile + 1]) {
+      @node_at(at) < node_count and @leaves[at] < leaf_count
+    }
 }
 
 // Whether `bounds` cuts `size` items into rows, perhaps with some left over.

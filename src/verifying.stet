@@ -53,10 +53,16 @@ proof fn loses_stake(store: Store, dropped: [Int], is_kept: [Bool], release: Int
 }
 
 pub fn verify(store: Store, order: Descent, dropped: BitSet, target: Int, cores: Size) -> Plan {
+  require 0 < cores <= stakes.max_cores
+  proved require order.fits(store.links)
+  claim never panics
+  claim terminates
   claim if succeeds { is_sound(store, target, result) }
 
   releases = dropped.list()
-  if releases.any(release => store.releases[release].is_protected()) { fail Flaw.drops_protected }
+  if releases.any(release => store.releases.get(release)?.cost is none) {
+    fail Flaw.drops_protected
+  }
 
   (collection, is_order_right) =
     parallel.both_complete(() => marking.collect(store, releases), () => order.check(store))
@@ -65,8 +71,19 @@ pub fn verify(store: Store, order: Descent, dropped: BitSet, target: Int, cores:
   if not is_order_right { fail Flaw.wrong_order }
 
   at_stake = stakes.unmarked_bytes_reached(store, order, is_kept, releases, cores)
-  drops = List.filled_by(releases.size, i => Drop { release: releases[i], at_stake: at_stake[i] })
-  if drops.any(drop => freed.bytes - drop.at_stake >= target) { fail Flaw.can_spare }
+  var drops = List<Drop>()
+  for i, release in releases {
+    invariant drops.size == i and every k, drop in drops {
+      drop.release == releases[k]
+        and drop.at_stake == at_stake[k]
+        and freed.bytes - drop.at_stake < target
+    }
+
+    prove freed.bytes >= 0 and at_stake[i] >= 0
+    if freed.bytes - at_stake[i] >= target { fail Flaw.can_spare }
+    drops.push(Drop { release, at_stake: at_stake[i] })
+  }
+
   prove every drop in drops {
     store.listed.bytes_freed(listed.sparing(releases, drop.release)) == freed.bytes - drop.at_stake
   } by {

@@ -94,3 +94,7 @@ proof fn sweeps_exactly(store: Store, dropped: [Int], is_kept: [Bool]) {
   claim bytes_not_marked(store.sizes, is_kept) == store.listed.bytes_freed(dropped)
   claim is_kept.count(kept => not kept) == store.listed.objects_freed(dropped)
 }
+
+spec fn work_left(is_marked: [Bool], to_visit: [Size]) -> Int {
+  is_marked.count(marked => not marked) + to_visit.size
+}

@@ -36,6 +36,15 @@ pub proof fn layout_is_well_formed(store: Store) {
   }
 }
 
+pub proof fn shards_are_within(store: Store, tile: Int, size: Int) {
+  require store.tiling.is_tile(tile, size)
+  claim every shard in store.shards { shard.is_within(tile, store.links.node_count(), size) }
+  claim store.links.node_count() <= u32.max_value()
+
+  layout_is_well_formed(store)
+  prove every node, holder in store.holders { node <= holder }
+}
+
 pub proof fn keeps_own_node(store: Store, release: Int) {
   require 0 <= release
   claim store.keeps(release, store.holders.size + release)

@@ -284,11 +284,6 @@ spec fn tile_start(tiling: tiles.Tiling, tile: Int) -> Int {
   min(tile * tiling.size(), tiling.object_count)
 }
 
-spec fn is_tile(store: Store, tile: Int, size: Int) -> Bool {
-  0 <= tile < store.tiling.count()
-    and size == min(store.tiling.size(), store.tiling.object_count - tile * store.tiling.size())
-}
-
 proof fn tile_fits(tiling: tiles.Tiling, tile: Int) {
   require 0 <= tile < tiling.count()
   claim 0 <= tile * tiling.size() < tiling.object_count and 0 < tiling.size() <= 1 << 14
