@@ -16,6 +16,9 @@ pub inline fn Group.absorb(edit self, more: Group) {
   (@bytes, @rank) = (@bytes + more.bytes, min(@rank, more.rank))
 }
 
+// A search was asked for more bytes than its groups hold.
+pub data TooFewBytes {}
+
 // Some of a page's groups, as a row of bits.
 pub type Mask = List<u64>
 

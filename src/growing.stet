@@ -244,8 +244,8 @@ fn merge_into(edit ranking: List<Place>, improved: [Place]) {
   }
 }
 
-// The groups in `among` have to hold `needed` bytes. Returns releases that free them, perhaps with
-// some to spare.
+// Fails unless the groups in `among` hold `needed` bytes. Returns releases that free them, perhaps
+// with some to spare.
 pub fn grow(
   pages: [Page],
   among: [Mask],
@@ -257,9 +257,7 @@ pub fn grow(
   loop {
     // Only the best offers are weighed. If those run out, this starts again from all the groups.
     var (freed, best_first) = offers.find(pages, among, costs, dropped, effort.offers)
-    if freed < needed and best_first.groups.is_empty() {
-      panic("the groups hold the bytes that are needed")
-    }
+    if freed < needed and best_first.groups.is_empty() { fail groups.TooFewBytes {} }
 
     var market = Market(best_first, costs)
     while freed < needed and not market.ranking.is_empty() {

@@ -43,6 +43,10 @@ fn main() -> u8 {
   }
 
   answer = planning.answer(store, target, cores.count())
+  if answer is :plan(_, _, some(flaw)) {
+    io.print_error("letgo: bug: {flaw.message}, so this one was found without regard to cost")
+  }
+
   io.with_stdout(add => add(report.render(store, target, answer))) catch e {
     return report_error(lost_output, "the output is incomplete: {e}")
   }

@@ -1,15 +1,18 @@
 // Answers a target for a store: the search proposes a plan, and marking decides whether it stands.
 import bitset { BitSet }
 import ./descent { Descent }
+import ./fallback
 import ./groups { Costs }
 import ./labels
 import ./listed
 import ./marking { Freed }
 import ./search
+import ./stakes
 import ./store { Store }
-import ./verifying { Plan }
+import ./verifying { Flaw, Plan }
 
-pub type Answer = plan(Plan, Breakdown) | impossible(most: Freed)
+// A plan comes with a flaw if the search failed, and it was found the slow way.
+pub type Answer = plan(Plan, Breakdown, Flaw?) | impossible(most: Freed)
 
 // These explain a plan's saving. `alone` has, for every release, the bytes that no other reaches.
 pub data Breakdown { garbage: Int, alone: List<Int> }
@@ -26,12 +29,25 @@ fn breakdown(store: Store, sharing: labels.Sharing) -> Breakdown {
 }
 
 fn unprotected(store: Store) -> List<Size> {
-  claim verifying.may_drop(store, result)
-  claim every i, release in store.releases { release.cost is none or result.has(i) }
+  claim verifying.may_drop(store, result) and verifying.in_order(result)
+  claim every dropped: List<Size> {
+    if verifying.may_drop(store, dropped) {
+      store.listed.bytes_freed(dropped) <= store.listed.bytes_freed(result)
+    }
+  }
 
   var releases = List<Size>()
   for i, release in store.releases {
     if not release.is_protected() { releases.push(i) }
+  }
+
+  prove every i, release in store.releases { release.cost is none or releases.has(i) }
+  prove every dropped: List<Size> {
+    if verifying.may_drop(store, dropped) {
+      store.listed.bytes_freed(dropped) <= store.listed.bytes_freed(releases)
+    }
+  } by {
+    listed.frees_more(store.listed, dropped, releases)
   }
 
   releases
@@ -47,43 +63,70 @@ pub spec fn is_the_most(store: Store, freed: Freed) -> Bool {
     }
 }
 
-fn most_freed(store: Store) -> Freed {
-  claim is_the_most(store, result)
+// The quick way to a plan, for a target that can be met. Nothing is proved about the labels or the
+// search, so what they propose is verified.
+fn search_for_plan(store: Store, target: Int, cores: Size) -> (Plan, Breakdown) {
+  require 0 < cores <= stakes.max_cores
+  claim if succeeds { verifying.is_sound(store, target, result.0) }
 
-  everything = unprotected(store)
-  prove every dropped: List<Size> {
-    if verifying.may_drop(store, dropped) {
-      store.listed.bytes_freed(dropped) <= store.listed.bytes_freed(everything)
-    }
-  } by {
-    listed.frees_more(store.listed, dropped, everything)
-  }
-
-  marking.collect(store, everything).freed
-}
-
-pub fn answer(store: Store, target: Int, cores: Size = 1) -> Answer {
-  require cores > 0
-  claim if result is :plan(plan, _) { verifying.is_sound(store, target, plan) }
-
-  // Nobody is told to give up while some choice of releases would free enough.
-  claim if result is :impossible(most) { most.bytes < target and is_the_most(store, most) }
-
-  everything = BitSet.of(unprotected(store))
   order = Descent(store.links)
   sharing = labels.find_sharing(store, order, cores)
-  if sharing.garbage + groups.bytes_of(sharing.pages, groups.every_group(sharing.pages)) < target {
-    most = most_freed(store)
-    if most.bytes >= target { panic("the labels hold all the bytes that can be freed") }
-    return :impossible(most)
-  }
 
   // A protected release is in no group and no plan, so the search never reads its cost.
   costs = Costs(store.releases.map(release => Int(release.cost else 0)))
-  dropped = search.choose(sharing.pages, costs, everything, target - sharing.garbage)
-  plan = verifying.verify(store, order, dropped, target, cores) catch flaw {
-    panic("the plan failed its check by marking: {flaw.name}")
+  allowed = BitSet.of(unprotected(store))
+  dropped = search.choose(sharing.pages, costs, allowed, target - sharing.garbage) catch _ {
+    fail Flaw.no_plan
   }
 
-  :plan(plan, breakdown(store, sharing))
+  (verifying.verify(store, order, dropped, target, cores), breakdown(store, sharing))
+}
+
+pub spec fn can_be_met(store: Store, target: Int) -> Bool {
+  any dropped: List<Size> {
+    verifying.may_drop(store, dropped) and store.listed.bytes_freed(dropped) >= target
+  }
+}
+
+// Whether the answer keeps every rule.
+pub spec fn is_right(store: Store, target: Int, answer: Answer) -> Bool {
+  match answer {
+    :plan(plan, _, _) => verifying.is_sound(store, target, plan)
+    :impossible(most) => most.bytes < target and is_the_most(store, most)
+  }
+}
+
+fn most_freed(store: Store) -> Freed {
+  claim never panics
+  claim terminates
+  claim is_the_most(store, result)
+
+  marking.collect(store, unprotected(store)).freed
+}
+
+fn slow_answer(store: Store, target: Int, flaw: Flaw) -> Answer {
+  proved require can_be_met(store, target)
+  claim never panics
+  claim terminates
+  claim result is :plan(_, _, _) and is_right(store, target, result)
+
+  (garbage, alone) = fallback.garbage_and_alone(store)
+  :plan(fallback.plan(store, unprotected(store), target), Breakdown { garbage, alone }, flaw)
+}
+
+pub fn answer(store: Store, target: Int, cores: Size = 1) -> Answer {
+  require 0 < cores <= stakes.max_cores
+  claim is_right(store, target, result)
+  claim (result is :plan(_, _, _)) == can_be_met(store, target)
+
+  // So not even a bug in the labels or the search can stop an impossible target being reported.
+  claim before search_for_plan(_, _, _) { can_be_met(store, target) }
+
+  most = most_freed(store)
+  if most.bytes < target { return :impossible(most) }
+  (plan, parts) = search_for_plan(store, target, cores) catch flaw {
+    return slow_answer(store, target, flaw)
+  }
+
+  :plan(plan, parts, none)
 }

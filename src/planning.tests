@@ -3,11 +3,18 @@ import ./model { World }
 import ./plain_labels
 import ./plain_search
 
+// The search has to find the plan itself, or the fallback would hide its bugs.
 fn expect_right_answer(world: World, target: Int) {
+  store = listing.parse(world.listing()).to_store(tile_bits: 3)
+  expect_right(world, target, answer(store, target, cores: 3), flaw: none)
+}
+
+fn expect_right(world: World, target: Int, found: Answer, flaw: Flaw?) {
   most = world.bytes_freed(world.unprotected())
-  match answer(listing.parse(world.listing()).to_store(tile_bits: 3), target, cores: 3) {
+  match found {
     :impossible(freed) => expect target > most and freed.bytes == most
-    :plan(plan, parts) => {
+    :plan(plan, parts, found_flaw) => {
+      expect found_flaw == flaw
       dropped = plan.drops.map(drop => drop.release)
       expect dropped.all(release => world.unprotected().has(release))
       expect plan.freed.bytes == world.bytes_freed(dropped) and plan.freed.bytes >= target
@@ -30,6 +37,20 @@ test "every answer keeps the rules, by the model's collector" (seed: u64) {
   }
 
   for target in [0, garbage + 1, most + 1] { expect_right_answer(world, target) }
+}
+
+test "the slow answer keeps the rules too" (seed: u64, share: u8, flaw: Flaw) {
+  world = model.random_world(seed, root_count: Int(seed % 11))
+  store = listing.parse(world.listing()).to_store(tile_bits: 3)
+  most = world.bytes_freed(world.unprotected())
+  for target in [0, most * share / 255, most] {
+    expect_right(world, target, slow_answer(store, target, flaw), flaw)
+  }
+}
+
+test "the search fails, and doesn't panic, if its groups hold too little" {
+  store = listing.parse("release a 1 x\nobject x 1").to_store()
+  expect search_for_plan(store, 2, cores: 1) fails :no_plan
 }
 
 test "the rules hold with more than a word of releases" {
@@ -56,7 +77,7 @@ fn World.cost(self, dropped: [Size]) -> Int {
 }
 
 fn World.planned_cost(self, target: Int) -> Int {
-  :plan(plan, _) =
+  :plan(plan, _, none) =
     answer(listing.parse(@listing()).to_store(), target) else panic("there's no plan")
   @cost(plan.drops.map(drop => drop.release))
 }
@@ -95,7 +116,7 @@ test "chooses the plan that the plain labeling and search do" (
   costs = world.roots.map(root => root.cost else 0)
   expected = plain_search.choose(sharing.groups, costs, BitSet.of(world.unprotected()), needed)
 
-  :plan(plan, _) = answer(given.to_store(tile_bits: 4), sharing.garbage + needed, cores: 2)
+  :plan(plan, _, none) = answer(given.to_store(tile_bits: 4), sharing.garbage + needed, cores: 2)
     else panic("there's no plan")
   expect plan.drops.map(drop => drop.release) == expected.list()
 }

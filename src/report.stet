@@ -47,7 +47,7 @@ fn plan_text(store: Store, target: Int, plan: Plan, parts: Breakdown) -> Text {
 
 pub fn render(store: Store, target: Int, answer: Answer) -> Text {
   match answer {
-    :plan(plan, parts) => plan_text(store, target, plan, parts)
+    :plan(plan, parts, _) => plan_text(store, target, plan, parts)
     :impossible(most) => """
       Impossible: even dropping every unprotected release misses the target.
       Target: {target.with_noun("byte")}.

@@ -6,7 +6,8 @@ import ./groups { Costs, Page }
 import ./growing { grow }
 import ./trimming { trim }
 
-// `allowed` has to free `needed` bytes of the groups, and to include all of their releases.
+// `allowed` has to include all of the groups' releases. Fails if they hold less than `needed`
+// bytes.
 pub fn choose(pages: [Page], costs: Costs, allowed: BitSet, needed: Int) -> BitSet {
   // Trimming down from everything finds large groups, even if no one label names them.
   all = groups.every_group(pages)

@@ -87,8 +87,8 @@ simd fn Trim.spare(edit self, pages: [Page], release: Size) {
   }
 }
 
-// `dropped` has to free `needed` bytes of the groups in `among`. Returns a part of it that still
-// does, and wouldn't without any one of its releases. Each group is visited at most twice.
+// Fails unless `dropped` frees `needed` bytes of the groups in `among`. Returns a part of it that
+// still does, and wouldn't without any one of its releases. Each group is visited at most twice.
 pub fn trim(
   pages: [Page],
   among: [Mask],
@@ -99,7 +99,7 @@ pub fn trim(
   kept = dropped.complement(costs.by_release.size).list()
   freed = parallel.filled_by(pages.size, p => pages[p].freed_without(kept, among[p]))
   surplus = groups.bytes_of(pages, freed) - needed
-  if surplus < 0 { panic("a plan that's trimmed meets the target") }
+  if surplus < 0 { fail groups.TooFewBytes {} }
 
   stakes = Stakes.of(pages, freed, costs.by_release.size)
   var plan = Trim { dropped, freed, stakes, surplus }

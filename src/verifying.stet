@@ -10,10 +10,17 @@ import ./store { Store }
 // `at_stake` is how many of the freed bytes would stay if this release alone were spared.
 pub data Drop { release: Size, at_stake: Int }
 
-// Only `verify` can make one.
+// Only this module can make one.
 pub type Plan { pub readonly drops: List<Drop>, pub readonly freed: Freed }
 
-pub type Flaw = drops_protected | misses_target | wrong_order | can_spare
+// Each of these is a bug in the labels, the search or the graph library.
+pub table Flaw    | message: Str {
+  no_plan         | "the search found no plan"
+  drops_protected | "the search's plan drops a protected release"
+  misses_target   | "the search's plan misses the target"
+  wrong_order     | "the objects were put in a wrong order"
+  can_spare       | "the search's plan has a release to spare"
+}
 
 pub spec fn Plan.releases(self) -> List<Size> { @drops.map(drop => drop.release) }
 
@@ -24,13 +31,19 @@ pub spec fn may_drop(store: Store, dropped: [Int]) -> Bool {
   }
 }
 
+pub spec fn in_order(releases: [Int]) -> Bool {
+  every j in 0..releases.size {
+    every i in 0..j { releases[i] < releases[j] }
+  }
+}
+
 // Whether the plan lists no protected release, and none twice, and promises exactly what a
 // collection would then free, which meets the target. With any one of its releases spared, a
 // collection would free `at_stake` less, and miss the target.
 pub spec fn is_sound(store: Store, target: Int, plan: Plan) -> Bool {
   dropped = plan.releases()
   may_drop(store, dropped)
-    and (every i in 1..dropped.size { dropped[i - 1] < dropped[i] })
+    and in_order(dropped)
     and plan.freed.is_exact(store, dropped)
     and plan.freed.bytes >= target
     and every drop in plan.drops {
@@ -92,4 +105,38 @@ pub fn verify(store: Store, order: Descent, dropped: BitSet, target: Int, cores:
 
   prove drops.map(drop => drop.release) == releases
   Plan { drops, freed }
+}
+
+// Works out a plan's numbers by a whole collection for each of its releases.
+pub fn measure(store: Store, dropped: [Size]) -> Plan {
+  claim never panics
+  claim terminates
+  claim result.releases() == dropped and result.freed.is_exact(store, dropped)
+  claim every drop in result.drops {
+    store.listed.bytes_freed(listed.sparing(dropped, drop.release))
+      == result.freed.bytes - drop.at_stake
+  }
+
+  freed = marking.collect(store, dropped).freed
+  var drops = List<Drop>()
+  for i, release in dropped {
+    invariant drops.size == i and every k, drop in drops {
+      drop.release == dropped[k]
+        and store.listed.bytes_freed(listed.sparing(dropped, drop.release))
+          == freed.bytes - drop.at_stake
+    }
+
+    proof listed.frees_more(store.listed, listed.sparing(dropped, release), dropped)
+    drops.push(Drop { release, at_stake: freed.bytes - bytes_if_spared(store, dropped, release) })
+  }
+
+  Plan { drops, freed }
+}
+
+pub fn bytes_if_spared(store: Store, dropped: [Size], release: Size) -> Int {
+  claim never panics
+  claim terminates
+  claim result == store.listed.bytes_freed(listed.sparing(dropped, release))
+
+  marking.collect(store, dropped.filter(other => other != release)).freed.bytes
 }

@@ -95,7 +95,8 @@ def run(target, expected_code):
     start = time.monotonic()
     command = [os.environ["PROGRAM"], "--target", str(target), "listing"]
     done = subprocess.run(command, capture_output=True, text=True, timeout=SECONDS_ALLOWED)
-    assert done.returncode == expected_code, done.stderr
+    # A warning would mean that the search had failed, and the slow way had taken over.
+    assert done.returncode == expected_code and not done.stderr, done.stderr
     print(f"  target {target}: {time.monotonic() - start:.1f} s")
     promised = re.search(r"^(?:Frees|At most): ([\d,]+) byte", done.stdout, re.M)[1]
     dropped = {int(r) for r in re.findall(r"^drop +r(\d+) ", done.stdout, re.M)}

@@ -1,0 +1,59 @@
+// Finds a plan by marking alone, in case a bug keeps the search from finding a sound one. It takes
+// up to three collections for each release and pays no heed to costs, but all of it is proved.
+import ./listed
+import ./marking
+import ./store { Store }
+import ./verifying { Plan, in_order, may_drop }
+
+// Spares each release that it can, from the last in the listing to the first.
+pub fn plan(store: Store, allowed: [Size], target: Int) -> Plan {
+  proved require may_drop(store, allowed) and in_order(allowed)
+  proved require store.listed.bytes_freed(allowed) >= target
+  claim never panics
+  claim terminates
+  claim verifying.is_sound(store, target, result)
+
+  var dropped = copy allowed
+  for i in reverse 0..allowed.size {
+    invariant may_drop(store, dropped) and in_order(dropped)
+    invariant store.listed.bytes_freed(dropped) >= target
+    invariant i <= dropped.size and dropped[..i] == allowed[..i]
+    invariant every k in i..dropped.size {
+      store.listed.bytes_freed(listed.sparing(dropped, dropped[k])) < target
+    }
+
+    if verifying.bytes_if_spared(store, dropped, dropped[i]) >= target {
+      spec before = dropped
+      dropped.remove(i)
+      proof listed.frees_more(store.listed, listed.sparing(before, before[i]), dropped)
+
+      // What couldn't be spared before can't be spared from fewer releases.
+      prove every k in i..dropped.size {
+        store.listed.bytes_freed(listed.sparing(dropped, dropped[k])) < target
+      } by {
+        listed.frees_more(
+          store.listed,
+          listed.sparing(dropped, dropped[k]),
+          listed.sparing(before, before[k + 1]),
+        )
+      }
+    }
+  }
+
+  verifying.measure(store, dropped)
+}
+
+// Returns the bytes that no release reaches, and for each release, those that only it does.
+pub fn garbage_and_alone(store: Store) -> (Int, List<Int>) {
+  claim never panics
+  claim terminates
+
+  garbage = marking.collect(store, []).freed.bytes
+  var alone = List<Int>()
+  for release in 0..store.releases.size {
+    proof listed.frees_more(store.listed, [], [release])
+    alone.push(marking.collect(store, [release]).freed.bytes - garbage)
+  }
+
+  (garbage, alone)
+}
