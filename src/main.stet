@@ -8,6 +8,7 @@ import ./listing
 import ./loading
 import ./planning
 import ./report
+import ./store { Store }
 
 // Chooses which releases to drop to free some space. It only prints a plan, and deletes nothing.
 data Options {
@@ -30,7 +31,38 @@ fn describe(invalid: listing.Invalid) -> Text {
   "line {invalid.line}: {invalid.problem.message}{found}"
 }
 
+fn respond(store: Store, target: Int) -> u8 {
+  // What's printed is a right answer, and the exit code says which kind.
+  claim result == lost_output
+    or (io.printed() is some(text) and any planning.answer(_, _, _) returned answer {
+      planning.is_right(store, target, answer) and report.tells(text, store, answer)
+    })
+
+  claim result == lost_output
+    or result == if planning.can_be_met(store, target) { 0 } else { impossible }
+
+  answer = planning.answer(store, target, cores.count())
+  if answer is :plan(_, _, some(flaw)) {
+    io.print_error("letgo: bug: {flaw.message}, so this one was found without regard to cost")
+  }
+
+  text = report.render(store, target, answer)
+  io.with_stdout(add => add(text)) catch e {
+    return report_error(lost_output, "the output is incomplete: {e}")
+  }
+
+  if answer is :impossible(_) { impossible } else { 0 }
+}
+
 fn main() -> u8 {
+  // Nothing else is printed but the help, and a listing that's refused gets no answer.
+  claim never uses Stdout except [respond, cli.read, cli.report]
+  claim respond.calls.size <= 1
+  claim not loading.load returned _ or any respond(_, _) returned exit_code { exit_code == result }
+  claim before respond(store, _) {
+    last loading.load returned loaded and identical(loaded, store)
+  }
+
   options = cli.read<Options>("letgo") catch e { return cli.report(e) }
   target = settings.SizeBase.decimal.parse_size(options.target)
     else return cli.report(cli.invalid("letgo", "--target has to be a size, such as 5000 or 20GB"))
@@ -42,14 +74,5 @@ fn main() -> u8 {
     }
   }
 
-  answer = planning.answer(store, target, cores.count())
-  if answer is :plan(_, _, some(flaw)) {
-    io.print_error("letgo: bug: {flaw.message}, so this one was found without regard to cost")
-  }
-
-  io.with_stdout(add => add(report.render(store, target, answer))) catch e {
-    return report_error(lost_output, "the output is incomplete: {e}")
-  }
-
-  if answer is :impossible(_) { impossible } else { 0 }
+  respond(store, target)
 }

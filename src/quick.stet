@@ -148,9 +148,9 @@ fn resolve_all(
 }
 
 fn check_releases(releases: [Release]) {
-  var names = Set<Text>(), total_cost = 0
+  if not store.check_names(releases) { fail Unusual {} }
+  var total_cost = 0
   for release in releases {
-    if not names.add(release.name) { fail Unusual {} }
     total_cost = total_cost.checked_add(release.cost else 0) else fail Unusual {}
   }
 }

@@ -1,58 +1,188 @@
 // Words an answer. Each release to drop gets a line whose first word is "drop", for scripts.
+part proofs/report
+
 import unicode
 import ./marking { Freed }
 import ./planning { Answer, Breakdown }
-import ./store { Store }
-import ./verifying { Plan }
+import ./store { Name, Store }
+import ./verifying { Drop, Plan }
 
-fn describe(freed: Freed) -> Text {
-  "{freed.bytes.with_noun("byte")} in {freed.objects.with_noun("object")}"
+spec fn words(line: [u8]) -> List<List<u8>> { line.parts(' ').filter(word => word.size > 0) }
+
+spec fn named_in(line: [u8]) -> List<List<u8>> {
+  if words(line).first() == "drop" { [words(line).get(1) else []] } else { [] }
+}
+
+// What a script deletes: the second word of each line whose first is "drop".
+pub spec fn names_in(lines: [List<u8>]) -> List<List<u8>> { lines.flat_map(line => named_in(line)) }
+
+spec fn name_of(store: Store, drop: Drop) -> List<u8> {
+  if store.releases.get(drop.release) is some(release) { release.name } else { [] }
+}
+
+spec fn gives_bytes(line: [u8], heading: [u8], freed: Freed) -> Bool {
+  line.starts_with(heading + decimal_with_commas(freed.bytes) + " ")
+}
+
+// Whether the text names just the answer's releases to drop, and gives its number of bytes.
+pub spec fn tells(text: [u8], store: Store, answer: Answer) -> Bool {
+  are_lines_for(text.parts('\n'), store, answer)
+}
+
+spec fn are_lines_for(lines: [List<u8>], store: Store, answer: Answer) -> Bool {
+  names = names_in(lines)
+  match answer {
+    :plan(plan, _, _) => names == plan.drops.map(drop => name_of(store, drop))
+      and any line in lines { gives_bytes(line, "Frees: ", plan.freed) }
+    :impossible(most) => names.size == 0
+      and any line in lines { gives_bytes(line, "At most: ", most) }
+  }
+}
+
+// A script that deletes what's printed never deletes a protected release.
+pub proof fn never_names_protected(text: [u8], store: Store, target: Int, answer: Answer) {
+  require planning.is_right(store, target, answer), tells(text, store, answer)
+  claim every release in store.releases {
+    release.cost is not none or not names_in(text.parts('\n')).has(release.name)
+  }
+}
+
+fn describe(heading: Str, freed: Freed) -> Text {
+  claim gives_bytes(result, heading, freed) and (heading.has('\n') or not result.has('\n'))
+
+  "{heading}{freed.bytes.with_noun("byte")} in {freed.objects.with_noun("object")}, verified by marking."
 }
 
 fn cost_of(store: Store, release: Size) -> Int {
   store.releases[release].cost else panic("a plan drops no protected release")
 }
 
-fn drop_table(store: Store, plan: Plan, parts: Breakdown) -> Text {
-  var rows: List<List<Text>> = [["", "release", "cost", "frees alone", "kept if spared"]]
-  for drop in plan.drops {
-    rows.push([
-      "drop",
-      store.releases[drop.release].name,
-      cost_of(store, drop.release).with_commas(),
-      parts.alone[drop.release].with_commas(),
-      drop.at_stake.with_commas(),
-    ])
+// The table's columns after the word "drop".
+data Row { name: Name, numbers: [Text; 3] } where numbers.all(number => not number.has('\n'))
+
+// Lays a row out in columns of these widths.
+fn Row.text(self, widths: [Int; 4]) -> Text {
+  claim not result.has('\n') and result.starts_with(@name + " ")
+
+  var text = "{@name}{blanks(widths[0] - unicode.display_width(@name))}"
+  for i, number in @numbers {
+    invariant not text.has('\n')
+      and (i == 0 or text.starts_with(@name + " "))
+      and (text + " ").starts_with(@name + " ")
+
+    text.add("  {blanks(widths[i + 1] - number.size)}{number}")
   }
 
-  unicode.format_table(rows, [:left, :left, :right, :right, :right])
+  text
 }
 
-fn plan_text(store: Store, target: Int, plan: Plan, parts: Breakdown) -> Text {
+fn blanks(count: Int) -> Text {
+  claim every byte in result.bytes { byte == ' ' }
+
+  "".pad_start(count)
+}
+
+fn drop_table(store: Store, plan: Plan, parts: Breakdown) -> List<Text> {
+  claim are_lines(result)
+  claim names_in(result) == plan.drops.map(drop => name_of(store, drop))
+
+  var rows = List<Row>()
+  for i, drop in plan.drops {
+    invariant rows.size == i and every k, row in rows { row.name == name_of(store, plan.drops[k]) }
+
+    rows.push(Row {
+      name: store.releases[drop.release].name,
+      numbers: [
+        cost_of(store, drop.release).with_commas(),
+        parts.alone[drop.release].with_commas(),
+        drop.at_stake.with_commas(),
+      ],
+    })
+  }
+
+  headings = Row { name: "release", numbers: ["cost", "frees alone", "kept if spared"] }
+  var widths = [0; 4]
+  for row in [headings] + rows {
+    widths[0] = max(widths[0], unicode.display_width(row.name))
+    for i, number in row.numbers { widths[i + 1] = max(widths[i + 1], number.size) }
+  }
+
+  var lines: List<Text> = ["      {headings.text(widths)}"]
+  proof names_nothing(lines[0], 6)
+  for i, row in rows {
+    invariant are_lines(lines)
+      and names_in(lines) == plan.drops[..i].map(drop => name_of(store, drop))
+
+    text = row.text(widths)
+    proof names_release(row.name, text)
+    lines.push("drop  {text}")
+  }
+
+  lines
+}
+
+fn plan_summary(store: Store, target: Int, plan: Plan, parts: Breakdown) -> List<Text> {
+  claim are_notes(result) and any line in result { gives_bytes(line, "Frees: ", plan.freed) }
+
   cost = plan.drops.sum(drop => cost_of(store, drop.release))
   alone = plan.drops.sum(drop => parts.alone[drop.release])
   shared = plan.freed.bytes - alone - parts.garbage
-  drops = if plan.drops.is_empty() { "" } else { "{drop_table(store, plan, parts)}\n" }
   releases = store.releases.size.with_noun("release")
-  """
-    {drops}Plan: drop {plan.drops.size.with_commas()} of {releases}, at a cost of {cost.with_commas()}.
-    Target: {target.with_noun("byte")}.
-    Frees: {describe(plan.freed)}, verified by marking.
-      {shared.with_noun("byte")} shared among the dropped releases
-      {alone.with_noun("byte")} held by one of them alone
-      {parts.garbage.with_noun("byte")} that no release reaches
+  [
+    "Plan: drop {plan.drops.size.with_commas()} of {releases}, at a cost of {cost.with_commas()}.",
+    "Target: {target.with_noun("byte")}.",
+    describe("Frees: ", plan.freed),
+    "  {shared.with_noun("byte")} shared among the dropped releases",
+    "  {alone.with_noun("byte")} held by one of them alone",
+    "  {parts.garbage.with_noun("byte")} that no release reaches",
+  ]
+}
 
-    """
+fn refusal(target: Int, most: Freed) -> List<Text> {
+  claim never panics
+  claim are_notes(result) and any line in result { gives_bytes(line, "At most: ", most) }
+
+  [
+    "Impossible: even dropping every unprotected release misses the target.",
+    "Target: {target.with_noun("byte")}.",
+    describe("At most: ", most),
+  ]
+}
+
+fn lines_for(store: Store, target: Int, answer: Answer) -> List<Text> {
+  claim are_lines(result) and are_lines_for(result, store, answer)
+
+  match answer {
+    :plan(plan, parts, _) => {
+      var lines = List<Text>()
+      if not plan.drops.is_empty() {
+        lines = drop_table(store, plan, parts)
+        lines.push("")
+      }
+
+      summary = plan_summary(store, target, plan, parts)
+      proof notes_name_nothing(summary)
+      lines + summary
+    }
+    :impossible(most) => {
+      lines = refusal(target, most)
+      proof notes_name_nothing(lines)
+      lines
+    }
+  }
 }
 
 pub fn render(store: Store, target: Int, answer: Answer) -> Text {
-  match answer {
-    :plan(plan, parts, _) => plan_text(store, target, plan, parts)
-    :impossible(most) => """
-      Impossible: even dropping every unprotected release misses the target.
-      Target: {target.with_noun("byte")}.
-      At most: {describe(most)}, verified by marking.
+  claim tells(result, store, answer)
 
-      """
+  lines = lines_for(store, target, answer)
+  var text = ""
+  for i, line in lines {
+    invariant is_text_of(text, lines[..i])
+
+    proof adds_line(text, lines[..i], line)
+    text.add("{line}\n")
   }
+
+  text
 }

@@ -13,10 +13,32 @@ pub const max_objects = 1 << 30
 
 pub type Amount = Int where it >= 0
 
+// Scripts pick a plan's names out of its lines, so a name has to be one word.
+pub type Name = Text where it.size > 0 and it.bytes.all(byte => byte > ' ')
+
 // A protected release has no cost, since it can't be dropped at any price.
-pub data Release { name: Text, cost: Amount? }
+pub data Release { name: Name, cost: Amount? }
 
 pub fn Release.is_protected(self) -> Bool { @cost is none }
+
+pub spec fn have_own_names(releases: [Release]) -> Bool {
+  every j in 0..releases.size {
+    every i in 0..j { releases[i].name != releases[j].name }
+  }
+}
+
+pub fn check_names(releases: [Release]) -> Bool {
+  claim if result { have_own_names(releases) }
+
+  var names = Set<Text>()
+  for i, release in releases {
+    invariant have_own_names(releases[..i]) and every done in releases[..i] { names.has(done.name) }
+
+    if not names.add(release.name) { return false }
+  }
+
+  true
+}
 
 // The objects' sizes, in halves. `high` ends after the last size that needs it, so it's usually
 // empty.
@@ -268,7 +290,7 @@ pub type Store {
     sizes.low.size == tiling.object_count <= max_objects,
     releases.size <= max_objects
   claim @listed.sizes == @sizes.list() and @listed.sizes.sum() <= Int.max_value()
-  claim @listed.release_count() == @releases.size
+  claim @listed.release_count() == @releases.size and have_own_names(@releases)
   claim is_layout_of(@listed, @holders, @tiling, @links, @shards)
 
 // The listing's number for the object or release that a node stands for.
@@ -369,7 +391,7 @@ pub fn Store.new(
   take parts: List<Part>,
 ) -> Store {
   require holders.limit == tiling.object_count == sizes.low.size, sizes.low.size <= max_objects
-  require sizes.has_total_that_fits()
+  require sizes.has_total_that_fits(), check_names(releases)
   proved require every part in parts { part.is_for(holders, tiling) }
   claim result.releases == releases and result.listed.sizes == sizes.list()
   claim is_graph_of(result.listed, holders.members, rows_of(parts))

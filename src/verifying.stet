@@ -52,6 +52,13 @@ pub spec fn is_sound(store: Store, target: Int, plan: Plan) -> Bool {
     }
 }
 
+// All that a protected release reaches outlasts a sound plan, and so is no part of its saving.
+pub proof fn spares_protected(store: Store, target: Int, plan: Plan, release: Size, object: Size) {
+  require is_sound(store, target, plan), release < store.releases.size
+  require store.releases[release].cost is none, store.listed.keeps(release, object)
+  claim store.listed.stays(plan.releases(), object)
+}
+
 proof fn loses_stake(store: Store, dropped: [Int], is_kept: [Bool], release: Int) {
   require marking.are_kept(store, dropped, is_kept), 0 <= release < store.releases.size
 
