@@ -65,8 +65,6 @@ pub fn check_ascending(numbers: [u32]) -> Bool {
   claim result == is_ascending(numbers)
 
   for i in 1..numbers.size {
-    invariant is_ascending(numbers[..min(i, numbers.size)])
-
     if numbers[i - 1] >= numbers[i] { return false }
   }
 
@@ -89,13 +87,7 @@ pub fn Subset.new(limit: Size, take members: List<u32>) -> Subset {
   claim result.members == members and result.limit == limit
 
   var row = List.filled(limit.ceil_div(64), u64(0)), count = 0
-  for i, member in members {
-    invariant row.size == limit.ceil_div(64) and is_row_of(members[..i], row)
-
-    spec before = row
-    add(edit row, member)
-    proof adds_member(members[..i], member, before, row)
-  }
+  for member in members { add(edit row, member) }
 
   var count_before = List.filled(row.size, u32(0))
   for k, word in row {

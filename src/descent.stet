@@ -82,17 +82,11 @@ fn find_places(links: Links, order: [u32]) -> List<u32>? {
   if order.size > u32.max_value() { return none }
   var places = List.filled(links.node_count(), u32(0))
   for at, node in order {
-    invariant places.size == links.node_count() and are_places(order[..at], places)
-
     if places.get(node) != 0 { return none }
     places[node] = u32(at + 1)
   }
 
   for node, place in places {
-    invariant every done in 0..node {
-      places[done] != 0 or links.bounds[done] == links.bounds[done + 1]
-    }
-
     if place == 0 and not links.successors(node).is_empty() { return none }
   }
 
@@ -115,7 +109,6 @@ inline fn check_cycle(
   proved require from <= to <= order.size and has_parent.size == highest.size == order.size
   claim if result { is_cycle(store, order, from, to) }
 
-  proof layout_is_well_formed(store)
   for at in from..to {
     invariant stays_below(store.links, order, from, at, to)
     invariant has_parents(store, order, has_parent, from, at)
@@ -150,8 +143,6 @@ inline fn check_cycle(
   }
 
   for at in from..to {
-    invariant every done in from..at { done + 1 == to or has_parent[done] }
-
     if at + 1 < to and not has_parent[at] { return false }
   }
 
@@ -165,14 +156,10 @@ pub fn Descent.check(self, store: Store) -> Bool {
   claim never panics
   claim if result { @is_right_for(store) }
 
-  proof layout_is_well_formed(store)
   (bounds, order) = (@cycles.bounds, @cycles.targets)
   places = find_places(store.links, order) else return false
   var has_parent = List.filled(order.size, false), highest = List.filled(order.size, u32(0))
   for c in 0..bounds.size - 1 {
-    invariant has_parent.size == highest.size == order.size
-    invariant every done in 0..c { is_cycle(store, order, bounds[done], bounds[done + 1]) }
-
     if not check_cycle(
       store,
       order,
@@ -253,7 +240,6 @@ fn Descent.spread_word(self, store: Store, releases: [Size]) -> List<u64> {
   claim never panics
   claim if is_valid { are_marks_of(store, releases, result) }
 
-  proof layout_is_well_formed(store)
   var marks = List.filled(store.links.node_count(), u64(0))
   for bit, release in releases {
     invariant if is_valid { is_spreading(store, releases[..bit], marks) }
@@ -263,6 +249,7 @@ fn Descent.spread_word(self, store: Store, releases: [Size]) -> List<u64> {
   }
 
   for c in reverse 0..@cycles.node_count() {
+    // No mark is wrong, and the cycles that are done have passed on all of theirs.
     invariant if is_valid {
       is_spreading(store, releases, marks)
         and is_settled(store.links, @cycles.targets, @cycles.bounds[c], marks)

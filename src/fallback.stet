@@ -15,7 +15,6 @@ pub fn plan(store: Store, allowed: [Size], target: Int) -> Plan {
 
   var dropped = copy allowed
   for i in reverse 0..allowed.size {
-    invariant may_drop(store, dropped) and in_order(dropped)
     invariant store.listed.bytes_freed(dropped) >= target
     invariant i <= dropped.size and dropped[..i] == allowed[..i]
     invariant every k in i..dropped.size {

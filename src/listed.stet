@@ -59,11 +59,7 @@ pub spec fn sparing(dropped: [Int], release: Int) -> List<Int> {
 }
 
 // These lemmas are all that the other proofs know about reaching.
-pub proof fn reaches_itself(graph: Listed, item: Int) {
-  claim graph.reaches(item, item)
-
-  prove graph.reaches_in(Steps { count: 0 }.count, item, item)
-}
+pub proof fn reaches_itself(graph: Listed, item: Int) { claim graph.reaches(item, item) }
 
 pub proof fn reaches_next(graph: Listed, from: Int, via: Int, to: Int) {
   claim if graph.reaches(from, via) and graph.refers(via, to) { graph.reaches(from, to) }
@@ -81,19 +77,6 @@ pub proof fn has_last_step(graph: Listed, from: Int, to: Int) {
   claim if graph.reaches(from, to) and from != to {
     any via in 0..graph.references.size { graph.reaches(from, via) and graph.refers(via, to) }
   }
-
-  prove every steps: Steps {
-    every via in 0..graph.references.size {
-      not graph.reaches_in(steps.count - 1, from, via) or graph.reaches(from, via)
-    }
-  } by {
-    prove Steps { count: steps.count - 1 }.count == steps.count - 1
-    has_steps(graph, Steps { count: steps.count - 1 }, from, via)
-  }
-}
-
-proof fn has_steps(graph: Listed, steps: Steps, from: Int, to: Int) {
-  claim if graph.reaches_in(steps.count, from, to) { graph.reaches(from, to) }
 }
 
 // What's true of an item, and is passed on by every reference, is true of all that it reaches.
@@ -147,10 +130,4 @@ pub proof fn frees_more(graph: Listed, fewer: [Int], more: [Int]) {
   require every size in graph.sizes { size >= 0 }
   require every release in fewer { more.has(release) }
   claim 0 <= graph.bytes_freed(fewer) <= graph.bytes_freed(more) <= graph.sizes.sum()
-
-  sum_le(
-    range_list(0, graph.sizes.size),
-    object => graph.freed_of(fewer, object),
-    object => graph.freed_of(more, object),
-  )
 }

@@ -219,7 +219,6 @@ fn Listing.part(self, nodes: [u32], holders: Subset, tiling: Tiling) -> Part {
   var references = store.References {}
   for i, node in nodes {
     invariant references.bounds.size == i + 1 and references.bounds[i] == references.targets.size
-    invariant tiles.are_bounds(references.bounds, references.targets.size)
     invariant every k in 0..i {
       references.targets[references.bounds[k]..references.bounds[k + 1]] == @row(nodes[k])
     }
@@ -238,10 +237,7 @@ proof fn joins_rows(listing: Listing, nodes: [u32], cuts: [Size], parts: [Part],
   decreases count
   claim listing.has_rows(nodes[..cuts[count]], store.rows_of(parts[..count]))
 
-  if count > 0 {
-    joins_rows(listing, nodes, cuts, parts, count - 1)
-    prove store.rows_of(parts[..count]) == store.rows_of(parts[..count - 1]) + parts[count - 1].rows
-  }
+  if count > 0 { joins_rows(listing, nodes, cuts, parts, count - 1) }
 }
 
 // Cuts these nodes into parts that have about `job_size` references each.
@@ -280,8 +276,6 @@ fn Listing.holders(self) -> List<u32> {
 
   var holders = List<u32>()
   for object in 0..@sizes.size {
-    invariant every done in 0..object { bits.is_member(holders, done) or @row(done).size == 0 }
-
     if not @links.successors(object).is_empty() { holders.push(u32(object)) }
   }
 

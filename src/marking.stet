@@ -24,9 +24,6 @@ fn mark_nodes(store: Store, dropped: [Size]) -> List<Bool> {
   var is_marked = List.filled(store.links.node_count(), false), to_visit = List<Size>()
   for release in 0..store.releases.size {
     invariant all_stay(store, dropped, is_marked)
-    invariant every n in to_visit { n < is_marked.size and is_marked[n] }
-    invariant every n in 0..is_marked.size { not is_marked[n] or to_visit.has(n) }
-    invariant every r in 0..release { dropped.has(r) or is_marked[store.holders.size + r] }
 
     if not is_dropped.has(release) {
       proof keeps_own_node(store, release)
@@ -113,7 +110,6 @@ fn mark_objects(store: Store, is_node_marked: [Bool]) -> List<Bool> {
   claim result.size == store.tiling.object_count
   claim every object, is_kept in result { is_kept == stays(store, is_node_marked, object) }
 
-  proof layout_is_well_formed(store)
   var is_marked = List.filled(store.tiling.object_count, false)
   is_marked.parallel_chunks(store.tiling.size(), (first, edit part) => {
     invariant every object in 0..is_marked.size {
@@ -164,7 +160,6 @@ fn sweep(sizes: Sizes, is_marked: [Bool]) -> Freed {
   for object, is_kept in is_marked {
     invariant 0 <= freed.bytes <= sizes.list()[..object].sum() and 0 <= freed.objects <= object
 
-    prove sizes.list()[..object + 1].sum() <= sizes.list().sum()
     if not is_kept {
       freed.bytes += sizes.of(object)
       freed.objects += 1

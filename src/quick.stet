@@ -177,9 +177,6 @@ fn read_jobs(
   var parts = List<Part>(), release_parts = List<Part>(), releases = List<Release>()
   var most_words = 3 * tiling.object_count
   for i, job in take resolved {
-    invariant every part in parts { part.is_for(holders, tiling) }
-    invariant every part in release_parts { part.is_for(holders, tiling) }
-
     lines = if jobs[i].is_skipped { job.skipped } else { outlines[i] }
     most_words += job.reference_count + 3 * lines.releases.size + lines.comment_bytes
     releases.extend(lines.releases)

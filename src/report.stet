@@ -65,13 +65,7 @@ fn Row.text(self, widths: [Int; 4]) -> Text {
   claim not result.has('\n') and result.starts_with(@name + " ")
 
   var text = "{@name}{blanks(widths[0] - unicode.display_width(@name))}"
-  for i, number in @numbers {
-    invariant not text.has('\n')
-      and (i == 0 or text.starts_with(@name + " "))
-      and (text + " ").starts_with(@name + " ")
-
-    text.add("  {blanks(widths[i + 1] - number.size)}{number}")
-  }
+  for i, number in @numbers { text.add("  {blanks(widths[i + 1] - number.size)}{number}") }
 
   text
 }

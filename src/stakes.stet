@@ -22,16 +22,7 @@ inline fn Tally.add(edit self, marks: u64, size: Int) {
   }
 
   spec before = @by_byte
-  for i in 0..8 {
-    invariant every k in 0..8 {
-      every byte in 0..256 {
-        @by_byte[k][byte]
-          == before[k][byte] + if k < i and byte == (marks >> (8 * k)) & 255 { size } else { 0 }
-      }
-    }
-
-    @by_byte[i][(marks >> (8 * i)) & 255] += size
-  }
+  for i in 0..8 { @by_byte[i][(marks >> (8 * i)) & 255] += size }
 
   @added = proof_only(@added + size)
   prove every bit in 0..64 {
@@ -131,14 +122,12 @@ inline fn add_references(
   first = u32(shard.first_node)
   var end = count
   for i, row in shard.rows_in(tile) {
-    invariant count <= end <= count + i and count + leaves.size <= room.size
     invariant every node: Int, leaf: Int {
       lists(room, end, node, leaf)
         == (lists(old references, count, node, leaf)
           or (is_kept.get(leaf) == false and holds_before(shard, tile, i, node, leaf)))
     }
 
-    proof adds_reference(room, end, Reference { node: u32.wrap(first + row), leaf: leaves[i] })
     room[end] = Reference { node: first + row, leaf: leaves[i] }
     end += Int(not is_kept[leaves[i]])
   }
@@ -161,9 +150,6 @@ fn find_references(
   proof shards_are_within(store, tile, is_kept.size)
   var count: Size = 0
   for i, shard in store.shards {
-    invariant count <= references.size
-      and are_references(store.shards[..i], tile, is_kept, references, count)
-
     tiles.load_ahead(store.shards, i, tile)
     if not shard.has_one_row() {
       count = add_references(shard, tile, is_kept, edit references, count)
@@ -180,8 +166,6 @@ fn find_freed(is_kept: [Bool], edit freed: [u16]) -> Size {
 
   var count: Size = 0
   for leaf, kept in is_kept {
-    invariant count <= leaf and freed[..count] == freed_in(is_kept, leaf)
-
     freed[count] = u16(leaf)
     count += Int(not kept)
   }
@@ -260,14 +244,6 @@ inline fn mark_row(shard: Shard, tile: Size, word: u64, edit marks: [u64]) {
 
     marks[found] |= word
   }
-
-  prove every leaf in 0..marks.size {
-    every bit in 0..=any_bit {
-      counts((old marks)[leaf] | word, bit) == (counts((old marks)[leaf], bit) or counts(word, bit))
-    }
-  } by {
-    joins_marks((old marks)[leaf], word)
-  }
 }
 
 // Adds the freed leaves of the tile that begins at `first`. `reached` is scratch space.
@@ -303,11 +279,7 @@ inline fn Tally.add_leaves(
       adds_leaf(store.sizes, first, marks, reached[..count], leaf)
     }
 
-    spec before = reached[..count]
     reached[count] = leaf
-    prove reached[..count] == before
-      and reached[..count + 1] == before + [leaf]
-      and freed[..i + 1] == freed[..i] + [leaf]
     count += Int(marks[leaf] != 0)
   }
 
@@ -323,7 +295,6 @@ inline fn Tally.add_leaves(
       is_less(store.sizes, first, marks, found, i + 1)
     }
 
-    prove found[..i + 1] == found[..i] + [leaf]
     @add(marks[leaf], store.sizes.of(first + leaf))
   }
 }
@@ -361,7 +332,6 @@ simd fn Marker.add_tile(
   edit marks = @marks[..]
   edit reached = @reached[..]
   for k, column in node_marks {
-    invariant every word in marks { word == 0 }
     invariant every j in 0..k { is_tally(store, is_kept, node_marks[j], next, tallies[j]) }
     invariant every j in k..tallies.size {
       is_tally(store, is_kept, node_marks[j], share, tallies[j])
@@ -389,7 +359,6 @@ fn tally_part(
 
   (holder_count, tile_count) = (store.holders.size, store.tiling.count())
   proof {
-    has_few_holders(store)
     cuts_evenly(holder_count, n, count)
     cuts_evenly(tile_count, n, count)
   }
@@ -494,7 +463,6 @@ pub fn unmarked_bytes_reached(
 
   var bytes = List<Int>()
   while bytes.size < releases.size {
-    invariant bytes.size <= releases.size
     invariant every i, found in bytes { found == unkept_bytes(store, is_kept, releases[i]) }
 
     spec done = bytes.size
@@ -503,11 +471,6 @@ pub fn unmarked_bytes_reached(
     parts = parallel.filled_by(cores, n => tally_part(store, is_kept, node_marks, n, cores))
     for n in 0..batch.size {
       invariant bytes.size == done + n
-      invariant every i, found in bytes { found == unkept_bytes(store, is_kept, releases[i]) }
-
-      prove every node, word in node_marks[n / 64] {
-        has_bit(word, n % 64) == store.keeps(batch[n], node)
-      }
 
       proof covers_all(store, is_kept, node_marks[n / 64], n % 64, batch[n], cores)
       bytes.push(add_parts(store, is_kept, node_marks, parts, n))

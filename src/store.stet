@@ -76,10 +76,7 @@ fn Sizes.has_total_that_fits(self) -> Bool {
   require @low.size <= max_objects
   claim if result { @list().sum() <= Int.max_value() }
 
-  if @high.is_empty() {
-    proof sum_bounds(@list(), size => size, 0, 1 << 32)
-    return true
-  }
+  if @high.is_empty() { return true }
 
   var total = 0
   for object in 0..@low.size {
@@ -212,16 +209,12 @@ inline fn split_row(
 
   for at in from..to {
     invariant first <= end <= at
-    invariant is_split(holders.members, old targets, from, at, targets, first, end)
-    invariant are_linked(holders.members, old targets, from, at, old nodes, nodes)
 
     target = targets[at]
     if holders.position_of(target) is some(node) {
-      proof links_next(holders.members, old targets, from, at, old nodes, nodes, node)
       nodes.push(node)
     } else {
       least = min(least, target)
-      proof moves_next(holders.members, old targets, from, at, targets, first, end)
       targets[end] = target
       end += 1
     }
@@ -245,20 +238,16 @@ pub simd fn Part.new(holders: Subset, tiling: Tiling, take references: Reference
   edit bounds = references.bounds[..]
   for row in 0..bounds.size - 1 {
     invariant from == given.bounds[row] and least_leaves.size == row
-    invariant holders.members.size > 0 or bounds[row] == from
-    invariant has_leaves(holders.members, given, bounds, targets, row)
-    invariant has_links(holders.members, given, links, row)
 
-    spec (bounds_before, targets_before, links_before) = (bounds, targets, links)
+    // Each row so far has been split into its leaves and its links.
+    invariant has_leaves(holders.members, given, bounds, targets, row)
+      and has_links(holders.members, given, links, row)
+
     to = bounds[row + 1]
     (end, least) = split_row(holders, edit targets, from, to, bounds[row], edit links.targets)
     links.bounds.push(u32(links.targets.size))
     least_leaves.push(least)
     (from, bounds[row + 1]) = (to, end)
-    proof {
-      adds_leaves(holders.members, given, bounds_before, targets_before, targets, row, end)
-      adds_links(holders.members, given, targets_before, links_before, links, row)
-    }
   }
 
   links.targets.shrink_to_fit()
@@ -351,14 +340,12 @@ fn join_targets(parts: [Part]) -> (List<u32>, List<Int>) {
   var firsts: List<Int> = [0]
   for i, part in parts {
     invariant firsts.size == i + 1 and firsts[0] == 0 and are_bounds(firsts, firsts[i])
-    invariant every k in 0..i { firsts[k + 1] == firsts[k] + parts[k].links.targets.size }
 
     firsts.push(firsts[i] + part.links.targets.size)
   }
 
   var targets = List.filled(firsts[parts.size], u32(0))
   parallel.parts(edit targets, firsts, (i, edit into) => {
-    invariant targets.size == firsts[parts.size]
     invariant every k in 0..i { targets[firsts[k]..firsts[k + 1]] == parts[k].links.targets }
 
     into.copy_from(parts[i].links.targets)

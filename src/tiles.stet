@@ -87,7 +87,6 @@ inline fn find_starts(tiling: Tiling, all: [u32]) -> List<u32> {
 
   var starts = List.filled(tiling.count() + 2, u32(0))
   for i, target in all {
-    invariant starts.size == tiling.count() + 2
     invariant every done in all[..i] { done >> tiling.bits < tiling.count() }
     invariant every k in 0..starts.size { starts[k] == count_in(tiling, all[..i], k - 2) }
 
@@ -97,7 +96,6 @@ inline fn find_starts(tiling: Tiling, all: [u32]) -> List<u32> {
   spec counts = starts
   for tile in 1..starts.size {
     invariant starts.size == counts.size and starts[0] == 0
-    invariant every k in tile..starts.size { starts[k] == counts[k] }
     invariant every k in 1..tile { starts[k] == starts[k - 1] + counts[k] }
 
     starts[tile] += starts[tile - 1]
@@ -124,22 +122,14 @@ fn Shard.new(tiling: Tiling, first_node: Size, bounds: [Size], targets: [u32]) -
   spec begins = starts
   proof starts_ascend(tiling, all, begins, begins.size - 1)
   for row in 0..bounds.size - 1 {
-    invariant leaves.size == all.size and rows.size == if bounds.size == 2 { 0 } else { all.size }
     invariant has_room(tiling, begins, starts, targets[bounds[row]..bounds[bounds.size - 1]])
-    invariant is_placed(
-      tiling,
-      Filling { begins, starts, leaves, rows },
-      bounds,
-      targets,
-      bounds[row],
-    )
 
     for i, target in targets[bounds[row]..bounds[row + 1]] {
       spec done = bounds[row] + i
 
-      invariant leaves.size == all.size and rows.size == if bounds.size == 2 { 0 } else { all.size }
+      // The tiles have just the references so far, and just enough room for the rest.
       invariant has_room(tiling, begins, starts, targets[done..bounds[bounds.size - 1]])
-      invariant is_placed(tiling, Filling { begins, starts, leaves, rows }, bounds, targets, done)
+        and is_placed(tiling, Filling { begins, starts, leaves, rows }, bounds, targets, done)
 
       spec before = Filling { begins, starts, leaves, rows }
       edit at = starts[Int(target >> shift) + 1]
@@ -181,8 +171,7 @@ pub fn sort(tiling: Tiling, bounds: [Size], targets: [u32]) -> List<Shard> {
 
   var shards = List<Shard>(), first: Size = 0
   while first + 1 < bounds.size {
-    invariant first < bounds.size
-    invariant every shard in shards { shard.fits(tiling, bounds.size - 1) }
+    // The shards have just the references of the rows before `first`.
     invariant is_sorted_up_to(tiling, shards, bounds, targets, first)
 
     var end = first + 1

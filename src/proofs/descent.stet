@@ -50,7 +50,6 @@ proof fn leads_by_link(store: Store, order: [u32], from: Int, to: Int) {
   claim leads(store, order, from, to)
 
   spec item = store.item_of(order[from])
-  link_refers(store, order[from], order[to])
   listed.reaches_itself(store.listed, item)
   listed.reaches_next(store.listed, item, item, store.item_of(order[to]))
 }
@@ -60,7 +59,6 @@ proof fn leads_onward(store: Store, order: [u32], from: Int, via: Int, to: Int) 
   require order[to] < store.links.node_count()
   claim leads(store, order, from, to)
 
-  layout_is_well_formed(store)
   listed.reaches_onward(store.listed, store.item_of(order[from]), store.item_of(order[via]))
 }
 
@@ -86,11 +84,6 @@ proof fn meets_last(
   if first + 1 < to {
     meets_last(store, order, has_parent, highest, from, to, first + 1)
     leads_onward(store, order, first, highest[first], to - 1)
-    prove every parent in first + 1..to {
-      if leads(store, order, parent, first) { leads(store, order, to - 1, first) }
-    } by {
-      leads_onward(store, order, to - 1, parent, first)
-    }
   }
 }
 
@@ -165,9 +158,7 @@ proof fn keeps_through(store: Store, release: Int, order: [u32], a: Int, b: Int,
   require store.keeps(release, order[a]), store.links.has(order[b], next)
   claim store.keeps(release, next)
 
-  layout_is_well_formed(store)
   listed.reaches_onward(store.listed, store.listed.sizes.size + release, store.item_of(order[a]))
-  follows_link(store, order[b], next)
 }
 
 proof fn keeps_linked(
@@ -221,8 +212,6 @@ proof fn settles(
   } by {
     keeps_linked(store, releases, order, from, to, before, next, bit)
   }
-
-  prove every at in to..order.size { not is_linked_from(store.links, order[from..to], order[at]) }
 }
 
 proof fn ends_right(store: Store, releases: [Int], order: [u32], marks: [u64]) {

@@ -69,7 +69,6 @@ proof fn marks_object(store: Store, dropped: [Int], is_marked: [Bool], object: S
   claim stays(store, is_marked, object) == store.listed.stays(dropped, object)
 
   spec (tile, leaf) = (object / store.tiling.size(), object % store.tiling.size())
-  prove store.tiling.object_at(tile, leaf) == object
   prove is_kept_leaf(store, is_marked, object) == any node in 0..is_marked.size {
     is_marked[node] and tiles.holds(store.shards, tile, node, leaf)
   }

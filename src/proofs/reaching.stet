@@ -24,15 +24,12 @@ pub spec fn Store.has_shard(self, shard: Shard) -> Bool {
 pub proof fn layout_is_well_formed(store: Store) {
   claim store.is_well_formed()
 
-  unfold is_layout_of(store.listed, store.holders, store.tiling, store.links, store.shards)
   prove every shard in store.shards {
     every tile in 0..store.tiling.count() {
       every at in Int(shard.starts[tile])..Int(shard.starts[tile + 1]) {
         tiles.holds(store.shards, tile, shard.node_at(at), shard.leaves[at])
       }
     }
-  } by {
-    prove shard.holds(tile, shard.node_at(at), shard.leaves[at])
   }
 }
 
@@ -48,15 +45,11 @@ pub proof fn shards_are_within(store: Store, tile: Int, size: Int) {
 pub proof fn keeps_own_node(store: Store, release: Int) {
   require 0 <= release
   claim store.keeps(release, store.holders.size + release)
-
-  listed.reaches_itself(store.listed, store.listed.sizes.size + release)
 }
 
 pub proof fn link_refers(store: Store, node: Int, next: Int) {
   require store.links.has(node, next)
   claim store.listed.refers(store.item_of(node), store.item_of(next))
-
-  unfold is_layout_of(store.listed, store.holders, store.tiling, store.links, store.shards)
 }
 
 pub proof fn follows_link(store: Store, node: Int, next: Int) {
@@ -64,7 +57,6 @@ pub proof fn follows_link(store: Store, node: Int, next: Int) {
   claim every release in 0..store.releases.size {
     not store.keeps(release, node) or store.keeps(release, next)
   } by {
-    link_refers(store, node, next)
     listed.reaches_next(
       store.listed,
       store.listed.sizes.size + release,
@@ -79,7 +71,6 @@ proof fn has_node(store: Store, from: Int, to: Int) {
   claim any node in 0..store.links.node_count() { store.item_of(node) == from }
   claim 0 <= to < store.tiling.object_count
 
-  unfold is_layout_of(store.listed, store.holders, store.tiling, store.links, store.shards)
   prove from < store.tiling.object_count
     or store.item_of(from - store.tiling.object_count + store.holders.size) == from
 }
@@ -96,7 +87,6 @@ pub proof fn covers(store: Store, release: Int, is_marked: [Bool]) {
 
   claim every node in 0..is_marked.size { not store.keeps(release, node) or is_marked[node] }
 
-  unfold is_layout_of(store.listed, store.holders, store.tiling, store.links, store.shards)
   prove every via in 0..store.listed.references.size {
     every to in store.listed.references[via] {
       not has_mark(store, is_marked, via) or has_mark(store, is_marked, to)
@@ -126,13 +116,7 @@ proof fn passes_mark(store: Store, is_marked: [Bool], from: Int, to: Int) {
 
   claim not has_mark(store, is_marked, from) or has_mark(store, is_marked, to)
 
-  unfold is_layout_of(store.listed, store.holders, store.tiling, store.links, store.shards)
   has_node(store, from, to)
-  prove every node in 0..is_marked.size {
-    every next in 0..is_marked.size {
-      store.item_of(node) != from or store.item_of(next) != to or store.links.has(node, next)
-    }
-  }
 }
 
 // A release keeps a leaf just if it keeps a node that a shard says refers to that leaf.
@@ -146,7 +130,6 @@ pub proof fn keeps_leaf(store: Store, release: Int, tile: Size, leaf: Size) {
       store.keeps(release, node) and tiles.holds(store.shards, tile, node, leaf)
     }
 
-  unfold is_layout_of(store.listed, store.holders, store.tiling, store.links, store.shards)
   spec root = store.listed.sizes.size + release
   listed.has_last_step(store.listed, root, object)
   prove every via in 0..store.listed.references.size {

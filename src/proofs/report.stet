@@ -20,8 +20,6 @@ spec fn are_notes(lines: [List<u8>]) -> Bool {
 proof fn splits_words(a: [u8], b: [u8]) {
   require not a.has(' ')
   claim words(a + " " + b) == (if a.size > 0 { [a] } else { [] }) + words(b)
-
-  parts_join(a, ' ', b)
 }
 
 proof fn names_nothing(line: [u8], indent: Int) {
@@ -32,8 +30,6 @@ proof fn names_nothing(line: [u8], indent: Int) {
   if indent > 0 {
     splits_words([], line[1..])
     names_nothing(line[1..], indent - 1)
-  } else {
-    unfold line.parts(' ')
   }
 }
 
@@ -51,9 +47,7 @@ proof fn names_release(name: [u8], row: [u8]) {
   claim named_in("drop  " + row) == [name]
 
   splits_words("drop", " " + row)
-  splits_words([], row)
   splits_words(name, row[name.size + 1..])
-  prove row == name + " " + row[name.size + 1..] and "drop  " + row == "drop" + " " + (" " + row)
 }
 
 spec fn is_text_of(text: [u8], lines: [List<u8>]) -> Bool {
@@ -64,11 +58,8 @@ proof fn adds_line(text: [u8], lines: [List<u8>], line: [u8]) {
   require is_text_of(text, lines), not line.has('\n')
   claim is_text_of(text + line + "\n", lines + [line])
 
-  parts_join(line, '\n', [])
   if text.size > 0 {
     spec before = text[..text.size - 1]
     parts_join(before, '\n', [])
-    parts_join(before, '\n', line + "\n")
-    prove text == before + "\n" + [] and text + line + "\n" == before + "\n" + (line + "\n")
   }
 }

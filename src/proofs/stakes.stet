@@ -28,11 +28,7 @@ spec fn Tally.bytes(self, bit: Int) -> Int {
 
 proof fn starts_empty(tally: Tally) {
   require tally.added == 0
-  claim every bit in 0..=any_bit { tally.bytes(bit) == 0 } by {
-    if bit < 64 {
-      sum_bounds(range_list(0, 256), byte => row_term(tally.by_byte[bit / 8], bit % 8, byte), 0, 0)
-    }
-  }
+  claim every bit in 0..=any_bit { tally.bytes(bit) == 0 }
 }
 
 proof fn adds_to_row(before: [Int], after: [Int], marks: u64, bit: Int, size: Int) {
@@ -220,13 +216,6 @@ proof fn sums_by_object(store: Store, is_kept: [Bool], column: [u64], bit: Int) 
   )
 }
 
-proof fn counts_once(store: Store, is_kept: [Bool], column: [u64], bit: Int, object: Size) {
-  claim object_term(store, is_kept, column, bit, object) <= store.sizes.exact(object)
-
-  layout_is_well_formed(store)
-  prove store.tiling.object_at(object / store.tiling.size(), object % store.tiling.size()) == object
-}
-
 proof fn has_part(from: Int, to: Int, end: Int, f: fn(Int) -> Int) {
   require 0 <= from <= to <= end, every i in 0..end { f(i) >= 0 }
   claim 0 <= range_list(from, to).sum(f) <= range_list(0, end).sum(f)
@@ -266,8 +255,6 @@ proof fn is_bounded(
   sums_by_object(store, is_kept, column, bit)
   prove every object in 0..count {
     object_term(store, is_kept, column, bit, object) <= store.sizes.exact(object)
-  } by {
-    counts_once(store, is_kept, column, bit, object)
   }
 
   sum_le(
@@ -275,7 +262,6 @@ proof fn is_bounded(
     object => object_term(store, is_kept, column, bit, object),
     object => store.sizes.exact(object),
   )
-  prove store.sizes.list().sum() == range_list(0, count).sum(object => store.sizes.exact(object))
 }
 
 // ## One tile
@@ -299,20 +285,6 @@ spec fn Marker.is_ready(self, store: Store) -> Bool {
 spec fn lists(references: [Reference], count: Int, node: Int, leaf: Int) -> Bool {
   any i in 0..count {
     i < references.size and references[i].node == node and references[i].leaf == leaf
-  }
-}
-
-proof fn adds_reference(references: [Reference], count: Int, more: Reference) {
-  require 0 <= count < references.size
-
-  spec after = references.with_item_at(count, more)
-  claim every node: Int, leaf: Int {
-    lists(after, count, node, leaf) == lists(references, count, node, leaf)
-  }
-
-  claim every node: Int, leaf: Int {
-    lists(after, count + 1, node, leaf)
-      == (lists(references, count, node, leaf) or (node == more.node and leaf == more.leaf))
   }
 }
 
@@ -470,9 +442,6 @@ proof fn sums_tile(
     sums_tile(store, is_kept, column, bit, tile, in_tile, marks, leaf)
     prove (first + leaf) / store.tiling.size() == tile
       and (first + leaf) % store.tiling.size() == leaf
-    adds_leaf(store.sizes, first, marks, freed_in(in_tile, leaf), leaf)
-    prove freed_in(in_tile, count)
-      == if in_tile[leaf] { freed_in(in_tile, leaf) } else { freed_in(in_tile, leaf) + [leaf] }
   }
 }
 
@@ -500,7 +469,6 @@ proof fn adds_tile(
       == share_bytes(store, is_kept, column, bit, share)
         + marked_bytes(store.sizes, first, marks, bit, freed)
   } by {
-    tile_fits(store.tiling, tile)
     sums_tile(store, is_kept, column, bit, tile, is_kept[first..end], marks, end - first)
     range_list_join(share.from_object, first, end)
   }
@@ -526,13 +494,6 @@ spec fn share_of(store: Store, from: Int, to: Int, count: Int) -> Share {
   }
 }
 
-proof fn has_few_holders(store: Store) {
-  claim store.holders.size <= store.tiling.object_count
-
-  layout_is_well_formed(store)
-  prove every node, holder in store.holders { node <= holder }
-}
-
 proof fn cuts_evenly(size: Int, n: Int, count: Int) {
   require size >= 0, 0 <= n < count
   claim 0 <= size * n / count <= size * (n + 1) / count <= size
@@ -553,9 +514,6 @@ proof fn adds_share(store: Store, is_kept: [Bool], column: [u64], bit: Int, n: I
     and share_bytes(store, is_kept, column, bit, more) >= 0
   claim share_bytes(store, is_kept, column, bit, after) <= Int.max_value()
 
-  cuts_evenly(store.holders.size, n, count)
-  cuts_evenly(store.tiling.count(), n, count)
-  prove more.is_in(store) and before.from_node == 0 and before.from_object == 0
   range_list_join(0, more.from_node, more.to_node)
   range_list_join(0, more.from_object, more.to_object)
   is_bounded(store, is_kept, column, bit, 0, more.from_node, 0, more.from_object)
@@ -579,7 +537,6 @@ proof fn counts_object(
     == unkept_of(store, is_kept, release, object)
 
   spec (tile, leaf) = (object / store.tiling.size(), object % store.tiling.size())
-  prove store.tiling.object_at(tile, leaf) == object
   keeps_leaf(store, release, tile, leaf)
 }
 
@@ -596,19 +553,10 @@ proof fn covers_all(
   claim share_bytes(store, is_kept, column, bit, share_of(store, 0, count, count))
     == unkept_bytes(store, is_kept, release)
 
-  prove share_of(store, 0, count, count)
-    == Share { from_node: 0, to_node: store.holders.size, from_object: 0, to_object: is_kept.size }
-
   sums_by_object(store, is_kept, column, bit)
   prove every object in 0..is_kept.size {
     object_term(store, is_kept, column, bit, object) == unkept_of(store, is_kept, release, object)
   } by {
     counts_object(store, is_kept, column, bit, release, object)
   }
-
-  sum_same(
-    range_list(0, is_kept.size),
-    object => object_term(store, is_kept, column, bit, object),
-    object => unkept_of(store, is_kept, release, object),
-  )
 }

@@ -47,35 +47,6 @@ spec fn are_linked(
     }
 }
 
-proof fn moves_next(
-  holders: [u32],
-  was: [u32],
-  from: Int,
-  at: Int,
-  now: [u32],
-  first: Int,
-  end: Int,
-) {
-  require 0 <= first <= end <= at < was.size, 0 <= from <= at, not is_member(holders, was[at])
-  require is_split(holders, was, from, at, now, first, end)
-  claim is_split(holders, was, from, at + 1, now.with_item_at(end, was[at]), first, end + 1)
-}
-
-proof fn links_next(
-  holders: [u32],
-  targets: [u32],
-  from: Int,
-  at: Int,
-  before: [u32],
-  now: [u32],
-  node: u32,
-) {
-  require bits.is_ascending(holders), 0 <= from <= at < targets.size
-  require node < holders.size, holders[node] == targets[at]
-  require are_linked(holders, targets, from, at, before, now)
-  claim are_linked(holders, targets, from, at + 1, before, now + [node])
-}
-
 // The first `done` rows have only their leaves, and the later ones are as they were given.
 spec fn has_leaves(
   holders: [u32],
@@ -107,45 +78,6 @@ spec fn has_links(holders: [u32], given: References, links: Links, done: Int) ->
         == (0 <= next < holders.size and row_has(given.bounds, given.targets, row, holders[next]))
     }
   }
-}
-
-proof fn adds_leaves(
-  holders: [u32],
-  given: References,
-  bounds: [Size],
-  was: [u32],
-  now: [u32],
-  row: Int,
-  end: Size,
-) {
-  require are_bounds(given.bounds, given.targets.size), has_leaves(holders, given, bounds, was, row)
-  require row + 1 < bounds.size, bounds[row] <= end <= given.bounds[row + 1]
-  require is_split(holders, was, given.bounds[row], given.bounds[row + 1], now, bounds[row], end)
-  claim has_leaves(holders, given, bounds.with_item_at(row + 1, end), now, row + 1)
-}
-
-proof fn adds_links(
-  holders: [u32],
-  given: References,
-  targets: [u32],
-  before: Links,
-  after: Links,
-  row: Int,
-) {
-  require 0 <= row < given.bounds.size - 1, has_links(holders, given, before, row)
-  require targets.size == given.targets.size
-  require every at in given.bounds[row]..targets.size { targets[at] == given.targets[at] }
-  require are_linked(
-    holders,
-    targets,
-    given.bounds[row],
-    given.bounds[row + 1],
-    before.targets,
-    after.targets,
-  )
-  require after.bounds.size == row + 2, after.bounds[..row + 1] == before.bounds
-  require after.bounds[row + 1] == after.targets.size
-  claim has_links(holders, given, after, row + 1)
 }
 
 proof fn makes_part(
@@ -203,10 +135,6 @@ proof fn joins_links(before: Links, more: Links, after: Links) {
   claim every node: Int, next: Int {
     after.has(node, next) == (before.has(node, next) or more.has(node - before.node_count(), next))
   }
-
-  prove every k in before.node_count()..after.bounds.size {
-    after.bounds[k] == before.targets.size + more.bounds[k - before.node_count()]
-  }
 }
 
 proof fn renumbers(before: [Shard], after: [Shard], first_node: Int) {
@@ -236,9 +164,6 @@ proof fn adds_part(
   claim is_part(rows + part.rows, part.holders, part.tiling, after, shards + moved)
   claim after.node_count() == rows.size + part.rows.size
 
-  unfold is_part(rows, part.holders, part.tiling, before, shards)
-  unfold is_part(part.rows, part.holders, part.tiling, part.links, part.shards)
-  unfold is_part(rows + part.rows, part.holders, part.tiling, after, shards + moved)
   joins_links(before, part.links, after)
   renumbers(part.shards, moved, rows.size)
   prove every node: Int, object: Int {
@@ -285,8 +210,6 @@ proof fn makes_store(
   require every holder in holders { holder < tiling.object_count }
   claim is_layout_of(listed, holders, tiling, links, shards)
 
-  unfold is_part(rows, holders, tiling, links, shards)
-  unfold is_layout_of(listed, holders, tiling, links, shards)
   prove every node in 0..rows.size {
     every object: Int {
       refers(rows, node, object) == listed.refers(item_at(listed, holders, node), object)

@@ -15,14 +15,6 @@ spec fn is_index(members: [u32], row: [u64], count_before: [u32]) -> Bool {
     and every k, count in count_before { count == count_below(members, 64 * k) }
 }
 
-proof fn adds_member(members: [u32], member: u32, before: [u64], row: [u64]) {
-  require is_row_of(members, before), member / 64 < before.size
-  require row == before.with_item_at(member / 64, before[member / 64] | (u64(1) <<% (member % 64)))
-  claim is_row_of(members + [member], row)
-
-  set_bit_if(before[member / 64], member % 64, true)
-}
-
 proof fn counts_member(members: [u32], n: Int) {
   require is_ascending(members)
   decreases members.size
@@ -36,10 +28,7 @@ proof fn finds_member(members: [u32], n: Int) {
   decreases members.size
   claim if is_member(members, n) { members.get(count_below(members, n + 1) - 1) == n }
 
-  if members.size > 0 {
-    finds_member(members[..members.size - 1], n)
-    count_range(members, member => member >= n + 1)
-  }
+  if members.size > 0 { finds_member(members[..members.size - 1], n) }
 }
 
 proof fn counts_bit(word: u64, bit: Int) {

@@ -17,21 +17,13 @@ spec fn ascends(starts: [u32]) -> Bool {
   }
 }
 
-proof fn counts_next_tile(tiling: Tiling, all: [u32], tile: Int) {
-  claim all.count(target => target >> tiling.bits < tile + 1)
-    == all.count(target => target >> tiling.bits < tile) + count_in(tiling, all, tile)
-}
-
 proof fn starts_ascend(tiling: Tiling, all: [u32], starts: [u32], last: Int) {
   require are_starts(tiling, all, starts), 0 <= last < starts.size
   decreases last
   claim starts[last] == all.count(target => target >> tiling.bits < last - 1)
   claim ascends(starts[..last + 1])
 
-  if last > 0 {
-    starts_ascend(tiling, all, starts, last - 1)
-    counts_next_tile(tiling, all, last - 2)
-  }
+  if last > 0 { starts_ascend(tiling, all, starts, last - 1) }
 }
 
 // A shard that's being filled. So far, tile t has the items in `begins[t + 1]..starts[t + 1]`.
@@ -71,8 +63,6 @@ proof fn splits_object(tiling: Tiling, object: u32) {
   claim every tile: Int, leaf: Int {
     (0 <= leaf < tiling.size() and tiling.object_at(tile, leaf) == object)
       == (tile == object >> tiling.bits and leaf == object & u32(tiling.size() - 1))
-  } by {
-    cases tiling.bits
   }
 }
 
