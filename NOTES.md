@@ -17,6 +17,7 @@
 5. An impossible target is reported with the most that could be freed.
 6. A listing that contradicts itself gets an error, and never a plan.
 7. Hundreds of releases and millions of objects take seconds.
+8. The "drop" lines name just the plan's releases, since scripts delete by them.
 
 ## Other rules
 - A listing is refused, with the line at fault, if it refers to an object that isn't listed, or
@@ -29,5 +30,6 @@
 - A plan lists its releases in the listing's order. The same listing and target give the same plan,
   on any number of cores, but reordering the lines may give another.
 - A file may be read twice. If its size or time changes meanwhile, it's read again, whole, so that
-  a plan never mixes two versions of it.
+  a plan never mixes two versions of it. A rewrite that keeps both its size and its time, or one
+  that's still half done when the file is read, can't be told from a finished file.
 - A fraction of a byte in a target such as `1.1KiB` is dropped. A lowercase `m` alone isn't a unit.

@@ -51,12 +51,15 @@ cycles. Blank lines and lines that begin with `#` are skipped.
    fault, is read whole by a plain reader (src/listing.stet). A pipe's text is always held in memory.
 2. The objects that refer to others form a small graph. References to the rest are sorted into
    tiles, which fit in the cache (src/store.stet).
-3. Each object is labeled with the set of releases that reach it, and objects with equal labels are
-   merged into a group (src/labels.stet).
+3. Marking finds the most that could be freed (src/marking.stet). If that's enough, each object is
+   labeled with the set of releases that reach it, and objects with equal labels are merged into a
+   group (src/labels.stet).
 4. Three greedy searches work on the groups, and the cheapest plan wins (src/search.stet). Two start
    from every release and spare the worst value first. The third drops a whole label at a time.
    Each plan is trimmed until nothing can be spared. A cheaper plan may still exist.
 5. The plan is checked by marking the object graph, without the labels (src/verifying.stet).
+6. If it fails that check, which would take a bug, a warning goes to standard error, and a plan is
+   found by marking alone (src/fallback.stet). That's far slower, and pays no heed to costs.
 
 These times are for 400 to 600 releases, on four cores of a shared machine, from a file that's in
 the system's cache. bench/loads.py writes the first two listings, and test/large.py the next three.
@@ -74,27 +77,44 @@ the system's cache. bench/loads.py writes the first two listings, and test/large
 It's made for hundreds of releases. With 5,000 it took 3 s on a million objects.
 
 ## What's proved, and what isn't
-The proofs start from the graph as it's laid out in step 2, and end at the answer before it's worded.
+The proofs start from the sizes and references that were read from the listing, and end at the bytes
+that go to standard output. src/listed.stet says what "reaches" and "frees" mean for that graph, and
+src/proofs/ has the longer arguments.
 
-**Proved:**
-- Marking keeps all that a remaining release reaches, and nothing else.
-- The bytes that a plan promises are exactly those that such a collection frees.
-- A target is called impossible only if no choice of unprotected releases meets it, and the most
-  that's reported is exactly what dropping all of them frees.
+**Proved,** of every answer that's printed:
+- The layout in step 2 has exactly that graph. It loses no reference and makes none up.
+- A plan drops no protected release, and meets the target.
+- The bytes that it promises are exactly those that no remaining release reaches.
+- No release in it can be spared. With any one of them spared, a collection would miss the target,
+  and would free just "kept if spared" less.
+- There's a plan, with exit code 0, just if some choice of unprotected releases meets the target.
+  Otherwise the code is 1, and the most that's reported is exactly what the best choice frees.
+- The lines whose first word is "drop" name just the plan's releases, once each, and never a
+  protected one. The bytes after "Frees:" or "At most:" are the proved ones.
 
-**Checked on every run,** with a proof that the check can't be skipped. If it failed, the program
-would stop with code 101 and print no plan.
-- The plan drops no protected release, and meets the target.
-- Sparing any one of its releases would miss the target, going by "kept if spared". That column
-  comes from marking from each dropped release, which is only tested.
+**Proved never to panic, and to end:** deciding whether the target can be met, working out the most
+that could be freed, checking a plan, and the slow way to a plan in step 6. An impossible target
+never gets as far as the labels or the search.
+
+**Checked on every run,** with a proof that the check can't be skipped:
+- The search's plan, and the order of cycles that the graph library finds. If either is wrong, the
+  slow way takes over.
+- That a reader hands over a well-formed graph: its references lead to objects, the sizes' total
+  fits, and each release has a name of its own that's one word. If not, the program stops with code
+  101. The readers are meant to refuse such a listing first, with code 2.
 
 **Only tested,** mostly against a plain collector on small random stores, and on stores of up to two
 million objects by test/large.py:
-- Reading the listing and laying it out, so that the graph has just the listing's sizes and
-  references. The quick reader is compared with the plain one, on damaged listings too.
-- Wording the answer, with its counts of objects, the "frees alone" column and the three parts of
-  the saving.
-- The labels and the search, and so that there's a plan whenever the target can be met and the most
-  is reported whenever it can't. They're compared with the plain versions in src/plain_labels.tests
-  and src/plain_search.tests, whose plans they have to match, ties included.
+- Reading the text into sizes and references, and refusing a listing with a fault. For the quick
+  reader, that includes noting which objects have references and whose each line's are. It's
+  compared with the plain reader, on damaged listings too. Reading the target is only tested too.
+- That reading, labeling, searching and wording never panic, and end. A bug there could still stop
+  the program with code 101 or hang it, but one in the labels or the search can't give a wrong plan.
+- That the search finds a sound plan itself, so that the slow way is never needed. The labels and the
+  search are compared with the plain versions in src/plain_labels.tests and src/plain_search.tests,
+  whose plans they have to match, ties included.
+- That a file which is rewritten during the run gives the old plan or the new one. That's tried
+  before each file operation in turn.
+- The rest of the wording: the table's three columns of numbers, the other counts, the total cost and
+  the three parts of the saving. "Frees alone" and those parts come from the labels.
 - That plans are cheap, which is compared with trying every choice among eight releases.
