@@ -1,4 +1,6 @@
 // These tests run the real main on a simulated machine.
+import file_details
+import io
 import sim
 import tasks
 import server/scenarios { CommandResult, run_command, start_command, write_file }
@@ -135,5 +137,35 @@ test "a file that's rewritten at any point gets the old plan or the new one" wit
     expect outcome.exit_code == 0
     expect outcome == run_command("-t 5", input: before)
       or outcome == run_command("-t 5", input: after)
+  })
+}
+
+// As `cp -p` does, from a file that has the same time.
+fn rewrite_keeping_time(path: Path, text: Str) {
+  time = (io.stat(path) else panic("the file exists")).modified
+  file = io.open_to_write(path)
+  file.resize(0)
+  file.write_at(0, text)
+  file_details.set_times(path, time, time)
+}
+
+test "a rewrite that keeps the file's size and time doesn't give a plan from both" with scenarios {
+  (a, b) = ("a".repeat(64), "b".repeat(64))
+  before = "object {a} 5\nobject {b} 1\nrelease v1 1 {a}\nrelease v2 1 {b}\n"
+  after = "object {a} 7\nobject {b} 2\nrelease v1 1 {b}\nrelease v2 1 {a}\n"
+  operation = each(1..=20)
+  scenarios.run(main, autostart: false, files: [("listing", before)], () => {
+    (outcome, _) = sim.pause_at_file_operation(
+      operation,
+      1m,
+      () => run_command("-t 5 listing"),
+      _ => {
+        _ = tasks.sleep(1s)
+        rewrite_keeping_time("listing", after)
+      },
+    )
+
+    // v2 frees 1 byte in the old version, and 7 in the new.
+    expect not (outcome.stdout.contains("drop  v2") and outcome.stdout.contains("Frees: 5 bytes"))
   })
 }
