@@ -3,7 +3,7 @@ import file_details
 import io
 import sim
 import tasks
-import server/scenarios { CommandResult, run_command, start_command, write_file }
+import server/scenarios { CommandResult, run_command, start_command }
 
 const payments: [u8] = embed "../examples/payments.txt"
 
@@ -113,14 +113,36 @@ test "a listing of digests gets the same plan or fault from a file and from a pi
   })
 }
 
+// What another program may do to a file. `copy_with_time` is `cp -p` from a file of the same time.
+type Change = overwrite | copy_with_time | rename_over
+
+fn Change.make(self, path: Path, text: Str) {
+  match self {
+    :overwrite => overwrite(path, text)
+    :copy_with_time => {
+      time = (io.stat(path) else panic("the file exists")).modified
+      overwrite(path, text)
+      file_details.set_times(path, time, time)
+    }
+    :rename_over => io.save(path, text)
+  }
+}
+
+fn overwrite(path: Path, text: Str) {
+  file = io.open_to_write(path)
+  file.resize(0)
+  file.write_at(0, text)
+}
+
 // The second listing has other sizes and other roots. So a plan that takes its sizes from one and
 // its references from the other is wrong for both.
 test "a file that's rewritten at any point gets the old plan or the new one" with scenarios {
   width = each(64, 1)  // Only digests take the quick reader.
   (a, b) = ("a".repeat(width), "b".repeat(width))
   before = "object {a} 5\nobject {b} 1\nrelease v1 1 {a}\nrelease v2 1 {b}\n"
-  more = each("", "release v3 protected\n")  // If it's no longer, only its time shows the change.
+  more = each("", "release v3 protected\n")  // Without it, the size stays the same.
   after = "object {a} 7\nobject {b} 2\nrelease v1 1 {b}\nrelease v2 1 {a}\n{more}"
+  how = each(Change.all)
   operation = each(1..=20)
   scenarios.run(main, autostart: false, files: [("listing", before)], () => {
     (outcome, change) = sim.pause_at_file_operation(
@@ -129,7 +151,7 @@ test "a file that's rewritten at any point gets the old plan or the new one" wit
       () => run_command("-t 5 listing"),
       _ => {
         _ = tasks.sleep(1s)
-        write_file("listing", after)
+        how.make("listing", after)
       },
     )
 
@@ -137,35 +159,5 @@ test "a file that's rewritten at any point gets the old plan or the new one" wit
     expect outcome.exit_code == 0
     expect outcome == run_command("-t 5", input: before)
       or outcome == run_command("-t 5", input: after)
-  })
-}
-
-// As `cp -p` does, from a file that has the same time.
-fn rewrite_keeping_time(path: Path, text: Str) {
-  time = (io.stat(path) else panic("the file exists")).modified
-  file = io.open_to_write(path)
-  file.resize(0)
-  file.write_at(0, text)
-  file_details.set_times(path, time, time)
-}
-
-test "a rewrite that keeps the file's size and time doesn't give a plan from both" with scenarios {
-  (a, b) = ("a".repeat(64), "b".repeat(64))
-  before = "object {a} 5\nobject {b} 1\nrelease v1 1 {a}\nrelease v2 1 {b}\n"
-  after = "object {a} 7\nobject {b} 2\nrelease v1 1 {b}\nrelease v2 1 {a}\n"
-  operation = each(1..=20)
-  scenarios.run(main, autostart: false, files: [("listing", before)], () => {
-    (outcome, _) = sim.pause_at_file_operation(
-      operation,
-      1m,
-      () => run_command("-t 5 listing"),
-      _ => {
-        _ = tasks.sleep(1s)
-        rewrite_keeping_time("listing", after)
-      },
-    )
-
-    // v2 frees 1 byte in the old version, and 7 in the new.
-    expect not (outcome.stdout.contains("drop  v2") and outcome.stdout.contains("Frees: 5 bytes"))
   })
 }
