@@ -161,3 +161,26 @@ test "a file that's rewritten at any point gets the old plan or the new one" wit
       or outcome == run_command("-t 5", input: after)
   })
 }
+
+// Its last line will protect the object, so a plan from the lines so far would free nothing.
+test "a listing that's still being written is refused" with scenarios {
+  a = "a".repeat(each(64, 1))
+  start = "object {a} 5\nrelease old 1 {a}\n"
+  scenarios.run(main, autostart: false, files: [("listing", start)], () => {
+    (outcome, _) = sim.pause_at_file_operation(
+      8,
+      1ms,
+      () => run_command("-t 5 listing"),
+      _ => {
+        for i in 0..20 {
+          io.append_lines("listing", "release r{i} 1\n")
+          _ = tasks.sleep(100ms)
+        }
+
+        io.append_lines("listing", "release live protected {a}\n")
+      },
+    )
+
+    expect outcome.exit_code == 2 and outcome.stdout == ""
+  })
+}
