@@ -162,25 +162,47 @@ test "a file that's rewritten at any point gets the old plan or the new one" wit
   })
 }
 
-// Its last line will protect the object, so a plan from the lines so far would free nothing.
-test "a listing that's still being written is refused" with scenarios {
+// Runs the tool, and from its nth file operation on, writes the pieces with a pause after each.
+fn run_while_writing(n: Int, pieces: [Text], pause: Duration) -> CommandResult {
+  sim.pause_at_file_operation(
+    n,
+    1ms,
+    () => run_command("-t 5 listing"),
+    _ => {
+      file = io.open_to_write("listing")
+      for piece in pieces {
+        file.add(piece)
+        _ = tasks.sleep(pause)
+      }
+    },
+  ).0
+}
+
+// The last line protects the object, so a plan from the lines before it would free nothing.
+test "a listing that's seen to grow, and goes on growing, is refused" with scenarios {
   a = "a".repeat(each(64, 1))
   start = "object {a} 5\nrelease old 1 {a}\n"
-  scenarios.run(main, autostart: false, files: [("listing", start)], () => {
-    (outcome, _) = sim.pause_at_file_operation(
-      8,
-      1ms,
-      () => run_command("-t 5 listing"),
-      _ => {
-        for i in 0..20 {
-          io.append_lines("listing", "release r{i} 1\n")
-          _ = tasks.sleep(100ms)
-        }
 
-        io.append_lines("listing", "release live protected {a}\n")
-      },
-    )
+  // A piece ends at the end of a line, or within one, where that does or doesn't look like a fault.
+  rest = "release new 22\nrelease live protected {a}\n"
+  cut = each(15, 13, 3)
+  pieces: List<Text> = [rest[..cut], rest[cut..]]
+  pause = each(100ms, 900ms)
 
-    expect outcome.exit_code == 2 and outcome.stdout == ""
+  scenarios.run(main, autostart: false, () => {
+    var outcomes = List<CommandResult>()
+    for operation in 1..=30 {
+      overwrite("listing", start)
+      _ = tasks.sleep(1s)
+      outcomes.push(run_while_writing(operation, pieces, pause))
+    }
+
+    // Only a writer that's idle from the tool's first look at the file to its last goes unseen.
+    outcomes.dedup()
+    expect outcomes == [
+      run_command("-t 5", input: start + pieces[0]),
+      CommandResult { exit_code: 2, stderr: "letgo: the listing is still being written\n" },
+      run_command("-t 5", input: start),
+    ]
   })
 }
