@@ -29,7 +29,8 @@
 - A release that costs 0 is still left out of a plan that doesn't need it.
 - A plan lists its releases in the listing's order. The same listing and target give the same plan,
   on any number of cores, but reordering the lines may give another.
-- A file may be read twice. If its size or time changes meanwhile, it's read again, whole, so that
-  a plan never mixes two versions of it. A rewrite that keeps both its size and its time, or one
-  that's still half done when the file is read, can't be told from a finished file.
+- A file that changes while it's being read, even if its size and time are kept, is read again a
+  second later. If it has changed once more by the end of that, it's refused with code 2. A change
+  can go unseen if it's made through a memory mapping, or within a tick of the disk's clock of the
+  one before.
 - A fraction of a byte in a target such as `1.1KiB` is dropped. A lowercase `m` alone isn't a unit.

@@ -31,7 +31,7 @@ The target is in bytes, or has a unit: `20GB` counts in thousands, and `1.5GiB` 
 |-|-|
 | 0 | A plan was printed. |
 | 1 | The target is impossible, and the most that could be freed was printed. |
-| 2 | The command line or the listing is wrong, or can't be read. |
+| 2 | The command line or the listing is wrong, can't be read, or keeps changing. |
 | 3 | The output couldn't be written. |
 
 ## The listing
@@ -113,8 +113,8 @@ million objects by test/large.py:
 - That the search finds a sound plan itself, so that the slow way is never needed. The labels and the
   search are compared with the plain versions in src/plain_labels.tests and src/plain_search.tests,
   whose plans they have to match, ties included.
-- That a file which is rewritten during the run gives the old plan or the new one. That's tried
-  before each file operation in turn.
+- That a file which is rewritten during the run gives the old plan or the new one, and that one which
+  keeps changing is refused. Both are tried before each file operation in turn.
 - The rest of the wording: the table's three columns of numbers, the other counts, the total cost and
   the three parts of the saving. "Frees alone" and those parts come from the labels.
 - That plans are cheap, which is compared with trying every choice among eight releases.

@@ -71,6 +71,7 @@ fn main() -> u8 {
     return match e {
       io.Error(error) => report_error(bad_input, "{error}")
       listing.Invalid(invalid) => report_error(bad_input, describe(invalid))
+      loading.StillBeingWritten(_) => report_error(bad_input, "the listing is still being written")
     }
   }
 

@@ -166,7 +166,7 @@ test "a file that's rewritten at any point gets the old plan or the new one" wit
 fn run_while_writing(n: Int, pieces: [Text], pause: Duration) -> CommandResult {
   sim.pause_at_file_operation(
     n,
-    1ms,
+    50ms,  // This outlasts the first write, and ends before the second.
     () => run_command("-t 5 listing"),
     _ => {
       file = io.open_to_write("listing")
