@@ -27,6 +27,17 @@ test "a group that costs just less than the first plan is still considered" {
   expect choose_from_all(given, [5, 4], 10) == [1]
 }
 
+// The archive keeps the first plan's cost high, and the pairs use up the growing search's effort.
+test "thousands of larger groups don't hide a cheap release that's enough" {
+  (nightly, archive) = (100, 101)
+  var given: List<Group> = [group([nightly], 10), group([archive], 1_000_000_000_000)]
+  for a in 0..100 {
+    for b in 0..a { given.push(group([a, b], 1_000_000)) }
+  }
+
+  expect choose_from_all(given, List.filled(100, 100) + [1, 1000], 10) == [nightly]
+}
+
 fn expect_plain_plan(seed: u64, group_count: Size) {
   (given, costs, needed) = samples.random_search(seed, group_count)
   plain = plain_search.choose(given, costs, BitSet.new().complement(costs.size), needed)
