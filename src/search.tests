@@ -1,3 +1,4 @@
+import random
 import ./plain_search { Group }
 import ./samples { group, pages_of }
 
@@ -36,6 +37,30 @@ test "thousands of larger groups don't hide a cheap release that's enough" {
   }
 
   expect choose_from_all(given, List.filled(100, 100) + [1, 1000], 10) == [nightly]
+}
+
+// The releases come in families, large and small, that share in pairs. A costlier family usually
+// frees more for its cost, so that the best value is seldom the cheapest.
+test "a plan never costs more than any one group that's enough" (seed: u64) {
+  var rng = random.new(seed)
+  var given = List<Group>(), costs = List<Int>(), targets = List<Int>()
+  for family in 0..2 + rng.below(4) {
+    first = costs.size
+    (cost, bytes) = (10.pow(family), 100.pow(family + rng.below(2)))
+    for a in first..first + [1, 4, 100][rng.below(3)] {
+      costs.push(cost + rng.below(cost))
+      for b in first..=a { given.push(group([a, b], bytes + rng.below(bytes))) }
+    }
+
+    targets.push(bytes + rng.below(bytes))
+  }
+
+  for needed in targets {
+    enough = given.filter(one => one.bytes >= needed)
+    least =
+      enough.map(one => one.releases.list().sum(release => costs[release])).min() else continue
+    expect choose_from_all(given, costs, needed).sum(release => costs[release]) <= least
+  }
 }
 
 fn expect_plain_plan(seed: u64, group_count: Size) {
