@@ -26,6 +26,7 @@
   a release. A release's name has to be UTF-8, with no spaces, control characters or direction marks.
 - The sizes may add up to 2^63 - 1, and so may the costs. A listing may have 2^30 words.
 - A `#` begins a comment only at the start of a line. Tabs, CR LF and a byte-order mark are accepted.
+- A plan never costs more than any one release that would meet the target by itself.
 - A release that costs 0 is still left out of a plan that doesn't need it.
 - A plan lists its releases in the listing's order. The same listing and target give the same plan,
   on any number of cores, but reordering the lines may give another.

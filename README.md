@@ -56,7 +56,8 @@ cycles. Blank lines and lines that begin with `#` are skipped.
    group (src/labels.stet).
 4. Three greedy searches work on the groups, and the cheapest plan wins (src/search.stet). Two start
    from every release and spare the worst value first. The third drops a whole label at a time.
-   Each plan is trimmed until nothing can be spared. A cheaper plan may still exist.
+   The cheapest group that's enough by itself is tried too. Each plan is trimmed until nothing can
+   be spared. A cheaper plan may still exist.
 5. The plan is checked by marking the object graph, without the labels (src/verifying.stet).
 6. If it fails that check, which would take a bug, a warning goes to standard error, and a plan is
    found by marking alone (src/fallback.stet). That's far slower, and pays no heed to costs.
@@ -117,4 +118,5 @@ million objects by test/large.py:
   keeps changing is refused. Both are tried before each file operation in turn.
 - The rest of the wording: the table's three columns of numbers, the other counts, the total cost and
   the three parts of the saving. "Frees alone" and those parts come from the labels.
-- That plans are cheap, which is compared with trying every choice among eight releases.
+- That plans are cheap, which is compared with trying every choice among eight releases, and that
+  none costs more than a single release that would be enough.

@@ -78,6 +78,12 @@ pub inline fn Page.runs_of(self, group: Size) -> [Run] {
   @runs[@first_runs[group]..@first_runs[group + 1]]
 }
 
+pub fn Page.releases_of(self, group: Size) -> BitSet {
+  var releases = BitSet.new()
+  for run in @runs_of(group) { _ = releases.add_range(run.from, run.to) }
+  releases
+}
+
 pub inline fn Page.prefetch(self, group: Size) {
   @groups.prefetch(group)
   @first_runs.prefetch(group)

@@ -1,4 +1,4 @@
-// The search as it was before it was tuned. The program has to choose the very same plans.
+// The search without its tuning. The program has to choose the very same plans.
 import bitset { BitSet }
 
 pub data Group { releases: BitSet, bytes: Int }
@@ -175,5 +175,11 @@ pub fn choose(groups: [Group], costs: [Int], allowed: BitSet, needed: Int) -> Bi
   // These may free some of the groups that were left out, so each is trimmed against them all.
   trimmed = trim(groups, costs, trim(affordable, costs, allowed, needed), needed)
   grown = trim(groups, costs, grow(affordable, costs, needed), needed)
-  [first, trimmed, grown].min_by(plan => cost_of(plan, costs)) else panic("there are three plans")
+  var plans: List<BitSet> = [first, trimmed, grown]
+  enough = groups.filter(group => group.bytes >= needed)
+  if enough.min_by(group => cost_of(group.releases, costs)) is some(cheapest) {
+    plans.push(trim(groups, costs, cheapest.releases, needed))
+  }
+
+  plans.min_by(plan => cost_of(plan, costs)) else panic("there's a plan")
 }

@@ -1,10 +1,25 @@
 // Looks for a cheap set of releases that frees enough. Finding the cheapest is NP-hard, so this
-// takes the best of three greedy plans.
+// takes the best of three greedy plans, unless one group is enough and costs less.
 import bitset { BitSet }
 import parallel
 import ./groups { Costs, Page }
 import ./growing { grow }
 import ./trimming { trim }
+
+// Returns the releases of the cheapest group that holds `needed` bytes by itself.
+fn cheapest_group(pages: [Page], costs: Costs, needed: Int) -> BitSet? {
+  var best: (Int, u64)? = none, releases: BitSet? = none
+  for page in pages {
+    for i, group in page.groups {
+      if group.bytes < needed { continue }
+      order = (costs.of_runs(page.runs_of(i)), group.rank)
+      if best is some(least) and least < order { continue }
+      (best, releases) = (order, page.releases_of(i))
+    }
+  }
+
+  releases
+}
 
 // `allowed` has to include all of the groups' releases. Fails if they hold less than `needed`
 // bytes.
@@ -23,5 +38,12 @@ pub fn choose(pages: [Page], costs: Costs, allowed: BitSet, needed: Int) -> BitS
     () => trim(pages, all, costs, grow(pages, affordable, costs, needed), needed),
     () => trim(pages, all, costs, trim(pages, affordable, costs, allowed, needed), needed),
   )
-  [first, trimmed, grown].min_by(plan => costs.of_set(plan)) else panic("there are three plans")
+  var plans: List<BitSet> = [first, trimmed, grown]
+
+  // The greedy searches go by bytes per cost, so many large groups can hide a small one from them.
+  if cheapest_group(pages, costs, needed) is some(releases) {
+    plans.push(trim(pages, all, costs, releases, needed))
+  }
+
+  plans.min_by(plan => costs.of_set(plan)) else panic("there's a plan")
 }
