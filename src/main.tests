@@ -72,6 +72,15 @@ test "bad input exits with 2, and prints no plan" with scenarios {
   })
 }
 
+// A crash can leave a file that's all zeros, and so one long word.
+test "an error quotes only the start of a long word" with scenarios {
+  with_tool(() => {
+    stderr = "letgo: line 1: expected \"object\" or \"release\": {`\x00`.repeat(256)}...\n"
+    expect run_command("-t 1", input: List.filled(10_000, u8(0)))
+      == CommandResult { exit_code: 2, stderr }
+  })
+}
+
 test "the target has to be a size" with scenarios {
   with_tool(() => {
     for options in ["", "-t lots", "--target=-1", "-t 0.5", "-t 9223372036854775808"] {
