@@ -36,8 +36,12 @@ pub table Problem  | message: Str {
   too_large        | "the listing has more than 2^30 words"
 }
 
+// A damaged listing may be one word from end to end, so an error quotes no more than this.
+const max_quoted_bytes = 256
+
 // `word` is the one that's at fault, and is empty if the line ended too soon.
-pub data Invalid { line: Int, problem: Problem, word: Text }
+pub type Invalid { pub readonly line: Int, pub readonly problem: Problem, pub readonly word: Text }
+  claim @word.size <= max_quoted_bytes + "...".size
 
 // The first nodes of `links` are the objects, in the order of `sizes`. After them comes a node for
 // each release, which links to that release's roots and has no link to it.
