@@ -21,7 +21,8 @@
 
 ## Other rules
 - A listing is refused, with the line at fault, if it refers to an object that isn't listed, or
-  lists an object or a release twice, even with the same details. Only one fault is reported.
+  lists an object or a release twice, even with the same details. Only one fault is reported, with
+  at most 256 bytes of the word at fault.
 - Objects and releases have separate names, which are compared byte for byte. Nothing can refer to
   a release. A release's name has to be UTF-8, with no spaces, control characters or direction marks.
 - The sizes may add up to 2^63 - 1, and so may the costs. A listing may have 2^30 words.

@@ -56,9 +56,17 @@ pub inline fn word_at(text: [u8], at: Size) -> Word {
   Word { start, end: start + (text[start..].find_in(separators) else text.size - start) }
 }
 
+fn quote(word: [u8]) -> Text {
+  claim result.size <= max_quoted_bytes + "...".size
+
+  // The extra bytes keep a character that crosses the limit from being taken for a damaged one.
+  start = word.first_items(max_quoted_bytes + 4).utf8_lossy()
+  if start.size <= max_quoted_bytes { start } else { "{start.first_bytes(max_quoted_bytes)}..." }
+}
+
 fn invalid(text: [u8], word: Word, problem: Problem) -> Invalid {
   line = text[..word.start].count(byte => byte == '\n') + 1
-  Invalid { line, problem, word: word.bytes(text).utf8_lossy() }
+  Invalid { line, problem, word: quote(word.bytes(text)) }
 }
 
 // What each line declares, apart from its references. The names are kept to find those later.

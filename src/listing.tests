@@ -38,6 +38,13 @@ test "a malformed line is refused" {
   expect_invalid(concat(["release ", [0xff], " 1"]), 1, :bad_release_name, "\u{fffd}")
 }
 
+test "a long word is cut short in an error, between two characters" {
+  most = "a".repeat(256)
+  expect_invalid(most, 1, :unknown_kind, most)
+  expect_invalid("{most}a", 1, :unknown_kind, "{most}...")
+  expect_invalid("{most[3..]}\u{1f600}a", 1, :unknown_kind, "{most[3..]}...")
+}
+
 test "a listing that contradicts itself is refused" {
   expect_invalid("object a 1\nobject a 1", 2, :repeated_object, "a")
   expect_invalid("release r protected\nrelease r 1", 2, :repeated_release, "r")
