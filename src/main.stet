@@ -41,6 +41,9 @@ fn respond(store: Store, target: Int) -> u8 {
   claim result == lost_output
     or result == if planning.can_be_met(store, target) { 0 } else { impossible }
 
+  // It can't get out of those by saying that the output was lost.
+  claim result != lost_output or io.with_stdout failed
+
   answer = planning.answer(store, target, cores.count())
   if answer is :plan(_, _, some(flaw)) {
     io.print_error("letgo: bug: {flaw.message}, so this one was found without regard to cost")
@@ -61,6 +64,10 @@ fn main() -> u8 {
   claim not loading.load returned _ or any respond(_, _) returned exit_code { exit_code == result }
   claim before respond(store, _) {
     last loading.load returned loaded and identical(loaded, store)
+  }
+
+  claim before respond(_, target) {
+    last settings.SizeBase.parse_size returned size and size == target
   }
 
   options = cli.read<Options>("letgo") catch e { return cli.report(e) }
