@@ -5,9 +5,18 @@
   the plan is. So it counts toward the saving and the target, and is shown on a line of its own.
   If it meets the target by itself, the plan drops nothing.
 - **What does the store look like?** SPEC.md gives no format, so the command reads a plain listing
-  of its own. A listing that was cut short can't always be told from a whole one.
+  of its own.
+- **Should a listing have to end with a closing line?** Today one that was cut short, or whose writer
+  is idle while it's read, can pass for a whole one. If `release live protected b a` loses its last
+  word, a plan may drop a release for `a`'s bytes, which won't be freed. An empty pipe gets
+  "Impossible". A required last line would catch all of these, but every listing would need it.
+- **Should releases' names be limited to ASCII?** Today `v1` and `v1` with a zero-width space after it
+  are two releases that print alike. A script gets the right one, but a person who retypes a plan
+  could delete the other, even if it's protected. The limit would refuse names such as `été-2.0`.
 - **Is the cheapest plan wanted?** SPEC.md asks for a greedy search, and finding the cheapest plan
-  is NP-hard. A plan has no release to spare, but another plan may cost less.
+  is NP-hard. A plan has no release to spare, but another plan may cost less, and much less if
+  the target is tiny beside thousands of shared groups. One such store got a plan that cost 219,
+  where two unrelated releases that cost 1 each were enough together.
 
 ## Rules that must always hold
 1. A protected release is never dropped, and nothing that a remaining release reaches is freed.

@@ -33,6 +33,7 @@ The target is in bytes, or has a unit: `20GB` counts in thousands, and `1.5GiB` 
 | 1 | The target is impossible, and the most that could be freed was printed. |
 | 2 | The command line or the listing is wrong, can't be read, or keeps changing. |
 | 3 | The output couldn't be written. |
+| 101, 102, 141 | It stopped for a bug, for lack of memory, or because the pipe that it prints to was closed. |
 
 ## The listing
 It comes from a file or standard input, with a line for each release and each object, in any order.
@@ -43,6 +44,9 @@ It comes from a file or standard input, with a line for each release and each ob
 
 Sizes and costs are whole numbers from 0, and costs are in any unit that you like. Objects may form
 cycles. Blank lines and lines that begin with `#` are skipped.
+
+Give it a finished listing. One that was cut short may look whole, and then gets a plan that doesn't
+free what it promises. So check that whatever wrote it succeeded, which a pipe doesn't show.
 
 ## How it works
 1. If the objects' names are lowercase hex digests, all of one width from 32 to 64 digits, the file
@@ -78,18 +82,18 @@ the system's cache. bench/loads.py writes the first two listings, and test/large
 It's made for hundreds of releases. With 5,000 it took 3 s on a million objects.
 
 ## What's proved, and what isn't
-The proofs start from the sizes and references that were read from the listing, and end at the bytes
-that go to standard output. src/listed.stet says what "reaches" and "frees" mean for that graph, and
-src/proofs/ has the longer arguments.
+The proofs start from the listing and the target as they were read, and end at the bytes that go to
+standard output. The reading is only tested, including which releases are protected.
+src/listed.stet says what "reaches" and "frees" mean, and src/proofs/ has the longer arguments.
 
 **Proved,** of every answer that's printed:
 - The layout in step 2 has exactly that graph. It loses no reference and makes none up.
 - A plan drops no protected release, and meets the target.
 - The bytes that it promises are exactly those that no remaining release reaches.
-- No release in it can be spared. With any one of them spared, a collection would miss the target,
-  and would free just "kept if spared" less.
+- No release in it can be spared. With any one of them spared, a collection would miss the target.
 - There's a plan, with exit code 0, just if some choice of unprotected releases meets the target.
-  Otherwise the code is 1, and the most that's reported is exactly what the best choice frees.
+  Otherwise the code is 1, and the most that's reported is exactly what the best choice frees. Code
+  3 takes the place of either only if writing the answer failed.
 - The lines whose first word is "drop" name just the plan's releases, once each, and never a
   protected one. The bytes after "Frees:" or "At most:" are the proved ones.
 
@@ -106,9 +110,8 @@ never gets as far as the labels or the search.
 
 **Only tested,** mostly against a plain collector on small random stores, and on stores of up to two
 million objects by test/large.py:
-- Reading the text into sizes and references, and refusing a listing with a fault. For the quick
-  reader, that includes noting which objects have references and whose each line's are. It's
-  compared with the plain reader, on damaged listings too. Reading the target is only tested too.
+- Reading the target, and the listing's names, sizes, costs, protection and references, and refusing
+  a listing with a fault. The quick reader is compared with the plain one, on damaged listings too.
 - That reading, labeling, searching and wording never panic, and end. A bug there could still stop
   the program with code 101 or hang it, but one in the labels or the search can't give a wrong plan.
 - That the search finds a sound plan itself, so that the slow way is never needed. The labels and the
@@ -117,6 +120,7 @@ million objects by test/large.py:
 - That a file which is rewritten during the run gives the old plan or the new one, and that one which
   keeps changing is refused. Both are tried before each file operation in turn.
 - The rest of the wording: the table's three columns of numbers, the other counts, the total cost and
-  the three parts of the saving. "Frees alone" and those parts come from the labels.
+  the three parts of the saving. "Kept if spared" is proved exact before it's put in the table.
+  "Frees alone" and the three parts come from the labels.
 - That plans are cheap, which is compared with trying every choice among eight releases, and that
   none costs more than a single release that would be enough.
