@@ -215,3 +215,83 @@ test "a listing that's seen to grow, and goes on growing, is refused" with scena
     ]
   })
 }
+
+fn cut_short_at(line: Int) -> CommandResult {
+  reason = "the listing was cut short: it opens with \"begin\", but its last line isn't \"end\""
+  CommandResult { exit_code: 2, stderr: "letgo: line {line}: {reason}\n" }
+}
+
+// Without its last word, the store would seem to free 1,000 bytes.
+test "a listing that has lost its end is refused, and the whole one is answered" with scenarios {
+  start = "begin\nobject a 1000\nobject b 10\nrelease old 1 a\nrelease live protected b"
+  stdout = """
+    Impossible: even dropping every unprotected release misses the target.
+    Target: 1,000 bytes.
+    At most: 0 bytes in 0 objects, verified by marking.
+
+    """
+  with_tool(() => {
+    expect run_command("--target 1000", input: start) == cut_short_at(5)
+    expect run_command("--target 1000", input: "{start} a\nend\n")
+      == CommandResult { exit_code: 1, stdout }
+  })
+}
+
+test "a cut is reported ahead of the faults that it causes" with scenarios {
+  with_tool(() => {
+    expect run_command("--target 1", input: "begin\nrelease old 1 a b\nobject a 1000\nobj")
+      == cut_short_at(4)
+  })
+}
+
+test "a comment can't stand for the end of a listing of digests" with scenarios {
+  (a, b) = ("a".repeat(40), "b".repeat(40))
+  text = "begin\nobject {a} 1000\nobject {b} 10 {a}\nrelease old 1 {b}\n# end\n"
+  scenarios.run(main, autostart: false, files: [("store.txt", text)], () => {
+    expect run_command("--target 1000 store.txt") == cut_short_at(4)
+  })
+}
+
+test "objects and releases may be named begin and end" with scenarios {
+  text = "# nightly\r\n\r\n begin\r\nrelease begin 3 end\r\nrelease end 4 end begin\r\n"
+    + "release live protected c\r\nobject end 900\r\nobject begin 20\r\nobject c 5\r\nend \r\n# done"
+  stdout = """
+          release  cost  frees alone  kept if spared
+    drop  begin       3            0             900
+    drop  end         4           20             920
+
+    Plan: drop 2 of 3 releases, at a cost of 7.
+    Target: 900 bytes.
+    Frees: 920 bytes in 2 objects, verified by marking.
+      900 bytes shared among the dropped releases
+      20 bytes held by one of them alone
+      0 bytes that no release reaches
+
+    """
+  scenarios.run(main, autostart: false, files: [("store.txt", text)], () => {
+    expect run_command("--target 900 store.txt") == CommandResult { stdout }
+  })
+}
+
+test "an end with no begin is refused with its line" with scenarios {
+  stderr = "letgo: line 3: expected \"object\" or \"release\": end\n"
+  with_tool(() => {
+    expect run_command("--target 1", input: "release old 1 a\nobject a 1000\nend\n")
+      == CommandResult { exit_code: 2, stderr }
+  })
+}
+
+test "begin and end with nothing between them are a store with nothing in it" with scenarios {
+  stdout = """
+    Plan: drop 0 of 0 releases, at a cost of 0.
+    Target: 0 bytes.
+    Frees: 0 bytes in 0 objects, verified by marking.
+      0 bytes shared among the dropped releases
+      0 bytes held by one of them alone
+      0 bytes that no release reaches
+
+    """
+  with_tool(() => {
+    expect run_command("--target 0", input: "begin\nend") == CommandResult { stdout }
+  })
+}
