@@ -1,9 +1,11 @@
 // These tests run the real main on a simulated machine.
 import file_details
 import io
+import random
 import sim
 import tasks
-import server/scenarios { CommandResult, run_command, start_command }
+import server/scenarios { CommandResult, run_command, start_command, write_file }
+import ./model
 
 const payments: [u8] = embed "../examples/payments.txt"
 
@@ -293,5 +295,58 @@ test "begin and end with nothing between them are a store with nothing in it" wi
     """
   with_tool(() => {
     expect run_command("--target 0", input: "begin\nend") == CommandResult { stdout }
+  })
+}
+
+// Runs the tool on a file and on a pipe, which have to agree.
+fn run_on(text: [u8], target: Int) -> CommandResult {
+  write_file("listing", text)
+  outcome = run_command("-t {target} listing")
+  expect outcome == run_command("-t {target}", input: text)
+  outcome
+}
+
+fn skipped_lines(edit rng: random.Rng) -> Text {
+  lines = ["\n", " \t\r\n", "#\n", "# end\n", " #begin\r\n", "# object a 1\n"]
+  List.filled_by(rng.below(3), _ => lines[rng.below(lines.size)]).join("")
+}
+
+fn blanks(edit rng: random.Rng) -> Text { ["", "", " ", "\t", " \r"][rng.below(5)] }
+
+// A listing is `opening`, a store's lines, `closing` and `rest`. The first ends just after "begin",
+// and `closing` just after "end".
+data Wrapped { opening: Text, lines: Text, closing: Text, rest: Text }
+
+// Half of the stores have digests for names, and so take the quick reader.
+fn wrap(edit rng: random.Rng, world: model.World) -> Wrapped {
+  lines = world.listing().replace(" o", [" o", " {"a".repeat(31)}"][rng.below(2)])
+  Wrapped {
+    opening: "{["", "\u{feff}"][rng.below(2)]}{skipped_lines(edit rng)}{blanks(edit rng)}begin",
+    lines: "{blanks(edit rng)}\n{skipped_lines(edit rng)}{lines}{skipped_lines(edit rng)}",
+    closing: "{blanks(edit rng)}end",
+    rest: "{blanks(edit rng)}\n{skipped_lines(edit rng)}",
+  }
+}
+
+// With one root there are at most eight objects, so their names are all of one width.
+test "begin and end change no answer, and every cut between them is refused" (seed: u64)
+    with scenarios {
+  var rng = random.new(seed)
+  world = model.random_world(seed, root_count: 1)
+  target = rng.below(world.bytes_freed(world.unprotected()) + 2)
+  Wrapped { opening, lines, closing, rest } = wrap(edit rng, world)
+  text = opening + lines + closing + rest
+  with_tool(() => {
+    answer = run_on(lines, target)
+    expect answer.exit_code <= 1
+    for size in opening.size..=text.size {
+      outcome = run_on(text.bytes[..size], target)
+      if size >= text.size - rest.size {
+        expect outcome == answer
+      } else {
+        expect outcome.exit_code == 2 and outcome.stdout == ""
+        expect outcome.stderr.contains("cut short")
+      }
+    }
   })
 }
