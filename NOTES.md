@@ -6,10 +6,6 @@
   If it meets the target by itself, the plan drops nothing.
 - **What does the store look like?** SPEC.md gives no format, so the command reads a plain listing
   of its own.
-- **Should a listing have to end with a closing line?** Today one that was cut short, or whose writer
-  is idle while it's read, can pass for a whole one. If `release live protected b a` loses its last
-  word, a plan may drop a release for `a`'s bytes, which won't be freed. An empty pipe gets
-  "Impossible". A required last line would catch all of these, but every listing would need it.
 - **Should releases' names be limited to ASCII?** Today `v1` and `v1` with a zero-width space after it
   are two releases that print alike. A script gets the right one, but a person who retypes a plan
   could delete the other, even if it's protected. The limit would refuse names such as `été-2.0`.
@@ -27,15 +23,24 @@
 6. A listing that contradicts itself gets an error, and never a plan.
 7. Hundreds of releases and millions of objects take seconds.
 8. The "drop" lines name just the plan's releases, since scripts delete by them.
+9. A listing that opens with `begin`, and is cut at any byte before its `end` is complete, is refused
+   with code 2. It never gets a plan or "Impossible".
+10. Putting `begin` and `end` around a store's lines never changes its answer.
 
 ## Other rules
 - A listing is refused, with the line at fault, if it refers to an object that isn't listed, or
   lists an object or a release twice, even with the same details. Only one fault is reported, with
   at most 256 bytes of the word at fault.
+- A listing whose first line is `begin` and whose last isn't `end` is "cut short", whatever else is
+  wrong with it, even if an `end` comes earlier. The error gives the number of that last line.
+- A `begin` or `end` line anywhere else, or with more words on it, is refused like any faulty line.
+  Objects and releases may have those names. Line numbers count every line.
 - Objects and releases have separate names, which are compared byte for byte. Nothing can refer to
   a release. A release's name has to be UTF-8, with no spaces, control characters or direction marks.
-- The sizes may add up to 2^63 - 1, and so may the costs. A listing may have 2^30 words.
-- A `#` begins a comment only at the start of a line. Tabs, CR LF and a byte-order mark are accepted.
+- The sizes may add up to 2^63 - 1, and so may the costs. A listing may have 2^30 words, apart
+  from `begin`, `end` and the comments outside them.
+- A `#` begins a comment only at the start of a line. Tabs and CR LF are accepted, and so is a
+  byte-order mark, but only as the listing's first bytes, and so not after `begin`.
 - A plan never costs more than any one release that would meet the target by itself.
 - A release that costs 0 is still left out of a plan that doesn't need it.
 - A plan lists its releases in the listing's order. The same listing and target give the same plan,

@@ -45,8 +45,22 @@ It comes from a file or standard input, with a line for each release and each ob
 Sizes and costs are whole numbers from 0, and costs are in any unit that you like. Objects may form
 cycles. Blank lines and lines that begin with `#` are skipped.
 
-Give it a finished listing. One that was cut short may look whole, and then gets a plan that doesn't
-free what it promises. So check that whatever wrote it succeeded, which a pipe doesn't show.
+**Put `begin` on the first line and `end` on the last,** and write `end` only once all the rest has
+been written. Blank lines and comments may come before and after them.
+
+    begin
+    release v1 3 app1
+    object app1 10000
+    end
+
+They don't change the answer. But if the writer dies partway, the listing is refused as "cut short",
+with code 2. To add them to a program that you can't change:
+
+    { echo begin; list-store && printf '\nend\n'; } | tmp/letgo --target 20GB
+
+A listing without the two lines is still accepted, but it can't be checked for a cut. One that was
+cut short may look whole, and then gets a plan that doesn't free what it promises. So check that
+whatever wrote it succeeded, which a pipe doesn't show.
 
 ## How it works
 1. If the objects' names are lowercase hex digests, all of one width from 32 to 64 digits, the file

@@ -1,3 +1,4 @@
+begin
 # v1 and v2 share an old runtime, which is freed only if both of them go.
 release v1 3 app1
 release v2 4 app2
@@ -12,3 +13,4 @@ object old-runtime 900000
 object new-runtime 950000
 object fonts 300000
 object failed-upload 500
+end

@@ -3,6 +3,8 @@
 //     object NAME SIZE [OBJECT...]
 //     release NAME COST|protected [OBJECT...]
 //
+// To show that none are missing, they can stand between the lines `begin` and `end`.
+//
 // This is the plain reader, which takes any listing. src/quick.stet is quicker for most large ones.
 import graph { Graph }
 import parallel
@@ -34,6 +36,7 @@ pub table Problem  | message: Str {
   too_many_bytes   | "the sizes add up to more than 2^63 - 1"
   too_costly       | "the costs add up to more than 2^63 - 1"
   too_large        | "the listing has more than 2^30 words"
+  cut_short        | "the listing was cut short: it opens with \"begin\", but its last line isn't \"end\""
 }
 
 // A damaged listing may be one word from end to end, so an error quotes no more than this.
@@ -67,6 +70,49 @@ fn quote(word: [u8]) -> Text {
 fn invalid(text: [u8], word: Word, problem: Problem) -> Invalid {
   line = text[..word.start].count(byte => byte == '\n') + 1
   Invalid { line, problem, word: quote(word.bytes(text)) }
+}
+
+// Whether the line that begins with this word is blank or a comment.
+fn is_skipped(text: [u8], first: Word) -> Bool { first.is_empty() or text[first.start] == '#' }
+
+// Returns the word that begins the first line, of those that aren't skipped.
+fn first_line(text: [u8]) -> Word? {
+  var at: Size = 0
+  while at < text.size {
+    word = word_at(text, at)
+    if not is_skipped(text, word) { return word }
+    at += text[at..].find_or_end('\n') + 1
+  }
+
+  none
+}
+
+// Returns the word that begins the last line, of those that aren't skipped.
+fn last_line(text: [u8]) -> Word? {
+  var end = text.size
+  loop {
+    line_feed = text[..end].find_last('\n')
+    word = word_at(text, if line_feed is some(at) { at + 1 } else { 0 })
+    if not is_skipped(text, word) { return word }
+    end = try line_feed
+  }
+}
+
+// Whether the line that begins with this word is just `marker`.
+pub fn is_marker(text: [u8], first: Word, marker: Str) -> Bool {
+  first.bytes(text) == marker and word_at(text, first.end).is_empty()
+}
+
+// Returns where the store's own lines start and stop, which leaves out any `begin` and `end`.
+fn find_store(text: [u8]) -> (Size, Size) {
+  first = first_line(text) else return (0, text.size)
+  if not is_marker(text, first, "begin") { return (0, text.size) }
+  last = last_line(text) else panic("there's a first line")
+  if not is_marker(text, last, "end") {
+    fail invalid(text, Word { start: last.start, end: last.start }, :cut_short)
+  }
+
+  (first.end, last.start)
 }
 
 // What each line declares, apart from its references. The names are kept to find those later.
@@ -113,16 +159,16 @@ fn read_piece(text: [u8], from: Size, to: Size) -> Entries {
   var at = if from == 0 { 0 } else { from + text[from - 1..to].find_or_end('\n') }
   while at < to {
     kind = word_at(text, at)
-    if not kind.is_empty() and text[kind.start] != '#' { entries.add_line(text, kind) }
+    if not is_skipped(text, kind) { entries.add_line(text, kind) }
     at += text[at..].find_or_end('\n') + 1
   }
 
   entries
 }
 
-fn read_entries(text: [u8], piece_size: Size) -> Entries {
-  pieces = parallel.filled_by(text.size.ceil_div(piece_size), i => {
-    read_piece(text, i * piece_size, min((i + 1) * piece_size, text.size))
+fn read_entries(text: [u8], piece_size: Size, from: Size = 0) -> Entries {
+  pieces = parallel.filled_by((text.size - from).ceil_div(piece_size), i => {
+    read_piece(text, from + i * piece_size, min(from + (i + 1) * piece_size, text.size))
   })
 
   var entries = Entries {}
@@ -192,17 +238,19 @@ fn read_all_links(text: [u8], entries: Entries) -> Graph {
 }
 
 // Every node and edge takes a word of the listing, so this keeps them within what a Graph holds.
-fn check_length(text: [u8], limit: Size) {
+fn check_length(text: [u8], limit: Size, from: Size = 0) {
   if text.size <= 2 * limit { return }
-  var word = Word { start: 0, end: 0 }
+  var word = Word { start: from, end: from }
   for _ in 0..=limit { word = word_at(text, text.skip(word.end, separators)) }
   if not word.is_empty() { fail invalid(text, word, :too_large) }
 }
 
 pub fn parse(input: [u8]) -> Listing {
-  text = input.strip_prefix("\u{feff}") else input
-  check_length(text, max_words)
-  entries = read_entries(text, bytes_per_job)
+  whole = input.strip_prefix("\u{feff}") else input
+  (from, to) = find_store(whole)
+  text = whole[..to]  // The start stays, so that an error's line number counts every line.
+  check_length(text, max_words, from)
+  entries = read_entries(text, bytes_per_job, from)
   check_totals(text, entries)
   _ = index_names(text, entries.release_names, :repeated_release)
   links = read_all_links(text, entries)

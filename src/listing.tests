@@ -65,11 +65,19 @@ test "a listing may have as many words as the limit, and no more" {
   expect check_length("a b\nc d", 3) fails Invalid { line: 2, problem: :too_large, word: "d" }
 }
 
+test "begin and end don't count toward the limit on words" {
+  text = "begin\na b\nc\nend"
+  (from, to) = find_store(text)
+  check_length(text[..to], 3, from)
+  expect check_length(text[..to], 2, from) fails Invalid { line: 3, problem: :too_large, word: "c" }
+}
+
 test "each line is read once, wherever the pieces are cut" {
   text = "object a 1 b\n\n# object x 9\r\n release r 2 a\nobject b 3\nrelease s protected"
   piece_size = each(1..=text.size)
   expect read_entries(text, piece_size) == read_entries(text, text.size)
   expect read_entries("{text}\nfirst\nsecond", piece_size) fails Invalid { line: 7, .. }
+  expect read_entries("begin \n{text}", piece_size, from: 5) == read_entries("#     \n{text}", 99)
 }
 
 test "references cross from one job to another" {
@@ -84,4 +92,51 @@ test "a name that could be misread as another release's in a plan is refused" {
   name = each("v1\u{a0}old", "v1\u{200e}")
   expect_invalid("release v1 protected\nrelease {name} 1", 2, :bad_release_name, name)
   expect parse("release été-2.0 1").releases[0].name == "été-2.0"
+}
+
+// The rules for begin and end, from the ticket's words, on lines that are already split into words.
+// Returns the fault that's reported, if the only good lines are releases.
+fn expected_fault(lines: [List<Str>]) -> Invalid? {
+  var numbers = List.filled_by(lines.size, i => i + 1)
+  numbers.retain(n => lines[n - 1].first() is some(word) and not word.starts_with("#"))
+  if numbers.first() is some(first) and lines[first - 1].join(" ") == "begin" {
+    last = numbers[numbers.size - 1]
+    if lines[last - 1].join(" ") != "end" {
+      return Invalid { line: last, problem: :cut_short, word: "" }
+    }
+
+    numbers.retain(n => first < n < last)
+  }
+
+  line = try numbers.first_where(n => lines[n - 1][0] != "release")
+  Invalid { line, problem: :unknown_kind, word: lines[line - 1][0] }
+}
+
+test "begin and end are accepted only alone, on the first and last lines" {
+  kinds = ["", "# end", "begin", " end\r", "begin end", "end #", "ending", "release N 1"]
+  line_count = each(1..=5)
+  for choice in 0..kinds.size.pow(line_count) {
+    lines = List.filled_by(
+      line_count,
+      i => kinds[choice / kinds.size.pow(i) % kinds.size].replace("N", "r{i}"),
+    )
+    text = lines.join("\n")
+    if expected_fault(lines.map(line => line.words().list())) is some(fault) {
+      expect_invalid(text, fault.line, fault.problem, fault.word)
+    } else {
+      expect parse(text).releases.size == text.count("release")
+    }
+  }
+}
+
+test "a cut is reported ahead of any other fault, and other faults count every line" {
+  (fault, problem, word) = each(
+    ("object a x", Problem.bad_size, "x"),
+    ("object a 1 b", :missing_object, "b"),
+    ("release r 1", :repeated_release, "r"),
+    ("\u{feff}object a 1", :unknown_kind, "\u{feff}object"),
+  )
+  start = "\u{feff}# note\n\nbegin\nrelease r 1\n{fault}\n"
+  expect_invalid(start, 5, :cut_short, "")
+  expect_invalid("{start}end", 5, problem, word)
 }

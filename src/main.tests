@@ -100,9 +100,10 @@ test "a reader that goes away ends the tool with 141" with scenarios {
   })
 }
 
-// Changes one byte of a valid listing, or cuts it short there.
+// Changes one byte of a valid listing, or cuts it short there. Without `begin` and `end`, what's
+// left after a cut is read too.
 test "a damaged listing gets an answer or an error, and never a panic" (at: u16, new_byte: u8?) {
-  var input = copy payments
+  var input = each(copy payments, payments.replace("begin\n", "").replace("end\n", ""))
   index = Int(at) % input.size
   if new_byte is some(byte) { input[index] = byte } else { input.truncate(index) }
   store = listing.parse(input).to_store() catch _ { return }
