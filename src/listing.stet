@@ -99,7 +99,7 @@ fn last_line(text: [u8]) -> Word? {
 }
 
 // Whether the line that begins with this word is just `marker`.
-pub fn is_marker(text: [u8], first: Word, marker: Str) -> Bool {
+fn is_marker(text: [u8], first: Word, marker: Str) -> Bool {
   first.bytes(text) == marker and word_at(text, first.end).is_empty()
 }
 

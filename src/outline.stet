@@ -1,5 +1,6 @@
 // Reads what a listing's lines declare, and notes where their references are. It fails on any line
-// that the plain reader would refuse, and on an object whose name isn't a digest.
+// that the plain reader would refuse, and on an object whose name isn't a digest. Of a `begin` or
+// an `end` it only notes the place, since whether that's right depends on the other lines.
 import ./chunks { Chunk, Unusual }
 import ./digests { Digest, Width }
 import ./listing { blank }
@@ -7,6 +8,9 @@ import ./store { Amount, Release, Sizes }
 
 // The references of a release or a holder, which begin at this offset in the listing.
 pub data Row { offset: Size, is_release: Bool }
+
+// A `begin` or `end` line, and how many objects and releases come before it.
+pub data Marker { is_end: Bool, place: Int }
 
 // Some consecutive lines.
 pub data Outline {
@@ -17,8 +21,12 @@ pub data Outline {
   holders: List<u32> = [],  // These are positions in `names`.
   releases: List<Release> = [],
   rows: List<Row> = [],
+  markers: List<Marker> = [],
   comment_bytes: Int = 0,
 }
+
+// How many objects and releases there are.
+pub fn Outline.count(self) -> Int { @sizes.low.size + @releases.size }
 
 pub inline fn is_separator(byte: u8) -> Bool { byte == ' ' or byte == '\n' or blank.has(byte) }
 
@@ -102,6 +110,10 @@ pub fn Outline.add_lines(edit self, chunk: Chunk, from: Size) {
       @rows.push(Row { offset: chunk.offset + value.end, is_release: true })
     } else if line_end < chunk.size and (kind.is_empty() or text[kind.start] == '#') {
       @comment_bytes += line_end - at
+    } else if line_end < chunk.size and name.is_empty() and @markers.size < 2 {
+      is_end = kind.bytes(text) == "end"
+      if not is_end and kind.bytes(text) != "begin" { fail Unusual {} }
+      @markers.push(Marker { is_end, place: @count() })
     } else {
       fail Unusual {}
     }

@@ -9,7 +9,7 @@ import ./bits { Subset }
 import ./chunks { Range, Source, Strides, Unusual, each_chunk }
 import ./digests { Block, Index }
 import ./listing
-import ./outline { Outline }
+import ./outline { Marker, Outline }
 import ./resolving { Objects, Resolved }
 import ./store { Part, Release, Sizes, Store }
 import ./tiles { Tiling }
@@ -155,6 +155,12 @@ fn check_releases(releases: [Release]) {
   }
 }
 
+// A listing has neither `begin` nor `end`, or one of each, around all its objects and releases.
+fn check_markers(markers: [Marker], count: Int) {
+  around_all = [Marker { is_end: false, place: 0 }, Marker { is_end: true, place: count }]
+  if not markers.is_empty() and markers != around_all { fail Unusual {} }
+}
+
 fn read_jobs(
   source: Source,
   jobs: [Job],
@@ -175,16 +181,19 @@ fn read_jobs(
   sizes = join_sizes(outlines)
 
   var parts = List<Part>(), release_parts = List<Part>(), releases = List<Release>()
-  var most_words = 3 * tiling.object_count
+  var most_words = 3 * tiling.object_count, markers = List<Marker>(), count = 0
   for i, job in take resolved {
     lines = if jobs[i].is_skipped { job.skipped } else { outlines[i] }
     most_words += job.reference_count + 3 * lines.releases.size + lines.comment_bytes
+    markers.extend(lines.markers.map(marker => Marker { ..marker, place: count + marker.place }))
+    count += lines.count()
     releases.extend(lines.releases)
     parts.append(take job.holders)
     release_parts.append(take job.releases)
   }
 
   if most_words > max_words { fail Unusual {} }
+  check_markers(markers, count)
   check_releases(releases)
   parts.append(release_parts)
   Store(sizes, releases, holders, tiling, parts)

@@ -3,7 +3,7 @@ import ./model { World }
 import ./samples
 
 // How to write a world as a listing.
-data Style { width: digests.Width = 64, is_sorted: Bool = true, is_untidy: Bool = false }
+data Style { width: digests.Width, is_sorted: Bool, is_untidy: Bool, has_markers: Bool }
 
 fn write(edit rng: random.Rng, world: World, style: Style) -> List<u8> {
   var names =
@@ -20,6 +20,11 @@ fn write(edit rng: random.Rng, world: World, style: Style) -> List<u8> {
     at = if style.is_untidy { rng.below(lines.size + 1) } else { i }
     head: List<Text> = ["release", "r{i}", cost]
     lines.insert(at, head + root.references.map(to => names[to]))
+  }
+
+  if style.has_markers {
+    lines.insert(0, ["begin"])
+    lines.push(["end"])
   }
 
   if not style.is_untidy {
@@ -62,6 +67,7 @@ fn any_style(edit rng: random.Rng) -> Style {
     width: [32, 40, 63, 64][rng.below(4)],
     is_sorted: rng.below(2) == 0,
     is_untidy: rng.below(2) == 0,
+    has_markers: rng.below(2) == 0,
   }
 }
 
@@ -138,11 +144,42 @@ test "leaves every kind of fault to the plain reader" {
     "release r 1",
     "release s {most}",
     "release s 1 {b}",
+    "begin",
+    "end",
+    "begin\nend",
   )
   valid = "release r 1 {a}\nobject {a} 1\n"
   strides = Strides { job: each(16, 1000), window: 256, margin: 128 }
   expect read_text(valid, strides) is not none and read_text("{valid}{fault}", strides) is none
   expect listing.parse("{valid}{fault}") fails listing.Invalid { .. }
+}
+
+// The long lines are cut between chunks.
+test "accepts begin and end just where the plain reader does" {
+  long = " {a}".repeat(30)
+  others: List<Text> = ["begin", "end", "end x", "end{" ".repeat(600)}x", "ending", "# end", ""]
+  strides = Strides { job: each(16, 400, 9000), window: 256, margin: 128 }
+  entries: List<Text> = ["release r 1{long}", "object {a} 1", "release s 1{long}"]
+  (first, second) = (each(0..=3), each(0..=4))
+  for (one, another) in others.flat_map(one => others.map(another => (one, another))) {
+    var lines = copy entries
+    lines.insert(first, one)
+    lines.insert(second, another)
+    text = lines.join("\n")
+    expected = listing.parse(text) catch _ {
+      expect read_text(text, strides) is none
+      continue
+    }
+
+    samples.expect_same(read_text(text, strides) else panic("the quick reader gave up"), expected)
+  }
+}
+
+test "leaves a listing that's cut at any byte before its end to the plain reader" {
+  text = "begin\nobject {a} 1\nrelease r 1{" {a}".repeat(12)}\nobject {b} 2 {a}\n# end\nend"
+  strides = Strides { job: each(16, 150, 9000), window: 400, margin: 200 }
+  expect read_text(text, strides) is not none
+  for size in 0..text.size { expect read_text(text[..size], strides) is none }
 }
 
 test "leaves names of another form, or of two widths, to the plain reader" {
@@ -165,6 +202,14 @@ test "skips long releases in the first pass, and still finds an object that hide
     read_text(text, strides) else panic("the quick reader gave up"),
     listing.parse(text),
   )
+}
+
+test "finds a begin or an end that hides among long releases" {
+  long = " {a}".repeat(100)
+  text = "release r 1{long}\n{each("begin", "end")}\nrelease s 1{long}\nobject {a} 1\n"
+  strides = Strides { job: 3000, window: 512, margin: 128 }
+  expect plan_jobs(Source.bytes(text.bytes), text.size, strides, may_skip: true)[0].is_skipped
+  expect read_text(text, strides) is none
 }
 
 // The releases are long enough to be skipped, and each is a few changes or many from the one

@@ -4,6 +4,7 @@ collector of its own. To write a listing for timing by hand: large.py SHAPE OBJE
 import os
 import random
 import re
+import shutil
 import subprocess
 import sys
 import time
@@ -91,16 +92,34 @@ def chunks(count):
     return store
 
 
+def call(target):
+    command = [os.environ["PROGRAM"], "--target", str(target), "listing"]
+    return subprocess.run(command, capture_output=True, text=True, timeout=SECONDS_ALLOWED)
+
+
 def run(target, expected_code):
     start = time.monotonic()
-    command = [os.environ["PROGRAM"], "--target", str(target), "listing"]
-    done = subprocess.run(command, capture_output=True, text=True, timeout=SECONDS_ALLOWED)
+    done = call(target)
     # A warning would mean that the search had failed, and the slow way had taken over.
     assert done.returncode == expected_code and not done.stderr, done.stderr
     print(f"  target {target}: {time.monotonic() - start:.1f} s")
     promised = re.search(r"^(?:Frees|At most): ([\d,]+) byte", done.stdout, re.M)[1]
     dropped = {int(r) for r in re.findall(r"^drop +r(\d+) ", done.stdout, re.M)}
     return int(promised.replace(",", "")), dropped, done.stdout
+
+
+def check_markers(target, plan):
+    """With `begin` and `end` the plan is the same, and without the last line there's none."""
+    os.rename("listing", "bare")
+    with open("bare", "rb") as bare, open("listing", "wb") as out:
+        out.write(b"begin\n")
+        shutil.copyfileobj(bare, out)
+    os.remove("bare")
+    cut = call(target)
+    assert (cut.returncode, cut.stdout) == (2, "") and "cut short" in cut.stderr, cut.stderr
+    with open("listing", "a") as out:
+        out.write("end\n")
+    assert run(target, 0)[2] == plan
 
 
 def check(shape, count):
@@ -115,11 +134,13 @@ def check(shape, count):
         assert not dropped & PROTECTED
         assert store.collect(dropped) == promised >= target
         assert store.collect(dropped - {min(dropped)}) < target
+    check_markers(target, plan)
 
     # Names that aren't hex digests go through the plain reader, which has to give the same plan.
     with open("listing", "w") as out:
         store.write(out, naming="o%x")
     assert run(target, 0)[2] == plan
+    check_markers(target, plan)
     os.remove("listing")
 
 

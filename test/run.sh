@@ -40,6 +40,17 @@ cat hashed > pipe &
 expect_exit 0 "$PROGRAM" --target 1 pipe
 cmp out expected
 
+# With begin and end the answer is the same, and without the end there's none.
+{ echo begin; cat hashed; echo; } > cut
+{ cat cut; echo end; } > whole
+for way in '"$0" --target 1 $1' '"$0" --target 1 < $1' 'cat $1 | "$0" --target 1'; do
+  expect_exit 0 sh -c "$way" "$PROGRAM" whole
+  cmp out expected
+  expect_exit 2 sh -c "$way" "$PROGRAM" cut
+  expect_text err 'cut short'
+  [ ! -s out ]
+done
+
 code=0
 "$PROGRAM" --target 1 in > /dev/full 2> err || code=$?
 [ "$code" = 3 ]
