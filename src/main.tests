@@ -351,3 +351,9 @@ test "begin and end change no answer, and every cut between them is refused" (se
     }
   })
 }
+
+const empty = CommandResult { exit_code: 2, stderr: "letgo: the listing is empty\n" }
+
+test "a listing with no bytes is refused" with scenarios {
+  with_tool(() => { expect run_command("--target 1", input: "") == empty })
+}
