@@ -357,3 +357,17 @@ const empty = CommandResult { exit_code: 2, stderr: "letgo: the listing is empty
 test "a listing with no bytes is refused" with scenarios {
   with_tool(() => { expect run_command("--target 1", input: "") == empty })
 }
+
+// A cut here leaves nothing but blank lines and comments, or else part of a word.
+test "a writer that dies before it has written begin gets no answer" (seed: u64) with scenarios {
+  var rng = random.new(seed)
+  opening = wrap(edit rng, model.random_world(seed, root_count: 1)).opening.bytes
+  with_tool(() => {
+    for size in 0..opening.size {
+      outcome = run_on(opening[..size], rng.below(2))
+      expect outcome.exit_code == 2 and outcome.stdout == ""
+      is_within_mark = opening.starts_with("\u{feff}") and 0 < size < 3
+      expect (outcome == empty) == (size <= opening.size - "begin".size and not is_within_mark)
+    }
+  })
+}
