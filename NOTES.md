@@ -25,7 +25,8 @@
 8. The "drop" lines name just the plan's releases, since scripts delete by them.
 9. A listing that opens with `begin`, and is cut at any byte before its `end` is complete, is refused
    with code 2. It never gets a plan or "Impossible".
-10. Putting `begin` and `end` around a store's lines never changes its answer.
+10. Putting `begin` and `end` around a store's lines never changes its answer. With no lines, they
+    make an empty store, while a listing with nothing but blank lines and comments is refused.
 
 ## Other rules
 - A listing is refused, with the line at fault, if it refers to an object that isn't listed, or

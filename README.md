@@ -31,7 +31,7 @@ The target is in bytes, or has a unit: `20GB` counts in thousands, and `1.5GiB` 
 |-|-|
 | 0 | A plan was printed. |
 | 1 | The target is impossible, and the most that could be freed was printed. |
-| 2 | The command line or the listing is wrong, can't be read, or keeps changing. |
+| 2 | The command line is wrong, or the listing is faulty, empty, cut short, unreadable or still changing. |
 | 3 | The output couldn't be written. |
 | 101, 102, 141 | It stopped for a bug, for lack of memory, or because the pipe that it prints to was closed. |
 
@@ -58,8 +58,11 @@ with code 2. To add them to a program that you can't change:
 
     { echo begin; list-store && printf '\nend\n'; } | tmp/letgo --target 20GB
 
-A listing without the two lines is still accepted, but it can't be checked for a cut. One that was
-cut short may look whole, and then gets a plan that doesn't free what it promises. So check that
+A listing with nothing but blank lines and comments is refused as "empty". A store that really has
+nothing in it is `begin` and then `end`.
+
+Any other listing without the two lines is still read, but it can't be checked for a cut. One that
+was cut short may look whole, and then gets a plan that doesn't free what it promises. So check that
 whatever wrote it succeeded, which a pipe doesn't show.
 
 ## How it works

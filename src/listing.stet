@@ -46,6 +46,9 @@ const max_quoted_bytes = 256
 pub type Invalid { pub readonly line: Int, pub readonly problem: Problem, pub readonly word: Text }
   claim @word.size <= max_quoted_bytes + "...".size
 
+// There's nothing but blank lines and comments, as when a writer dies before it starts.
+pub data Empty {}
+
 // The first nodes of `links` are the objects, in the order of `sizes`. After them comes a node for
 // each release, which links to that release's roots and has no link to it.
 pub data Listing { sizes: List<Amount>, releases: List<Release>, links: Graph }
@@ -105,7 +108,7 @@ fn is_marker(text: [u8], first: Word, marker: Str) -> Bool {
 
 // Returns where the store's own lines start and stop, which leaves out any `begin` and `end`.
 fn find_store(text: [u8]) -> (Size, Size) {
-  first = first_line(text) else return (0, text.size)
+  first = first_line(text) else fail Empty {}
   if not is_marker(text, first, "begin") { return (0, text.size) }
   last = last_line(text) else panic("there's a first line")
   if not is_marker(text, last, "end") {

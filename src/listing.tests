@@ -10,7 +10,10 @@ test "skips comments, blank lines, extra spaces, CRs and a byte-order mark" {
   expect store.sizes == [5] and store.links.to_lists() == [[0]]
 }
 
-test "an empty listing is an empty store" { expect parse("").links.node_count == 0 }
+test "an empty store needs begin and end" {
+  expect parse("begin\nend").links.node_count == 0
+  expect parse(each("", "\u{feff}", " \r\n\n", "# begin\n\t# end")) fails Empty {}
+}
 
 test "a release may have an object's name" {
   expect parse("object a 1\nrelease a 1 a").links.to_lists() == [[], [0]]
@@ -18,7 +21,7 @@ test "a release may have an object's name" {
 
 fn expect_invalid(text: [u8], line: Int, problem: Problem, word: Str) {
   _ = parse(text) catch e {
-    expect e == Invalid { line, problem, word }
+    expect e is Invalid(found) and found == Invalid { line, problem, word }
     return
   }
 
@@ -123,6 +126,8 @@ test "begin and end are accepted only alone, on the first and last lines" {
     text = lines.join("\n")
     if expected_fault(lines.map(line => line.words().list())) is some(fault) {
       expect_invalid(text, fault.line, fault.problem, fault.word)
+    } else if lines.all(line => line == "" or line == "# end") {
+      expect parse(text) fails Empty {}
     } else {
       expect parse(text).releases.size == text.count("release")
     }

@@ -78,6 +78,7 @@ fn main() -> u8 {
     return match e {
       io.Error(error) => report_error(bad_input, "{error}")
       listing.Invalid(invalid) => report_error(bad_input, describe(invalid))
+      listing.Empty(_) => report_error(bad_input, "the listing is empty")
       loading.StillBeingWritten(_) => report_error(bad_input, "the listing is still being written")
     }
   }

@@ -42,12 +42,16 @@ cmp out expected
 
 # With begin and end the answer is the same, and without the end there's none.
 { echo begin; cat hashed; echo; } > cut
+: > nothing
 { cat cut; echo end; } > whole
 for way in '"$0" --target 1 $1' '"$0" --target 1 < $1' 'cat $1 | "$0" --target 1'; do
   expect_exit 0 sh -c "$way" "$PROGRAM" whole
   cmp out expected
   expect_exit 2 sh -c "$way" "$PROGRAM" cut
   expect_text err 'cut short'
+  [ ! -s out ]
+  expect_exit 2 sh -c "$way" "$PROGRAM" nothing
+  expect_text err 'the listing is empty'
   [ ! -s out ]
 done
 
