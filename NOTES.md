@@ -1,18 +1,7 @@
 # Notes
 
 ## Open questions
-- **Does garbage count?** An object that no release reaches is freed by a real collection whatever
-  the plan is. So it counts toward the saving and the target, and is shown on a line of its own.
-  If it meets the target by itself, the plan drops nothing.
-- **What does the store look like?** SPEC.md gives no format, so the command reads a plain listing
-  of its own.
-- **Should releases' names be limited to ASCII?** Today `v1` and `v1` with a zero-width space after it
-  are two releases that print alike. A script gets the right one, but a person who retypes a plan
-  could delete the other, even if it's protected. The limit would refuse names such as `été-2.0`.
-- **Is the cheapest plan wanted?** SPEC.md asks for a greedy search, and finding the cheapest plan
-  is NP-hard. A plan has no release to spare, but another plan may cost less, and much less if
-  the target is tiny beside thousands of shared groups. One such store got a plan that cost 219,
-  where two unrelated releases that cost 1 each were enough together.
+None.
 
 ## Rules that must always hold
 1. A protected release is never dropped, and nothing that a remaining release reaches is freed.
@@ -29,6 +18,10 @@
     make an empty store, while a listing with nothing but blank lines and comments is refused.
 
 ## Other rules
+- Garbage counts. An object that no release reaches is freed by a real collection whatever the plan
+  is, so it counts toward the saving and the target, and is shown on a line of its own. If it meets
+  the target by itself, the plan drops nothing.
+- The plain listing that README.md describes is the store's format.
 - A listing is refused, with the line at fault, if it refers to an object that isn't listed, or
   lists an object or a release twice, even with the same details. Only one fault is reported, with
   at most 256 bytes of the word at fault.
@@ -38,11 +31,13 @@
   Objects and releases may have those names. Line numbers count every line.
 - Objects and releases have separate names, which are compared byte for byte. Nothing can refer to
   a release. A release's name has to be UTF-8, with no spaces, control characters or direction marks.
+  It isn't limited to ASCII, so two names may print alike.
 - The sizes may add up to 2^63 - 1, and so may the costs. A listing may have 2^30 words, apart
   from `begin`, `end` and the comments outside them.
 - A `#` begins a comment only at the start of a line. Tabs and CR LF are accepted, and so is a
   byte-order mark, but only as the listing's first bytes, and so not after `begin`.
-- A plan never costs more than any one release that would meet the target by itself.
+- The search is greedy, and the cheapest plan isn't promised. But a plan never costs more than any
+  one release that would meet the target by itself.
 - A release that costs 0 is still left out of a plan that doesn't need it.
 - A plan lists its releases in the listing's order. The same listing and target give the same plan,
   on any number of cores, but reordering the lines may give another.

@@ -25,6 +25,12 @@ lost if that release stayed. To get just the names:
 
     tmp/letgo --target 900kB < examples/payments.txt | awk '$1 == "drop" { print $2 }'
 
+Copy a plan by script, like this, and don't retype it. Names aren't limited to ASCII, so two can
+print alike, such as `v1` and `v1` with a zero-width space after it.
+
+The search is greedy, so a plan isn't always the cheapest. A tiny target beside thousands of shared
+groups can get a much dearer plan than it needs.
+
 The target is in bytes, or has a unit: `20GB` counts in thousands, and `1.5GiB` in 1,024s.
 
 | Exit code | Meaning |
@@ -129,6 +135,8 @@ never gets as far as the labels or the search.
 million objects by test/large.py:
 - Reading the target, and the listing's names, sizes, costs, protection and references, and refusing
   a listing with a fault. The quick reader is compared with the plain one, on damaged listings too.
+- That `begin` and `end` change no answer, and that a listing which is empty, or is cut before its
+  `end`, is refused. Small listings are cut at every byte, for both readers, in a file and in a pipe.
 - That reading, labeling, searching and wording never panic, and end. A bug there could still stop
   the program with code 101 or hang it, but one in the labels or the search can't give a wrong plan.
 - That the search finds a sound plan itself, so that the slow way is never needed. The labels and the
