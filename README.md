@@ -106,8 +106,9 @@ It's made for hundreds of releases. With 5,000 it took 3 s on a million objects.
 
 ## What's proved, and what isn't
 The proofs start from the listing and the target as they were read, and end at the bytes that go to
-standard output. The reading is only tested, including which releases are protected.
-src/listed.stet says what "reaches" and "frees" mean, and src/proofs/ has the longer arguments.
+standard output. The reading is only tested, including which releases are protected, apart from the
+one rule below. src/listed.stet says what "reaches" and "frees" mean, src/lines.stet what "empty" and
+"cut short" do, and src/proofs/ has the longer arguments.
 
 **Proved,** of every answer that's printed:
 - The layout in step 2 has exactly that graph. It loses no reference and makes none up.
@@ -119,6 +120,10 @@ src/listed.stet says what "reaches" and "frees" mean, and src/proofs/ has the lo
   3 takes the place of either only if writing the answer failed.
 - The lines whose first word is "drop" name just the plan's releases, once each, and never a
   protected one. The bytes after "Frees:" or "At most:" are the proved ones.
+
+**Proved of the plain reader:** it refuses a listing that's empty, or whose first line is `begin` and
+whose last isn't `end`, and gives that reason ahead of any other fault. That the quick reader leaves
+every such listing to it is only tested.
 
 **Proved never to panic, and to end:** deciding whether the target can be met, working out the most
 that could be freed, checking a plan, and the slow way to a plan in step 6. An impossible target
