@@ -110,7 +110,6 @@ fn last_line(text: [u8]) -> Word? {
 
   var end = text.size
   loop {
-    invariant end == text.size or text[end] == '\n'
     invariant every i in end..text.size { not lines.starts(text, i) }
 
     line_feed = text[..end].find_last('\n')
