@@ -140,8 +140,8 @@ never gets as far as the labels or the search.
 million objects by test/large.py:
 - Reading the target, and the listing's names, sizes, costs, protection and references, and refusing
   a listing with a fault. The quick reader is compared with the plain one, on damaged listings too.
-- That `begin` and `end` change no answer, and that a listing which is empty, or is cut before its
-  `end`, is refused. Small listings are cut at every byte, for both readers, in a file and in a pipe.
+- That `begin` and `end` change no answer, and that a cut at any byte before the `end` gets code 2
+  from the whole command. Small listings are cut at every byte, for both readers, in a file and a pipe.
 - That reading, labeling, searching and wording never panic, and end. A bug there could still stop
   the program with code 101 or hang it, but one in the labels or the search can't give a wrong plan.
 - That the search finds a sound plan itself, so that the slow way is never needed. The labels and the

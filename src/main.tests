@@ -332,6 +332,7 @@ fn wrap(edit rng: random.Rng, world: model.World) -> Wrapped {
 // With one root there are at most eight objects, so their names are all of one width.
 test "begin and end change no answer, and every cut between them is refused" (seed: u64)
     with scenarios {
+  set_time_limit(120s)  // It runs the tool twice for each byte.
   var rng = random.new(seed)
   world = model.random_world(seed, root_count: 1)
   target = rng.below(world.bytes_freed(world.unprotected()) + 2)
