@@ -16,6 +16,10 @@ None.
    with code 2. It never gets a plan or "Impossible".
 10. Putting `begin` and `end` around a store's lines never changes its answer. With no lines, they
     make an empty store, while a listing with nothing but blank lines and comments is refused.
+11. If the team stops after any step, a real collection frees exactly that step's "in all".
+12. `--steps` never changes the plan. Each of its releases is in exactly one step, and the "drop"
+    lines name just those releases, once each.
+13. No step frees more bytes per cost than an earlier one, leaving aside a first step that costs 0.
 
 ## Other rules
 - Garbage counts. An object that no release reaches is freed by a real collection whatever the plan
@@ -39,8 +43,19 @@ None.
 - The search is greedy, and the cheapest plan isn't promised. But a plan never costs more than any
   one release that would meet the target by itself.
 - A release that costs 0 is still left out of a plan that doesn't need it.
-- A plan lists its releases in the listing's order. The same listing and target give the same plan,
-  on any number of cores, but reordering the lines may give another.
+- A plan lists its releases in the listing's order, or with `--steps`, by step and then in that
+  order. The same listing and target give the same plan and steps, on any number of cores, but
+  reordering the lines may give others.
+- The steps are made by three rules, which compare bytes per cost exactly:
+  1. The plan's releases that cost 0, if any, together make step 1, even if it frees nothing.
+  2. The others are lined up from the back. With just the plan's releases that aren't yet lined up
+     dropped, including those that cost 0, the one whose sparing would lose the fewest bytes per cost
+     takes the last open place. In a tie, that's the latest in the listing.
+  3. The line is cut from the front. Each step is the run of next releases that frees the most bytes
+     per cost, once the earlier steps are done. In a tie, it's the shortest run.
+- Garbage counts toward each step's "in all", but belongs to no step's "frees".
+- A plan that drops nothing, an impossible target and a refused listing get the same output with
+  `--steps` as without it.
 - A file that changes while it's being read, even if its size and time are kept, is read again a
   second later. If it has changed once more by the end of that, it's refused with code 2. A change
   can go unseen if it's made through a memory mapping, or within a tick of the disk's clock of the
