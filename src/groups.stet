@@ -152,3 +152,11 @@ pub fn cheaper_than(pages: [Page], costs: Costs, ceiling: Int) -> List<Mask> {
 pub inline fn bytes_per_cost(bytes: Int, cost: Int) -> F64 {
   if bytes == 0 { 0.0 } else if cost == 0 { F64.infinity() } else { F64(bytes) / F64(cost) }
 }
+
+// Some bytes, and what it costs to free them.
+pub data Value { bytes: Int, cost: Int }
+
+// Whether this has more bytes per cost, exactly. Both costs should be above 0.
+pub fn Value.beats(self, other: Value) -> Bool {
+  i128(@bytes) * other.cost > i128(other.bytes) * @cost
+}

@@ -1,8 +1,9 @@
-// Takes releases back out of a plan, until none is left that can be spared.
+// Takes releases back out of a plan, the worst value first: until none is left that can be spared,
+// or all the way, to put them in order.
 import bitset { BitSet }
 import parallel
 import ./bits
-import ./groups { Costs, Mask, Page, bytes_per_cost }
+import ./groups { Costs, Mask, Page, Value, bytes_per_cost }
 
 // For each release, the freed bytes that sparing it would keep. Each is stored as its difference
 // from the release before.
@@ -32,6 +33,12 @@ fn Stakes.of(pages: [Page], freed: [Mask], release_count: Size) -> Stakes {
   )
 }
 
+fn Stakes.by_release(self) -> List<Int> {
+  var at_stake = copy @steps
+  for release in 1..at_stake.size { at_stake[release] += at_stake[release - 1] }
+  at_stake
+}
+
 // A plan that's being trimmed. `surplus` is the freed bytes beyond those that are needed, and
 // `kept` is scratch space.
 type Trim {
@@ -40,6 +47,14 @@ type Trim {
   stakes: Stakes,
   surplus: Int,
   kept: List<(u32, u32)> = [],
+}
+
+fn Trim.new(pages: [Page], among: [Mask], costs: Costs, take dropped: BitSet, needed: Int) -> Trim {
+  kept = dropped.complement(costs.by_release.size).list()
+  freed = parallel.filled_by(pages.size, p => pages[p].freed_without(kept, among[p]))
+  surplus = groups.bytes_of(pages, freed) - needed
+  stakes = Stakes.of(pages, freed, costs.by_release.size)
+  Trim { dropped, freed, stakes, surplus }
 }
 
 // Of the releases that can be spared, returns the one that frees the least for what it costs.
@@ -96,13 +111,37 @@ pub fn trim(
   take dropped: BitSet,
   needed: Int,
 ) -> BitSet {
-  kept = dropped.complement(costs.by_release.size).list()
-  freed = parallel.filled_by(pages.size, p => pages[p].freed_without(kept, among[p]))
-  surplus = groups.bytes_of(pages, freed) - needed
-  if surplus < 0 { fail groups.TooFewBytes {} }
+  var plan = Trim(pages, among, costs, dropped, needed)
+  if plan.surplus < 0 { fail groups.TooFewBytes {} }
 
-  stakes = Stakes.of(pages, freed, costs.by_release.size)
-  var plan = Trim { dropped, freed, stakes, surplus }
   while plan.worst_value(costs) is some(release) { plan.spare(pages, release) }
   plan.dropped
+}
+
+// Returns the position of the worst value, or of the last one if there's a tie.
+fn last_worst(values: [Value]) -> Size {
+  require not values.is_empty()
+
+  var worst: Size = 0
+  for at, value in values {
+    if not value.beats(values[worst]) { worst = at }
+  }
+
+  worst
+}
+
+// Lines a plan's releases up from the back, by sparing the worst value each time. Those that cost 0
+// are never spared, and come first. `dropped` has to be in the listing's order, which breaks ties.
+pub fn line_up(pages: [Page], costs: Costs, dropped: [Size]) -> List<Size> {
+  var plan = Trim(pages, groups.every_group(pages), costs, BitSet.of(dropped), needed: 0)
+  var left = dropped.filter(release => costs.by_release[release] != 0), back = List<Size>()
+  while not left.is_empty() {
+    at_stake = plan.stakes.by_release()
+    values = left.map(one => Value { bytes: at_stake[one], cost: costs.by_release[one] })
+    release = left.remove(last_worst(values))
+    plan.spare(pages, release)
+    back.insert(0, release)
+  }
+
+  dropped.filter(release => costs.by_release[release] == 0) + back
 }

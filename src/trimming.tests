@@ -46,3 +46,28 @@ test "the result frees enough, and has no release to spare" (
 fn freed_by(given: [Group], dropped: [Size]) -> Int {
   given.filter(each => each.releases.list().all(r => dropped.has(r))).sum(each => each.bytes)
 }
+
+fn line_of(given: [Group], costs: [Int], dropped: [Size]) -> List<Size> {
+  line_up(pages_of(given, costs.size), Costs(costs), dropped)
+}
+
+test "a release moves back in the line once its partner has been lined up behind it" {
+  given = [group([0, 1], 100), group([2], 30)]
+  expect line_of(given, [1, 1, 1], [0, 1, 2]) == [0, 1, 2]
+  expect line_of(given, [1, 9, 1], [0, 1, 2]) == [2, 0, 1]
+}
+
+test "what a release shares with one outside the plan doesn't move it up the line" {
+  expect line_of([group([0], 1), group([0, 2], 100), group([1], 2)], [1, 1, 1], [0, 1]) == [1, 0]
+}
+
+test "releases that cost 0 lead the line, and count as dropped while the others are lined up" {
+  given = [group([0], 5), group([1, 2], 10), group([3], 1)]
+  expect line_of(given, [1, 1, 0, 0], [0, 1, 2, 3]) == [2, 3, 1, 0]
+}
+
+test "a tie keeps the listing's order, and one byte in billions of billions breaks it" {
+  big = Int.max_value() / 3
+  expect line_of([group([0], big), group([1], 2 * big)], [big, 2 * big], [0, 1]) == [0, 1]
+  expect line_of([group([0], big), group([1], 2 * big + 1)], [big, 2 * big], [0, 1]) == [1, 0]
+}
