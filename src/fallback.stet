@@ -1,5 +1,5 @@
 // Finds a plan by marking alone, in case a bug keeps the search from finding a sound one. It takes
-// up to three collections for each release and pays no heed to costs, but all of it is proved.
+// up to three collections for each release and pays no heed to costs, but the plan is proved.
 import ./listed
 import ./marking
 import ./store { Store }
@@ -55,4 +55,15 @@ pub fn garbage_and_alone(store: Store) -> (Int, List<Int>) {
   }
 
   (garbage, alone)
+}
+
+// Returns what these releases add to the `earlier` ones, less what each of them would add alone.
+pub fn only_together(store: Store, earlier: [Size], releases: [Size]) -> Int {
+  before = marking.collect(store, earlier).freed.bytes
+  var bytes = marking.collect(store, earlier + releases).freed.bytes - before
+  for release in releases {
+    bytes -= marking.collect(store, earlier + [release]).freed.bytes - before
+  }
+
+  bytes
 }

@@ -100,6 +100,19 @@ pub simd fn Page.freed_without(self, kept: [Size], among: Mask) -> Mask {
   freed
 }
 
+// Returns those of the groups in `among` that have two or more of these releases.
+pub simd fn Page.shared_by(self, releases: [Size], among: Mask) -> Mask {
+  var seen = List.filled(among.size, u64(0)), shared = List.filled(among.size, u64(0))
+  for release in releases {
+    for k, held in @groups_with(release) {
+      shared[k] |= seen[k] & held
+      seen[k] |= among[k] & held
+    }
+  }
+
+  shared
+}
+
 pub fn every_group(pages: [Page]) -> List<Mask> {
   pages.map(page => {
     var mask = List.filled(page.width(), u64(0))

@@ -2,7 +2,7 @@
 import bitset { BitSet }
 import ./descent { Descent }
 import ./fallback
-import ./groups { Costs }
+import ./groups { Costs, Page }
 import ./labels
 import ./listed
 import ./marking { Freed }
@@ -15,9 +15,10 @@ import ./verifying { Flaw, Plan }
 pub type Answer = plan(Plan, Breakdown, Flaw?) | impossible(most: Freed)
 
 // These explain a plan's saving. `alone` has, for every release, the bytes that no other reaches.
-pub data Breakdown { garbage: Int, alone: List<Int> }
+// `pages` has the groups that the plan was found by, unless it was found the slow way.
+pub data Breakdown { garbage: Int, alone: List<Int>, pages: List<Page>? = none }
 
-fn breakdown(store: Store, sharing: labels.Sharing) -> Breakdown {
+fn breakdown(store: Store, take sharing: labels.Sharing) -> Breakdown {
   var alone = List.filled(store.releases.size, 0)
   for page in sharing.pages {
     for i, group in page.groups {
@@ -25,7 +26,12 @@ fn breakdown(store: Store, sharing: labels.Sharing) -> Breakdown {
     }
   }
 
-  Breakdown { garbage: sharing.garbage, alone }
+  Breakdown { garbage: sharing.garbage, alone, pages: take sharing.pages }
+}
+
+// A protected release is in no group and no plan, so nothing reads its cost.
+pub fn costs_of(store: Store) -> Costs {
+  Costs(store.releases.map(release => Int(release.cost else 0)))
 }
 
 fn unprotected(store: Store) -> List<Size> {
@@ -71,9 +77,7 @@ fn search_for_plan(store: Store, target: Int, cores: Size) -> (Plan, Breakdown) 
 
   order = Descent(store.links)
   sharing = labels.find_sharing(store, order, cores)
-
-  // A protected release is in no group and no plan, so the search never reads its cost.
-  costs = Costs(store.releases.map(release => Int(release.cost else 0)))
+  costs = costs_of(store)
   allowed = BitSet.of(unprotected(store))
   dropped = search.choose(sharing.pages, costs, allowed, target - sharing.garbage) catch _ {
     fail Flaw.no_plan
