@@ -57,17 +57,35 @@ fn cost_of(store: Store, release: Size) -> Int {
   store.releases[release].cost else panic("a plan drops no protected release")
 }
 
-// The table's columns after the word "drop".
-data Row { name: Name, numbers: [Text; 3] } where numbers.all(number => not number.has('\n'))
+// A row's right-aligned columns.
+type Cells = List<Text> where it.size > 0 and it.all(cell => not cell.has('\n'))
 
-// Lays a row out in columns of these widths.
-fn Row.text(self, widths: [Int; 4]) -> Text {
-  claim not result.has('\n') and result.starts_with(@name + " ")
+fn widths_of(rows: [Cells]) -> List<Int> {
+  var widths = List.filled(rows[0].size, 0)
+  for cells in rows {
+    for i, cell in cells { widths[i] = max(widths[i], cell.size) }
+  }
 
-  var text = "{@name}{blanks(widths[0] - unicode.display_width(@name))}"
-  for i, number in @numbers { text.add("  {blanks(widths[i + 1] - number.size)}{number}") }
+  widths
+}
+
+// Lays the cells out two spaces apart, in columns of these widths.
+fn aligned(cells: Cells, widths: [Int]) -> Text {
+  claim not result.has('\n')
+
+  var text = "{blanks(widths[0] - cells[0].size)}{cells[0]}"
+  for i in 1..cells.size { text.add("  {blanks(widths[i] - cells[i].size)}{cells[i]}") }
 
   text
+}
+
+// The drop table's columns after the word "drop".
+data Row { name: Name, cells: Cells }
+
+fn Row.text(self, name_width: Int, widths: [Int]) -> Text {
+  claim not result.has('\n') and result.starts_with(@name + " ")
+
+  "{@name}{blanks(name_width - unicode.display_width(@name))}  {aligned(@cells, widths)}"
 }
 
 fn blanks(count: Int) -> Text {
@@ -76,7 +94,44 @@ fn blanks(count: Int) -> Text {
   "".pad_start(count)
 }
 
-fn drop_table(store: Store, plan: Plan, parts: Breakdown) -> List<Text> {
+fn drop_row(store: Store, parts: Breakdown, drop: Drop) -> Row {
+  Row {
+    name: store.releases[drop.release].name,
+    cells: [
+      cost_of(store, drop.release).with_commas(),
+      parts.alone[drop.release].with_commas(),
+      drop.at_stake.with_commas(),
+    ],
+  }
+}
+
+// Returns the table's headings, and then a line for each row.
+fn drop_table(headings: Cells, rows: [Row]) -> List<Text> {
+  claim are_lines(result) and names_in(result) == rows.map(row => row.name.bytes)
+
+  top = Row { name: "release", cells: headings }
+  widths = widths_of([headings] + rows.map(row => row.cells))
+  var name_width = top.name.size
+  for row in rows {
+    name_width = max(name_width, unicode.display_width(row.name))
+  }
+
+  var lines: List<Text> = ["      {top.text(name_width, widths)}"]
+  proof names_nothing(lines[0], 6)
+  for i, row in rows {
+    invariant are_lines(lines) and names_in(lines) == rows[..i].map(done => done.name.bytes)
+
+    text = row.text(name_width, widths)
+    proof names_release(row.name, text)
+    lines.push("drop  {text}")
+  }
+
+  lines
+}
+
+const drop_headings: Cells = ["cost", "frees alone", "kept if spared"]
+
+fn plan_table(store: Store, plan: Plan, parts: Breakdown) -> List<Text> {
   claim are_lines(result)
   claim names_in(result) == plan.drops.map(drop => name_of(store, drop))
 
@@ -84,35 +139,10 @@ fn drop_table(store: Store, plan: Plan, parts: Breakdown) -> List<Text> {
   for i, drop in plan.drops {
     invariant rows.size == i and every k, row in rows { row.name == name_of(store, plan.drops[k]) }
 
-    rows.push(Row {
-      name: store.releases[drop.release].name,
-      numbers: [
-        cost_of(store, drop.release).with_commas(),
-        parts.alone[drop.release].with_commas(),
-        drop.at_stake.with_commas(),
-      ],
-    })
+    rows.push(drop_row(store, parts, drop))
   }
 
-  headings = Row { name: "release", numbers: ["cost", "frees alone", "kept if spared"] }
-  var widths = [0; 4]
-  for row in [headings] + rows {
-    widths[0] = max(widths[0], unicode.display_width(row.name))
-    for i, number in row.numbers { widths[i + 1] = max(widths[i + 1], number.size) }
-  }
-
-  var lines: List<Text> = ["      {headings.text(widths)}"]
-  proof names_nothing(lines[0], 6)
-  for i, row in rows {
-    invariant are_lines(lines)
-      and names_in(lines) == plan.drops[..i].map(drop => name_of(store, drop))
-
-    text = row.text(widths)
-    proof names_release(row.name, text)
-    lines.push("drop  {text}")
-  }
-
-  lines
+  drop_table(drop_headings, rows)
 }
 
 fn plan_summary(store: Store, target: Int, plan: Plan, parts: Breakdown) -> List<Text> {
@@ -150,7 +180,7 @@ fn lines_for(store: Store, target: Int, answer: Answer) -> List<Text> {
     :plan(plan, parts, _) => {
       var lines = List<Text>()
       if not plan.drops.is_empty() {
-        lines = drop_table(store, plan, parts)
+        lines = plan_table(store, plan, parts)
         lines.push("")
       }
 
