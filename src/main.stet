@@ -1,4 +1,4 @@
-// letgo --target SIZE [FILE]
+// letgo --target SIZE [--steps] [FILE]
 import cli
 import cores
 import io
@@ -8,12 +8,14 @@ import ./listing
 import ./loading
 import ./planning
 import ./report
+import ./stepping { Step }
 import ./store { Store }
 
 // Chooses which releases to drop to free some space. It only prints a plan, and deletes nothing.
 data Options {
   file: cli.FileOrDash?,  // the store's listing, or else standard input
   target: Text,           // the bytes to free, such as 5000, 20GB or 1.5GiB
+  steps: Bool,            // divide the plan into numbered steps, best value first
 }
 
 Options is cli.Cli { file as "FILE", target as "-t --target SIZE" }
@@ -31,11 +33,18 @@ fn describe(invalid: listing.Invalid) -> Text {
   "line {invalid.line}: {invalid.problem.message}{found}"
 }
 
-fn respond(store: Store, target: Int) -> u8 {
+fn respond(store: Store, target: Int, in_steps: Bool) -> u8 {
   // What's printed is a right answer, and the exit code says which kind.
   claim result == lost_output
     or (io.printed() is some(text) and any planning.answer(_, _, _) returned answer {
-      planning.is_right(store, target, answer) and report.tells(text, store, answer)
+      planning.is_right(store, target, answer)
+        and if in_steps {
+          any stepping.divide(_, _) returned steps {
+            stepping.are_right(store, answer, steps) and report.tells(text, store, answer, steps)
+          }
+        } else {
+          report.tells(text, store, answer, [])
+        }
     })
 
   claim result == lost_output
@@ -49,7 +58,8 @@ fn respond(store: Store, target: Int) -> u8 {
     io.print_error("letgo: bug: {flaw.message}, so this one was found without regard to cost")
   }
 
-  text = report.render(store, target, answer)
+  steps: List<Step> = if in_steps { stepping.divide(store, answer) } else { [] }
+  text = report.render(store, target, answer, steps)
   io.with_stdout(add => add(text)) catch e {
     return report_error(lost_output, "the output is incomplete: {e}")
   }
@@ -61,12 +71,13 @@ fn main() -> u8 {
   // Nothing else is printed but the help, and a listing that's refused gets no answer.
   claim never uses Stdout except [respond, cli.read, cli.report]
   claim respond.calls.size <= 1
-  claim not loading.load returned _ or any respond(_, _) returned exit_code { exit_code == result }
-  claim before respond(store, _) {
+  claim not loading.load returned _
+    or any respond(_, _, _) returned exit_code { exit_code == result }
+  claim before respond(store, _, _) {
     last loading.load returned loaded and identical(loaded, store)
   }
 
-  claim before respond(_, target) {
+  claim before respond(_, target, _) {
     last settings.SizeBase.parse_size returned size and size == target
   }
 
@@ -83,5 +94,5 @@ fn main() -> u8 {
     }
   }
 
-  respond(store, target)
+  respond(store, target, options.steps)
 }

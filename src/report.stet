@@ -4,6 +4,7 @@ part proofs/report
 import unicode
 import ./marking { Freed }
 import ./planning { Answer, Breakdown }
+import ./stepping { Step }
 import ./store { Name, Store }
 import ./verifying { Drop, Plan }
 
@@ -16,8 +17,12 @@ spec fn named_in(line: [u8]) -> List<List<u8>> {
 // What a script deletes: the second word of each line whose first is "drop".
 pub spec fn names_in(lines: [List<u8>]) -> List<List<u8>> { lines.flat_map(line => named_in(line)) }
 
-spec fn name_of(store: Store, drop: Drop) -> List<u8> {
-  if store.releases.get(drop.release) is some(release) { release.name } else { [] }
+spec fn name_of(store: Store, release: Int) -> List<u8> {
+  if store.releases.get(release) is some(found) { found.name } else { [] }
+}
+
+spec fn in_table_order(plan: Plan, steps: [Step]) -> List<Size> {
+  if steps.size == 0 { plan.releases() } else { stepping.releases_in(steps) }
 }
 
 spec fn gives_bytes(line: [u8], heading: [u8], freed: Freed) -> Bool {
@@ -25,14 +30,14 @@ spec fn gives_bytes(line: [u8], heading: [u8], freed: Freed) -> Bool {
 }
 
 // Whether the text names just the answer's releases to drop, and gives its number of bytes.
-pub spec fn tells(text: [u8], store: Store, answer: Answer) -> Bool {
-  are_lines_for(text.parts('\n'), store, answer)
+pub spec fn tells(text: [u8], store: Store, answer: Answer, steps: [Step]) -> Bool {
+  are_lines_for(text.parts('\n'), store, answer, steps)
 }
 
-spec fn are_lines_for(lines: [List<u8>], store: Store, answer: Answer) -> Bool {
+spec fn are_lines_for(lines: [List<u8>], store: Store, answer: Answer, steps: [Step]) -> Bool {
   names = names_in(lines)
   match answer {
-    :plan(plan, _, _) => names == plan.drops.map(drop => name_of(store, drop))
+    :plan(plan, _, _) => names == in_table_order(plan, steps).map(one => name_of(store, one))
       and any line in lines { gives_bytes(line, "Frees: ", plan.freed) }
     :impossible(most) => names.size == 0
       and any line in lines { gives_bytes(line, "At most: ", most) }
@@ -40,8 +45,15 @@ spec fn are_lines_for(lines: [List<u8>], store: Store, answer: Answer) -> Bool {
 }
 
 // A script that deletes what's printed never deletes a protected release.
-pub proof fn never_names_protected(text: [u8], store: Store, target: Int, answer: Answer) {
-  require planning.is_right(store, target, answer), tells(text, store, answer)
+pub proof fn never_names_protected(
+  text: [u8],
+  store: Store,
+  target: Int,
+  answer: Answer,
+  steps: [Step],
+) {
+  require planning.is_right(store, target, answer), tells(text, store, answer, steps)
+  require steps.size == 0 or stepping.are_right(store, answer, steps)
   claim every release in store.releases {
     release.cost is not none or not names_in(text.parts('\n')).has(release.name)
   }
@@ -133,16 +145,60 @@ const drop_headings: Cells = ["cost", "frees alone", "kept if spared"]
 
 fn plan_table(store: Store, plan: Plan, parts: Breakdown) -> List<Text> {
   claim are_lines(result)
-  claim names_in(result) == plan.drops.map(drop => name_of(store, drop))
+  claim names_in(result) == plan.releases().map(release => name_of(store, release))
 
   var rows = List<Row>()
   for i, drop in plan.drops {
-    invariant rows.size == i and every k, row in rows { row.name == name_of(store, plan.drops[k]) }
+    invariant rows.size == i
+      and every k, row in rows { row.name == name_of(store, plan.drops[k].release) }
 
     rows.push(drop_row(store, parts, drop))
   }
 
   drop_table(drop_headings, rows)
+}
+
+// The same table, by step, and with a column for the step's number.
+fn stepped_table(store: Store, plan: Plan, parts: Breakdown, steps: [Step]) -> List<Text> {
+  var rows = List<Row>()
+  for i, step in steps {
+    for release in step.releases {
+      drop = plan.drops.first_where(one => one.release == release)
+        else panic("a step has only the plan's releases")
+      row = drop_row(store, parts, drop)
+      rows.push(Row { ..row, cells: row.cells + ["{i + 1}"] })
+    }
+  }
+
+  drop_table(drop_headings + ["step"], rows)
+}
+
+fn step_table(steps: [Step]) -> List<Text> {
+  var rows: List<Cells> = [["step", "releases", "cost", "frees", "only together", "in all"]]
+  for i, step in steps {
+    rows.push([
+      "{i + 1}",
+      step.releases.size.with_commas(),
+      step.value.cost.with_commas(),
+      step.value.bytes.with_commas(),
+      step.only_together.with_commas(),
+      step.in_all.with_commas(),
+    ])
+  }
+
+  widths = widths_of(rows)
+  rows.map(cells => aligned(cells, widths))
+}
+
+// Each table has a blank line after it.
+fn tables(store: Store, plan: Plan, parts: Breakdown, steps: [Step]) -> List<Text> {
+  if not steps.is_empty() {
+    stepped_table(store, plan, parts, steps) + [""] + step_table(steps) + [""]
+  } else if not plan.drops.is_empty() {
+    plan_table(store, plan, parts) + [""]
+  } else {
+    []
+  }
 }
 
 fn plan_summary(store: Store, target: Int, plan: Plan, parts: Breakdown) -> List<Text> {
@@ -173,20 +229,14 @@ fn refusal(target: Int, most: Freed) -> List<Text> {
   ]
 }
 
-fn lines_for(store: Store, target: Int, answer: Answer) -> List<Text> {
-  claim are_lines(result) and are_lines_for(result, store, answer)
+fn lines_for(store: Store, target: Int, answer: Answer, steps: [Step]) -> List<Text> {
+  claim are_lines(result) and are_lines_for(result, store, answer, steps)
 
   match answer {
     :plan(plan, parts, _) => {
-      var lines = List<Text>()
-      if not plan.drops.is_empty() {
-        lines = plan_table(store, plan, parts)
-        lines.push("")
-      }
-
       summary = plan_summary(store, target, plan, parts)
       proof notes_name_nothing(summary)
-      lines + summary
+      tables(store, plan, parts, steps) + summary
     }
     :impossible(most) => {
       lines = refusal(target, most)
@@ -196,10 +246,10 @@ fn lines_for(store: Store, target: Int, answer: Answer) -> List<Text> {
   }
 }
 
-pub fn render(store: Store, target: Int, answer: Answer) -> Text {
-  claim tells(result, store, answer)
+pub fn render(store: Store, target: Int, answer: Answer, steps: [Step] = []) -> Text {
+  claim tells(result, store, answer, steps)
 
-  lines = lines_for(store, target, answer)
+  lines = lines_for(store, target, answer, steps)
   var text = ""
   for i, line in lines {
     invariant is_text_of(text, lines[..i])

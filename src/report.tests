@@ -32,3 +32,14 @@ test "a name is refused, or else is the second word of the one drop line" (drawn
   lines = text.lines().map(line => unicode.words(line).list())
   expect lines.filter(line => line.first() == "drop").map(line => line[1]) == [name[..]]
 }
+
+test "a step's number has no commas, and widens its columns if it has to" {
+  store = listing.parse("release a 1 x\nobject x 1").to_store()
+  answer = planning.answer(store, 1)
+  step = stepping.divide(store, answer)[0]
+  lines = render(store, 1, answer, List.filled(10_000, step)).lines().map(line => "{line}")
+  expect lines[0] == "      release  cost  frees alone  kept if spared   step"
+  expect lines[10_000] == "drop  a           1            1               1  10000"
+  expect lines[10_002] == " step  releases  cost  frees  only together  in all"
+  expect lines[20_002] == "10000         1     1      1              0       1"
+}

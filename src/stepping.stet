@@ -17,6 +17,16 @@ pub data Step {
   in_all: Int,           // What a collection frees after this step.
 }
 
+pub spec fn releases_in(steps: [Step]) -> List<Size> { steps.flat_map(step => step.releases) }
+
+// Whether each of the answer's releases is in exactly one step.
+pub spec fn are_right(_store: Store, answer: Answer, steps: [Step]) -> Bool {
+  match answer {
+    :plan(plan, _, _) => is_permutation(releases_in(steps), plan.releases())
+    :impossible(_) => steps.size == 0
+  }
+}
+
 // With no labels to go by, the releases that cost something stay in the listing's order.
 fn line_up(pages: List<Page>?, costs: Costs, dropped: [Size]) -> List<Size> {
   if pages is some(found) { return trimming.line_up(found, costs, dropped) }
