@@ -37,14 +37,20 @@ class Store:
         for name, size, links in zip(names, self.sizes, self.links):
             out.write(f"object {name} {size} {' '.join([names[i] for i in links])}\n")
 
-    def collect(self, dropped):
-        marked = bytearray(len(self.sizes))
-        stack = [i for r, roots in enumerate(self.roots) if r not in dropped for i in roots]
+    def mark(self, marked, releases):
+        """Marks all that the releases reach, and returns the bytes that weren't marked before."""
+        stack, added = [i for r in releases for i in self.roots[r]], 0
         while stack:
             i = stack.pop()
             if not marked[i]:
                 marked[i] = 1
+                added += self.sizes[i]
                 stack.extend(self.links[i])
+        return added
+
+    def collect(self, dropped):
+        marked = bytearray(len(self.sizes))
+        self.mark(marked, set(range(RELEASES)) - dropped)
         return sum(size for size, live in zip(self.sizes, marked) if not live)
 
 
@@ -92,17 +98,28 @@ def chunks(count):
     return store
 
 
-def call(target):
-    command = [os.environ["PROGRAM"], "--target", str(target), "listing"]
+def chains(count):
+    """Each release has a chain of its own, and shares the end of another's, so steps are many."""
+    store = Store()
+    length = count // RELEASES
+    for i in range(RELEASES * length):
+        store.add([i + RELEASES] if i < RELEASES * (length - 1) else [])
+    for r, roots in enumerate(store.roots):
+        roots += [r, RELEASES * (length - length // 20) + store.rng.randrange(RELEASES)]
+    return store
+
+
+def call(target, *options):
+    command = [os.environ["PROGRAM"], "--target", str(target), *options, "listing"]
     return subprocess.run(command, capture_output=True, text=True, timeout=SECONDS_ALLOWED)
 
 
-def run(target, expected_code):
+def run(target, expected_code, *options):
     start = time.monotonic()
-    done = call(target)
+    done = call(target, *options)
     # A warning would mean that the search had failed, and the slow way had taken over.
     assert done.returncode == expected_code and not done.stderr, done.stderr
-    print(f"  target {target}: {time.monotonic() - start:.1f} s")
+    print("  target", target, *options, f"took {time.monotonic() - start:.1f} s")
     promised = re.search(r"^(?:Frees|At most): ([\d,]+) byte", done.stdout, re.M)[1]
     dropped = {int(r) for r in re.findall(r"^drop +r(\d+) ", done.stdout, re.M)}
     return int(promised.replace(",", "")), dropped, done.stdout
@@ -144,10 +161,10 @@ def check(shape, count):
     os.remove("listing")
 
 
-if len(sys.argv) == 3:
-    shapes = {shape.__name__: shape for shape in (history, ring, scattered, chunks)}
+if __name__ == "__main__" and len(sys.argv) == 3:
+    shapes = {shape.__name__: shape for shape in (history, ring, scattered, chunks, chains)}
     shapes[sys.argv[1]](int(sys.argv[2])).write(sys.stdout)
-else:
+elif __name__ == "__main__":
     check(history, 2_000_000)
     check(ring, 2_000_000)
     check(scattered, 500_000)

@@ -55,6 +55,12 @@ for way in '"$0" --target 1 $1' '"$0" --target 1 < $1' 'cat $1 | "$0" --target 1
   [ ! -s out ]
 done
 
+# README.md's way to pick out one step's names.
+printf 'release 2 5 a\nrelease 1 1 b\nrelease v3 1 b\nobject a 9\nobject b 9\n' > three
+expect_exit 0 "$PROGRAM" --steps --target 18 three
+[ "$(awk -v step=1 '$1 == "drop" && $NF == step { print $2 }' out | tr '\n' ' ')" = '1 v3 ' ]
+[ "$(awk -v step=2 '$1 == "drop" && $NF == step { print $2 }' out)" = 2 ]
+
 code=0
 "$PROGRAM" --target 1 in > /dev/full 2> err || code=$?
 [ "$code" = 3 ]
