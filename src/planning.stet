@@ -31,6 +31,8 @@ fn breakdown(store: Store, take sharing: labels.Sharing) -> Breakdown {
 
 // A protected release is in no group and no plan, so nothing reads its cost.
 pub fn costs_of(store: Store) -> Costs {
+  claim result.by_release == store.releases.map(release => Int(release.cost else 0))
+
   Costs(store.releases.map(release => Int(release.cost else 0)))
 }
 

@@ -1,11 +1,14 @@
 // Divides a finished plan into steps, best value first. The labels put its releases in a line, and
 // marking finds the bytes that the line is cut by, and that each step promises.
+part proofs/stepping
+
 import bitset { BitSet }
 import parallel
 import ./cutting
 import ./fallback
 import ./groups { Costs, Page, Value }
 import ./lifetimes
+import ./listed
 import ./planning { Answer }
 import ./store { Store }
 import ./trimming
@@ -19,25 +22,59 @@ pub data Step {
 
 pub spec fn releases_in(steps: [Step]) -> List<Size> { steps.flat_map(step => step.releases) }
 
-// Whether each of the answer's releases is in exactly one step.
-pub spec fn are_right(_store: Store, answer: Answer, steps: [Step]) -> Bool {
+spec fn cost_of(store: Store, release: Int) -> Int { store.releases.get(release)?.cost else 0 }
+
+// Whether the step that follows the `earlier` ones gives its true cost, and just what a collection
+// would then free.
+spec fn is_exact(store: Store, earlier: [Step], step: Step) -> Bool {
+  step.in_all == store.listed.bytes_freed(releases_in(earlier) + step.releases)
+    and step.value.bytes == step.in_all - store.listed.bytes_freed(releases_in(earlier))
+    and step.value.cost == step.releases.sum(release => cost_of(store, release))
+}
+
+// Whether no step frees more per cost than an earlier one, apart from a first step that costs 0.
+spec fn are_best_first(steps: [Step]) -> Bool {
+  every j in 1..steps.size {
+    later = steps[j].value
+    later.cost > 0 and every i in 0..j {
+      earlier = steps[i].value
+      (i == 0 and earlier.cost == 0) or later.bytes * earlier.cost <= earlier.bytes * later.cost
+    }
+  }
+}
+
+// Whether the steps keep every rule. Each of the plan's releases is in exactly one of them.
+pub spec fn are_right(store: Store, answer: Answer, steps: [Step]) -> Bool {
   match answer {
     :plan(plan, _, _) => is_permutation(releases_in(steps), plan.releases())
+      and (every i, step in steps { step.releases.size > 0 and is_exact(store, steps[..i], step) })
+      and are_best_first(steps)
     :impossible(_) => steps.size == 0
   }
 }
 
-// With no labels to go by, the releases that cost something stay in the listing's order.
-fn line_up(pages: List<Page>?, costs: Costs, dropped: [Size]) -> List<Size> {
-  if pages is some(found) { return trimming.line_up(found, costs, dropped) }
-  dropped.filter(release => costs.by_release[release] == 0)
-    + dropped.filter(release => costs.by_release[release] != 0)
+// Returns the releases in the order to drop them, and how many at the front cost 0. With no labels
+// to go by, the others stay in the listing's order.
+fn line_up(store: Store, pages: List<Page>?, dropped: [Size]) -> (List<Size>, Size) {
+  claim is_permutation(result.0, dropped) and are_paid_from(store, result.0, result.1)
+
+  costs = planning.costs_of(store)
+  free = dropped.filter(release => costs.by_release[release] == 0)
+  paid = dropped.filter(release => costs.by_release[release] != 0)
+  rest = if pages is some(found) { trimming.line_up(found, costs, free, paid) } else { paid }
+  (free + rest, free.size)
 }
 
-fn running_totals(store: Store, costs: Costs, line: [Size]) -> List<Value> {
-  freed = lifetimes.bytes_freed_along(store, line)
+fn running_totals(store: Store, line: [Size]) -> List<Value> {
+  claim are_totals(store, line, result)
+
+  (freed, costs) = (lifetimes.bytes_freed_along(store, line), planning.costs_of(store))
   var totals: List<Value> = [Value { bytes: freed[0], cost: 0 }]
   for i, release in line {
+    invariant totals.size == i + 1 and every n, total in totals {
+      total.bytes == freed[n] and total.cost == line[..n].sum(one => cost_of(store, one))
+    }
+
     totals.push(Value { bytes: freed[i + 1], cost: totals[i].cost + costs.by_release[release] })
   }
 
@@ -71,13 +108,15 @@ fn only_together(store: Store, pages: List<Page>?, line: [Size], bounds: [Size])
 
 // An answer that drops nothing has no steps.
 pub fn divide(store: Store, answer: Answer) -> List<Step> {
+  claim are_right(store, answer, result)
+
   :plan(plan, parts, _) = answer else return []
-  (dropped, costs) = (plan.drops.map(drop => drop.release), planning.costs_of(store))
-  line = line_up(parts.pages, costs, dropped)
-  totals = running_totals(store, costs, line)
-  bounds = cutting.cut(totals, free_count: line.count(release => costs.by_release[release] == 0))
+  (line, free_count) = line_up(store, parts.pages, plan.drops.map(drop => drop.release))
+  totals = running_totals(store, line)
+  proof costs_rise(store, line, totals, free_count)
+  bounds = cutting.cut(totals, free_count)
   together = only_together(store, parts.pages, line, bounds)
-  List.filled_by(bounds.size - 1, i => {
+  steps = List.filled_by(bounds.size - 1, i => {
     (from, to) = (bounds[i], bounds[i + 1])
     Step {
       releases: line[from..to].sorted(),
@@ -86,4 +125,16 @@ pub fn divide(store: Store, answer: Answer) -> List<Step> {
       in_all: totals[to].bytes,
     }
   })
+
+  prove are_made_from(line, totals, bounds, steps)
+  proof {
+    cover_line(line, totals, bounds, steps, steps.size)
+    come_best_first(line, totals, bounds, steps, free_count)
+  }
+
+  prove every i, step in steps { step.releases.size > 0 and is_exact(store, steps[..i], step) } by {
+    step_is_exact(store, line, totals, bounds, steps, i)
+  }
+
+  steps
 }

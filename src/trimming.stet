@@ -130,18 +130,22 @@ fn last_worst(values: [Value]) -> Size {
   worst
 }
 
-// Lines a plan's releases up from the back, by sparing the worst value each time. Those that cost 0
-// are never spared, and come first. `dropped` has to be in the listing's order, which breaks ties.
-pub fn line_up(pages: [Page], costs: Costs, dropped: [Size]) -> List<Size> {
-  var plan = Trim(pages, groups.every_group(pages), costs, BitSet.of(dropped), needed: 0)
-  var left = dropped.filter(release => costs.by_release[release] != 0), back = List<Size>()
+// Lines up a plan's `paid` releases from the back, by sparing the worst value each time. They have
+// to be in the listing's order, which breaks ties. The `free` ones cost 0, and are never spared.
+pub fn line_up(pages: [Page], costs: Costs, free: [Size], paid: [Size]) -> List<Size> {
+  claim is_permutation(result, paid)
+
+  var plan = Trim(pages, groups.every_group(pages), costs, BitSet.of(free + paid), needed: 0)
+  var left = copy paid, line = List<Size>()
   while not left.is_empty() {
+    invariant is_permutation(left + line, paid)
+
     at_stake = plan.stakes.by_release()
     values = left.map(one => Value { bytes: at_stake[one], cost: costs.by_release[one] })
     release = left.remove(last_worst(values))
     plan.spare(pages, release)
-    back.insert(0, release)
+    line.insert(0, release)
   }
 
-  dropped.filter(release => costs.by_release[release] == 0) + back
+  line
 }

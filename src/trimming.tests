@@ -48,7 +48,8 @@ fn freed_by(given: [Group], dropped: [Size]) -> Int {
 }
 
 fn line_of(given: [Group], costs: [Int], dropped: [Size]) -> List<Size> {
-  line_up(pages_of(given, costs.size), Costs(costs), dropped)
+  (free, paid) = (dropped.filter(r => costs[r] == 0), dropped.filter(r => costs[r] > 0))
+  free + line_up(pages_of(given, costs.size), Costs(costs), free, paid)
 }
 
 test "a release moves back in the line once its partner has been lined up behind it" {
@@ -61,7 +62,7 @@ test "what a release shares with one outside the plan doesn't move it up the lin
   expect line_of([group([0], 1), group([0, 2], 100), group([1], 2)], [1, 1, 1], [0, 1]) == [1, 0]
 }
 
-test "releases that cost 0 lead the line, and count as dropped while the others are lined up" {
+test "releases that cost 0 count as dropped while the others are lined up" {
   given = [group([0], 5), group([1, 2], 10), group([3], 1)]
   expect line_of(given, [1, 1, 0, 0], [0, 1, 2, 3]) == [2, 3, 1, 0]
 }
