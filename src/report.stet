@@ -29,7 +29,32 @@ spec fn gives_bytes(line: [u8], heading: [u8], freed: Freed) -> Bool {
   line.starts_with(heading + decimal_with_commas(freed.bytes) + " ")
 }
 
-// Whether the text names just the answer's releases to drop, and gives its number of bytes.
+// Whether the last word of the line that drops this name is the cell.
+spec fn has_drop_line(lines: [List<u8>], name: [u8], cell: [u8]) -> Bool {
+  any line in lines { named_in(line) == [name] and line.ends_with(" " + cell) }
+}
+
+// Whether each release's line ends with its step's number.
+spec fn gives_numbers(lines: [List<u8>], store: Store, steps: [Step]) -> Bool {
+  every i, step in steps {
+    every release in step.releases {
+      has_drop_line(lines, name_of(store, release), signed_decimal(i + 1))
+    }
+  }
+}
+
+// Whether each step has a line that begins with its number, and ends with its "in all".
+spec fn gives_totals(lines: [List<u8>], steps: [Step]) -> Bool {
+  every i, step in steps {
+    any line in lines {
+      words(line).first() == signed_decimal(i + 1)
+        and line.ends_with(" " + decimal_with_commas(step.in_all))
+    }
+  }
+}
+
+// Whether the text names just the answer's releases to drop, and gives its number of bytes. If
+// there are steps, it also says which each release is in, and what a collection frees after each.
 pub spec fn tells(text: [u8], store: Store, answer: Answer, steps: [Step]) -> Bool {
   are_lines_for(text.parts('\n'), store, answer, steps)
 }
@@ -39,8 +64,19 @@ spec fn are_lines_for(lines: [List<u8>], store: Store, answer: Answer, steps: [S
   match answer {
     :plan(plan, _, _) => names == in_table_order(plan, steps).map(one => name_of(store, one))
       and any line in lines { gives_bytes(line, "Frees: ", plan.freed) }
+      and gives_numbers(lines, store, steps)
+      and gives_totals(lines, steps)
     :impossible(most) => names.size == 0
       and any line in lines { gives_bytes(line, "At most: ", most) }
+  }
+}
+
+// With steps or without, a script deletes the plan's releases, once each.
+pub proof fn names_the_plan(text: [u8], store: Store, answer: Answer, steps: [Step]) {
+  require tells(text, store, answer, steps)
+  require steps.size == 0 or stepping.are_right(store, answer, steps)
+  claim if answer is :plan(plan, _, _) {
+    is_permutation(names_in(text.parts('\n')), plan.releases().map(one => name_of(store, one)))
   }
 }
 
@@ -70,7 +106,9 @@ fn cost_of(store: Store, release: Size) -> Int {
 }
 
 // A row's right-aligned columns.
-type Cells = List<Text> where it.size > 0 and it.all(cell => not cell.has('\n'))
+type Cells = List<Text> where it.size > 1 and it.all(cell => not cell.has('\n'))
+
+spec fn last_of(cells: Cells) -> List<u8> { cells[cells.size - 1] }
 
 fn widths_of(rows: [Cells]) -> List<Int> {
   var widths = List.filled(rows[0].size, 0)
@@ -83,11 +121,20 @@ fn widths_of(rows: [Cells]) -> List<Int> {
 
 // Lays the cells out two spaces apart, in columns of these widths.
 fn aligned(cells: Cells, widths: [Int]) -> Text {
-  claim not result.has('\n')
+  claim not result.has('\n') and result.ends_with(" " + last_of(cells))
+  claim if is_word(cells[0]) { words(result).first() == cells[0].bytes }
 
-  var text = "{blanks(widths[0] - cells[0].size)}{cells[0]}"
-  for i in 1..cells.size { text.add("  {blanks(widths[i] - cells[i].size)}{cells[i]}") }
+  indent = blanks(widths[0] - cells[0].size)
+  var text = "{indent}{cells[0]}"
+  spec start = text.bytes
+  for i in 1..cells.size {
+    invariant not text.has('\n') and (i == 1 or text.ends_with(" " + cells[i - 1].bytes))
+    invariant if i == 1 { text.bytes == start } else { text.starts_with(start + " ") }
 
+    text.add("  {blanks(widths[i] - cells[i].size)}{cells[i]}")
+  }
+
+  proof if is_word(cells[0]) { begins_with_word(indent, cells[0], text) }
   text
 }
 
@@ -96,6 +143,7 @@ data Row { name: Name, cells: Cells }
 
 fn Row.text(self, name_width: Int, widths: [Int]) -> Text {
   claim not result.has('\n') and result.starts_with(@name + " ")
+  claim result.ends_with(" " + last_of(@cells))
 
   "{@name}{blanks(name_width - unicode.display_width(@name))}  {aligned(@cells, widths)}"
 }
@@ -120,6 +168,7 @@ fn drop_row(store: Store, parts: Breakdown, drop: Drop) -> Row {
 // Returns the table's headings, and then a line for each row.
 fn drop_table(headings: Cells, rows: [Row]) -> List<Text> {
   claim are_lines(result) and names_in(result) == rows.map(row => row.name.bytes)
+  claim every row in rows { has_drop_line(result, row.name, last_of(row.cells)) }
 
   top = Row { name: "release", cells: headings }
   widths = widths_of([headings] + rows.map(row => row.cells))
@@ -132,6 +181,7 @@ fn drop_table(headings: Cells, rows: [Row]) -> List<Text> {
   proof names_nothing(lines[0], 6)
   for i, row in rows {
     invariant are_lines(lines) and names_in(lines) == rows[..i].map(done => done.name.bytes)
+    invariant every done in rows[..i] { has_drop_line(lines, done.name, last_of(done.cells)) }
 
     text = row.text(name_width, widths)
     proof names_release(row.name, text)
@@ -160,9 +210,19 @@ fn plan_table(store: Store, plan: Plan, parts: Breakdown) -> List<Text> {
 
 // The same table, by step, and with a column for the step's number.
 fn stepped_table(store: Store, plan: Plan, parts: Breakdown, steps: [Step]) -> List<Text> {
+  claim are_lines(result) and gives_numbers(result, store, steps)
+  claim names_in(result) == stepping.releases_in(steps).map(release => name_of(store, release))
+
   var rows = List<Row>()
   for i, step in steps {
-    for release in step.releases {
+    invariant are_rows_for(rows, store, stepping.releases_in(steps[..i]))
+    invariant every k in 0..i { have_number(rows, store, steps[k].releases, k + 1) }
+
+    for at, release in step.releases {
+      invariant are_rows_for(rows, store, stepping.releases_in(steps[..i]) + step.releases[..at])
+      invariant every k in 0..i { have_number(rows, store, steps[k].releases, k + 1) }
+      invariant have_number(rows, store, step.releases[..at], i + 1)
+
       drop = plan.drops.first_where(one => one.release == release)
         else panic("a step has only the plan's releases")
       row = drop_row(store, parts, drop)
@@ -174,8 +234,17 @@ fn stepped_table(store: Store, plan: Plan, parts: Breakdown, steps: [Step]) -> L
 }
 
 fn step_table(steps: [Step]) -> List<Text> {
+  claim are_lines(result) and names_in(result).size == 0 and gives_totals(result, steps)
+
   var rows: List<Cells> = [["step", "releases", "cost", "frees", "only together", "in all"]]
   for i, step in steps {
+    invariant rows.size == i + 1
+      and every cells in rows { is_word(cells[0]) and cells[0] != "drop" }
+    invariant every k in 0..i {
+      rows[k + 1][0].bytes == signed_decimal(k + 1)
+        and last_of(rows[k + 1]) == decimal_with_commas(steps[k].in_all)
+    }
+
     rows.push([
       "{i + 1}",
       step.releases.size.with_commas(),
@@ -192,6 +261,9 @@ fn step_table(steps: [Step]) -> List<Text> {
 
 // Each table has a blank line after it.
 fn tables(store: Store, plan: Plan, parts: Breakdown, steps: [Step]) -> List<Text> {
+  claim are_lines(result) and gives_numbers(result, store, steps) and gives_totals(result, steps)
+  claim names_in(result) == in_table_order(plan, steps).map(release => name_of(store, release))
+
   if not steps.is_empty() {
     stepped_table(store, plan, parts, steps) + [""] + step_table(steps) + [""]
   } else if not plan.drops.is_empty() {

@@ -50,6 +50,33 @@ proof fn names_release(name: [u8], row: [u8]) {
   splits_words(name, row[name.size + 1..])
 }
 
+spec fn is_word(text: [u8]) -> Bool { text.size > 0 and not text.has(' ') }
+
+proof fn begins_with_word(indent: [u8], word: [u8], line: [u8]) {
+  require is_word(word), line.starts_with(indent + word + " "), every byte in indent { byte == ' ' }
+  decreases indent.size
+  claim words(line).first() == word
+
+  if indent.size > 0 {
+    splits_words([], line[1..])
+    begins_with_word(indent[1..], word, line[1..])
+  } else {
+    splits_words(word, line[word.size + 1..])
+  }
+}
+
+spec fn are_rows_for(rows: [Row], store: Store, releases: [Size]) -> Bool {
+  rows.size == releases.size and every k, row in rows { row.name == name_of(store, releases[k]) }
+}
+
+spec fn have_number(rows: [Row], store: Store, releases: [Size], number: Int) -> Bool {
+  every release in releases {
+    any row in rows {
+      row.name == name_of(store, release) and last_of(row.cells) == signed_decimal(number)
+    }
+  }
+}
+
 spec fn is_text_of(text: [u8], lines: [List<u8>]) -> Bool {
   (text.size == 0 or text[text.size - 1] == '\n') and text.parts('\n') == lines + [[]]
 }
