@@ -27,10 +27,7 @@ fn end_of_best_run(totals: [Value], from: Size) -> Size {
   for to in from + 2..totals.size {
     invariant is_best_run(totals, from, end, to)
 
-    if value_of(totals, from, to).beats(value_of(totals, from, end)) {
-      proof takes_the_lead(totals, from, end, to)
-      end = to
-    }
+    if value_of(totals, from, to).beats(value_of(totals, from, end)) { end = to }
   }
 
   end
@@ -52,8 +49,6 @@ pub fn cut(totals: [Value], free_count: Size) -> List<Size> {
   var bounds: List<Size> = [0], from = free_count
   if free_count > 0 { bounds.push(free_count) }
   while from + 1 < totals.size {
-    invariant free_count <= from < totals.size
-    invariant is_cut(bounds, from) and bounds.get(first_paid) == free_count
     invariant every k in first_paid..bounds.size - 1 {
       is_best_run(totals, bounds[k], bounds[k + 1], totals.size)
     }

@@ -17,7 +17,6 @@ fn of_releases(store: Store, line: [Size]) -> List<u32> {
 
   var lifetimes = List.filled(store.releases.size, u32(line.size + 1))
   for place, release in reverse line {
-    invariant lifetimes.size == store.releases.size
     invariant every other, lifetime in lifetimes {
       place < lifetime <= line.size + 1
         and (lifetime > line.size or line[lifetime - 1] == other)
@@ -36,7 +35,6 @@ fn of_nodes(store: Store, roots: [u32]) -> List<u32> {
   claim are_node_lifetimes(store, roots, result)
 
   var lifetimes = List.filled(store.holders.size, u32(0)) + roots
-  proof layout_is_well_formed(store)
   prove every release in 0..roots.size { store.keeps(release, store.holders.size + release) } by {
     keeps_own_node(store, release)
   }
@@ -176,7 +174,6 @@ pub fn bytes_freed_along(store: Store, line: [Size]) -> List<Int> {
   lifetimes = of_objects(store, line)
   var by_lifetime = List.filled(line.size + 2, 0)
   for object, lifetime in lifetimes {
-    invariant by_lifetime.size == line.size + 2
     invariant every n, bytes in by_lifetime {
       bytes == bytes_living(store.sizes, lifetimes, object, n, n)
     }
@@ -186,6 +183,7 @@ pub fn bytes_freed_along(store: Store, line: [Size]) -> List<Int> {
 
   var freed: List<Int> = [by_lifetime[0]]
   for count in 0..line.size {
+    // With n releases dropped, all that has a lifetime of up to n is freed.
     invariant freed.size == count + 1 and every n, bytes in freed {
       bytes == bytes_living(store.sizes, lifetimes, lifetimes.size, 0, n)
     }

@@ -180,6 +180,7 @@ fn drop_table(headings: Cells, rows: [Row]) -> List<Text> {
   var lines: List<Text> = ["      {top.text(name_width, widths)}"]
   proof names_nothing(lines[0], 6)
   for i, row in rows {
+    // The lines so far name just the rows so far, and end as they do.
     invariant are_lines(lines) and names_in(lines) == rows[..i].map(done => done.name.bytes)
     invariant every done in rows[..i] { has_drop_line(lines, done.name, last_of(done.cells)) }
 
@@ -215,9 +216,6 @@ fn stepped_table(store: Store, plan: Plan, parts: Breakdown, steps: [Step]) -> L
 
   var rows = List<Row>()
   for i, step in steps {
-    invariant are_rows_for(rows, store, stepping.releases_in(steps[..i]))
-    invariant every k in 0..i { have_number(rows, store, steps[k].releases, k + 1) }
-
     for at, release in step.releases {
       invariant are_rows_for(rows, store, stepping.releases_in(steps[..i]) + step.releases[..at])
       invariant every k in 0..i { have_number(rows, store, steps[k].releases, k + 1) }
@@ -310,11 +308,7 @@ fn lines_for(store: Store, target: Int, answer: Answer, steps: [Step]) -> List<T
       proof notes_name_nothing(summary)
       tables(store, plan, parts, steps) + summary
     }
-    :impossible(most) => {
-      lines = refusal(target, most)
-      proof notes_name_nothing(lines)
-      lines
-    }
+    :impossible(most) => refusal(target, most)
   }
 }
 

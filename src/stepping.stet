@@ -126,7 +126,6 @@ pub fn divide(store: Store, answer: Answer) -> List<Step> {
     }
   })
 
-  prove are_made_from(line, totals, bounds, steps)
   proof {
     cover_line(line, totals, bounds, steps, steps.size)
     come_best_first(line, totals, bounds, steps, free_count)

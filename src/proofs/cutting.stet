@@ -31,40 +31,10 @@ spec fn is_best_run(totals: [Value], from: Int, end: Int, limit: Int) -> Bool {
   }
 }
 
-// Of three ratios, if a is at most b, and b is at most c, then a is at most c.
-proof fn ratios_chain(a: Int, a_cost: Int, b: Int, b_cost: Int, c: Int, c_cost: Int) {
-  require a_cost > 0, b_cost > 0, c_cost > 0
-  require a * b_cost <= b * a_cost, b * c_cost <= c * b_cost
-  claim a * c_cost <= c * a_cost
-  claim if b * c_cost < c * b_cost { a * c_cost < c * a_cost }
-
-  prove a * b_cost * c_cost <= b * a_cost * c_cost
-  prove b * c_cost * a_cost <= c * b_cost * a_cost
-}
-
-proof fn takes_the_lead(totals: [Value], from: Int, end: Int, next: Int) {
-  require are_paid(totals, from), next < totals.size, is_best_run(totals, from, end, next)
-  require is_better(totals, from, next, from, end)
-  claim is_best_run(totals, from, next, next + 1)
-
-  prove every to in from + 1..next { is_better(totals, from, next, from, to) } by {
-    ratios_chain(
-      bytes_in(totals, from, to),
-      cost_in(totals, from, to),
-      bytes_in(totals, from, end),
-      cost_in(totals, from, end),
-      bytes_in(totals, from, next),
-      cost_in(totals, from, next),
-    )
-  }
-}
-
 // If the next run were better than the best one, the two of them together would be too.
 proof fn next_is_no_better(totals: [Value], from: Int, end: Int, next: Int) {
   require is_best_run(totals, from, end, totals.size), end < next < totals.size
   claim not is_better(totals, end, next, from, end)
-
-  prove not is_better(totals, from, next, from, end)
 }
 
 proof fn later_is_no_better(totals: [Value], bounds: [Int], i: Int, j: Int) {
@@ -79,14 +49,6 @@ proof fn later_is_no_better(totals: [Value], bounds: [Int], i: Int, j: Int) {
   if i < j {
     later_is_no_better(totals, bounds, i, j - 1)
     next_is_no_better(totals, bounds[j - 1], bounds[j], bounds[j + 1])
-    ratios_chain(
-      bytes_in(totals, bounds[j], bounds[j + 1]),
-      cost_in(totals, bounds[j], bounds[j + 1]),
-      bytes_in(totals, bounds[j - 1], bounds[j]),
-      cost_in(totals, bounds[j - 1], bounds[j]),
-      bytes_in(totals, bounds[i], bounds[i + 1]),
-      cost_in(totals, bounds[i], bounds[i + 1]),
-    )
   }
 }
 

@@ -16,20 +16,6 @@ spec fn are_totals(store: Store, line: [Size], totals: [Value]) -> Bool {
 proof fn costs_rise(store: Store, line: [Size], totals: [Value], free_count: Size) {
   require are_totals(store, line, totals), are_paid_from(store, line, free_count)
   claim cutting.are_paid(totals, free_count) and totals[free_count].cost == totals[0].cost
-
-  prove every j in free_count..totals.size {
-    every i in free_count..j { totals[i].cost < totals[j].cost }
-  } by {
-    costs_differ(store, line, totals, i, j)
-  }
-}
-
-proof fn costs_differ(store: Store, line: [Size], totals: [Value], from: Int, to: Int) {
-  require are_totals(store, line, totals), 0 <= from <= to <= line.size
-  claim totals[to].cost - totals[from].cost
-    == line[from..to].sum(release => cost_of(store, release))
-
-  sum_join(line[..from], line[from..to], release => cost_of(store, release))
 }
 
 spec fn are_made_from(line: [Size], totals: [Value], bounds: [Size], steps: [Step]) -> Bool {
@@ -51,12 +37,7 @@ proof fn cover_line(line: [Size], totals: [Value], bounds: [Size], steps: [Step]
   decreases count
   claim is_permutation(releases_in(steps[..count]), line[..bounds[count]])
 
-  if count > 0 {
-    cover_line(line, totals, bounds, steps, count - 1)
-    prove releases_in(steps[..count]) == releases_in(steps[..count - 1]) + steps[count - 1].releases
-    prove line[..bounds[count]]
-      == line[..bounds[count - 1]] + line[bounds[count - 1]..bounds[count]]
-  }
+  if count > 0 { cover_line(line, totals, bounds, steps, count - 1) }
 }
 
 proof fn frees_the_same(store: Store, a: [Size], b: [Size]) {
@@ -80,12 +61,12 @@ proof fn step_is_exact(
   claim steps[i].releases.size > 0 and is_exact(store, steps[..i], steps[i])
 
   spec (from, to) = (bounds[i], bounds[i + 1])
+
+  // Both before the step and after it, the same releases are gone as at that point in the line.
   cover_line(line, totals, bounds, steps, i)
-  cover_line(line, totals, bounds, steps, i + 1)
-  prove releases_in(steps[..i + 1]) == releases_in(steps[..i]) + steps[i].releases
   frees_the_same(store, releases_in(steps[..i]), line[..from])
+  cover_line(line, totals, bounds, steps, i + 1)
   frees_the_same(store, releases_in(steps[..i + 1]), line[..to])
-  costs_differ(store, line, totals, from, to)
   permutation_sum(steps[i].releases, line[from..to], release => cost_of(store, release))
 }
 
