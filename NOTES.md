@@ -53,6 +53,8 @@ None.
      takes the last open place. In a tie, that's the latest in the listing.
   3. The line is cut from the front. Each step is the run of next releases that frees the most bytes
      per cost, once the earlier steps are done. In a tie, it's the shortest run.
+- If a bug leaves the plan to be found the slow way, with a warning, the releases that cost
+  something are lined up in the listing's order. The steps are cut and verified as usual.
 - Garbage counts toward each step's "in all", but belongs to no step's "frees".
 - A plan that drops nothing, an impossible target and a refused listing get the same output with
   `--steps` as without it.

@@ -41,6 +41,38 @@ The target is in bytes, or has a unit: `20GB` counts in thousands, and `1.5GiB` 
 | 3 | The output couldn't be written. |
 | 101, 102, 141 | It stopped for a bug, for lack of memory, or because the pipe that it prints to was closed. |
 
+## Carrying a plan out in steps
+To delete in batches, and stop once the disk is out of danger, add `--steps`. It divides the same
+plan into numbered steps, best value first.
+
+    tmp/letgo --steps --target 950kB examples/payments.txt > tmp/plan.txt
+
+```text
+      release  cost  frees alone  kept if spared  step
+drop  v1          3       10,000         910,000     1
+drop  v2          4       12,000         912,000     1
+drop  v3          2       40,000          40,000     2
+
+step  releases  cost    frees  only together   in all
+   1         2     7  922,000        900,000  922,500
+   2         1     2   40,000              0  962,500
+```
+
+The usual summary follows. "In all" is what a collection frees with this step and all earlier ones
+dropped, garbage included, and is verified by marking. "Frees" is what the step adds to that. "Only
+together" is "frees", less what each of the step's releases would add if it alone went after the
+earlier steps. To get the names of one step:
+
+    awk -v step=1 '$1 == "drop" && $NF == step { print $2 }' tmp/plan.txt
+
+Take the steps in order, and all from one saved plan, since a new listing gets a new plan with its
+own numbers. **Finish each step that you start.** One that's left half done may free almost nothing:
+v1 without v2 frees 10,000 of its step's 922,000 bytes.
+
+Releases that cost 0 make step 1, even if it frees nothing. Apart from that, no step frees more bytes
+per cost than an earlier one. But the releases are lined up greedily, so a better order may exist.
+NOTES.md has the exact rules.
+
 ## The listing
 It comes from a file or standard input, with a line for each release and each object, in any order.
 
@@ -88,6 +120,10 @@ whatever wrote it succeeded, which a pipe doesn't show.
 5. The plan is checked by marking the object graph, without the labels (src/verifying.stet).
 6. If it fails that check, which would take a bug, a warning goes to standard error, and a plan is
    found by marking alone (src/fallback.stet). That's far slower, and pays no heed to costs.
+7. For `--steps`, the groups put the plan's releases in a line, from the back (src/trimming.stet).
+   One more marking finds what's freed at each point in it (src/lifetimes.stet), and the line is cut
+   by those figures (src/cutting.stet, src/stepping.stet). A plan from step 6 has no groups to go
+   by, so its releases are lined up as listed, after those that cost 0.
 
 These times are for 400 to 600 releases, on four cores of a shared machine, from a file that's in
 the system's cache. bench/loads.py writes the first two listings, and test/large.py the next three.
@@ -102,7 +138,8 @@ the system's cache. bench/loads.py writes the first two listings, and test/large
 | The history, with short names that aren't digests | 5.4 million | 252 MB | 0.8 s | 600 MB |
 | The services, from a pipe | 5.2 million | 1.3 GB | 1.4 s | 1.6 GB |
 
-It's made for hundreds of releases. With 5,000 it took 3 s on a million objects.
+It's made for hundreds of releases. With 5,000 it took 3 s on a million objects. `--steps` added up
+to 0.6 s to the first five, and 2 s for 476 steps over 5 million objects in long chains.
 
 ## What's proved, and what isn't
 The proofs start from the listing and the target as they were read, and end at the bytes that go to
@@ -120,6 +157,12 @@ one rule below. src/listed.stet says what "reaches" and "frees" mean, src/lines.
   3 takes the place of either only if writing the answer failed.
 - The lines whose first word is "drop" name just the plan's releases, once each, and never a
   protected one. The bytes after "Frees:" or "At most:" are the proved ones.
+
+**Proved,** of the steps:
+- Each of the plan's releases is in exactly one step, and its "drop" line ends with that step's number.
+- The "in all" that's printed for a step is exactly what a collection frees after it.
+- No step frees more bytes per cost than an earlier one, apart from a first step that costs 0. A
+  step's "frees" and cost are proved exact before they're put in the table.
 
 **Proved of the plain reader:** it refuses a listing that's empty, or whose first line is `begin` and
 whose last isn't `end`, and gives that reason ahead of any other fault. That the quick reader leaves
@@ -142,14 +185,19 @@ million objects by test/large.py:
   a listing with a fault. The quick reader is compared with the plain one, on damaged listings too.
 - That `begin` and `end` change no answer, and that a cut at any byte before the `end` gets code 2
   from the whole command. Small listings are cut at every byte, for both readers, in a file and a pipe.
-- That reading, labeling, searching and wording never panic, and end. A bug there could still stop
-  the program with code 101 or hang it, but one in the labels or the search can't give a wrong plan.
+- That reading, labeling, searching, making the steps and wording never panic, and end. A bug there
+  could still stop the program with code 101 or hang it, but one in the labels or the search can't
+  give a wrong plan.
 - That the search finds a sound plan itself, so that the slow way is never needed. The labels and the
   search are compared with the plain versions in src/plain_labels.tests and src/plain_search.tests,
   whose plans they have to match, ties included.
+- That `--steps` leaves the plan as it is. The code that makes the plan isn't told of the option.
+- That the steps are just those that the rules give, ties included, with each step's rows in the
+  listing's order, and "only together". They're compared with src/plain_steps.tests, which runs a
+  collection for every figure. test/large_steps.py checks each "in all" on up to two million objects.
 - That a file which is rewritten during the run gives the old plan or the new one, and that one which
   keeps changing is refused. Both are tried before each file operation in turn.
-- The rest of the wording: the table's three columns of numbers, the other counts, the total cost and
+- The rest of the wording: the tables' other columns of numbers, the other counts, the total cost and
   the three parts of the saving. "Kept if spared" is proved exact before it's put in the table.
   "Frees alone" and the three parts come from the labels.
 - That plans are cheap, which is compared with trying every choice among eight releases, and that
