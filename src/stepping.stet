@@ -6,7 +6,7 @@ import bitset { BitSet }
 import parallel
 import ./cutting
 import ./fallback
-import ./groups { Costs, Page, Value }
+import ./groups { Page, Value }
 import ./lifetimes
 import ./listed
 import ./planning { Answer }
