@@ -1,10 +1,13 @@
 # Notes
 
 ## Open questions
-None.
+- Should a `--cost` pattern that matches only protected releases be refused? The ticket gives the
+  cost to "every release that the pattern matches", but rule 1 outranks that, so a protected release
+  stays protected. Such a pattern does match a release, so today it's accepted and changes nothing.
 
 ## Rules that must always hold
-1. A protected release is never dropped, and nothing that a remaining release reaches is freed.
+1. A protected release is never dropped, whatever `--cost` says, and nothing that a remaining
+   release reaches is freed.
 2. The promised saving is exactly the bytes that a real collection frees.
 3. A plan meets the target, and there's a plan whenever the target can be met.
 4. No release in the plan can be spared while still meeting the target.
@@ -20,6 +23,9 @@ None.
 12. `--steps` never changes the plan. Each of its releases is in exactly one step, and the "drop"
     lines name just those releases, once each.
 13. No step frees more bytes per cost than an earlier one, leaving aside a first step that costs 0.
+14. With `--cost`, the answer is just what the listing would get with its unprotected releases' new
+    costs written into it, with `--steps` or without.
+15. A listing that's refused without `--cost` is refused with it, whatever costs are given.
 
 ## Other rules
 - Garbage counts. An object that no release reaches is freed by a real collection whatever the plan
@@ -62,4 +68,11 @@ None.
   second later. If it has changed once more by the end of that, it's refused with code 2. A change
   can go unseen if it's made through a memory mapping, or within a tick of the disk's clock of the
   one before.
+- Only one fault is reported, the first of these: a malformed `--cost` value, the listing's fault, a
+  pattern that matches no release, and new costs that add up to more than 2^63 - 1. All of them come
+  ahead of an impossible target.
+- A pattern matches a release even if that's protected, or a later pattern wins it.
+- Only the costs that releases end up with count toward the total. So a COST may have any number of
+  digits, and one above 2^63 - 1 is refused only if a release ends up with it.
+- A pattern may begin with a dash. It needn't be UTF-8, so a prefix may end within a character.
 - A fraction of a byte in a target such as `1.1KiB` is dropped. A lowercase `m` alone isn't a unit.
