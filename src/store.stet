@@ -428,6 +428,13 @@ pub fn Store.new(
   }
 }
 
+// A cost would end a release's protection, so a protected one can't be given any.
+pub fn Store.set_cost(edit self, release: Size, cost: Amount) {
+  require not @releases[release].is_protected()
+
+  @releases[release].cost = cost
+}
+
 pub spec fn Store.item_of(self, node: Int) -> Int { item_at(@listed, @holders, node) }
 
 pub spec fn Store.keeps(self, release: Int, node: Int) -> Bool {
