@@ -1,4 +1,4 @@
-// letgo --target SIZE [--steps] [FILE]
+// letgo --target SIZE [--steps] [--cost PATTERN=COST]... [FILE]
 import cli
 import cores
 import io
@@ -7,18 +7,22 @@ import system
 import ./listing
 import ./loading
 import ./planning
+import ./pricing
 import ./report
 import ./stepping { Step }
 import ./store { Store }
 
 // Chooses which releases to drop to free some space. It only prints a plan, and deletes nothing.
 data Options {
-  file: cli.FileOrDash?,  // the store's listing, or else standard input
-  target: Text,           // the bytes to free, such as 5000, 20GB or 1.5GiB
-  steps: Bool,            // divide the plan into numbered steps, best value first
+  file: cli.FileOrDash?,     // the store's listing, or else standard input
+  target: Text,              // the bytes to free, such as 5000, 20GB or 1.5GiB
+  steps: Bool,               // divide the plan into numbered steps, best value first
+  costs: List<cli.AnyText>,  // give matching releases another cost, as in 'nightly-*=0'
 }
 
-Options is cli.Cli { file as "FILE", target as "-t --target SIZE" }
+Options is cli.Cli {
+  file as "FILE", target as "-t --target SIZE", costs as "--cost PATTERN=COST"
+}
 
 const impossible: u8 = 1
 const bad_input: u8 = 2
@@ -31,6 +35,23 @@ fn report_error(exit_code: u8, message: Str) -> u8 {
 fn describe(invalid: listing.Invalid) -> Text {
   found = if invalid.word.is_empty() { "" } else { ": {invalid.word}" }
   "line {invalid.line}: {invalid.problem.message}{found}"
+}
+
+fn explain(refusal: pricing.Refusal) -> Text {
+  match refusal {
+    :unmatched(pattern) =>
+      "this --cost pattern matches no release: {system.decode_file_name(pattern)}"
+    :too_costly => "with --cost, the costs add up to more than 2^63 - 1"
+  }
+}
+
+fn parse_changes(values: [cli.AnyText]) -> List<pricing.Change>? {
+  var changes = List<pricing.Change>()
+  for value in values {
+    changes.push(try pricing.parse(system.raw_name_bytes(value.text())))
+  }
+
+  changes
 }
 
 fn respond(store: Store, target: Int, in_steps: Bool) -> u8 {
@@ -72,9 +93,16 @@ fn main() -> u8 {
   claim never uses Stdout except [respond, cli.read, cli.report]
   claim respond.calls.size <= 1
   claim not loading.load returned _
+    or pricing.apply failed
     or any respond(_, _, _) returned exit_code { exit_code == result }
-  claim before respond(store, _, _) {
+
+  // The store that's answered is the one that was read, with its new costs.
+  claim before pricing.apply(store, _) {
     last loading.load returned loaded and identical(loaded, store)
+  }
+
+  claim before respond(store, _, _) {
+    last pricing.apply returned priced and identical(priced, store)
   }
 
   claim before respond(_, target, _) {
@@ -85,7 +113,11 @@ fn main() -> u8 {
   target = settings.SizeBase.decimal.parse_size(options.target)
     else return cli.report(cli.invalid("letgo", "--target has to be a size, such as 5000 or 20GB"))
 
-  store = loading.load(options.file?.path()) catch e {
+  changes = parse_changes(options.costs) else return cli.report(
+    cli.invalid("letgo", "--cost has to be a pattern, = and a whole number, such as v1=5")
+  )
+
+  as_listed = loading.load(options.file?.path()) catch e {
     return match e {
       io.Error(error) => report_error(bad_input, "{error}")
       listing.Invalid(invalid) => report_error(bad_input, describe(invalid))
@@ -94,5 +126,6 @@ fn main() -> u8 {
     }
   }
 
+  store = pricing.apply(as_listed, changes) catch e { return report_error(bad_input, explain(e)) }
   respond(store, target, options.steps)
 }
