@@ -95,10 +95,15 @@ fn main() -> u8 {
   claim not loading.load returned _
     or pricing.apply failed
     or any respond(_, _, _) returned exit_code { exit_code == result }
+  claim if pricing.apply failed { result == bad_input and respond never called }
 
   // The store that's answered is the one that was read, with its new costs.
   claim before pricing.apply(store, _) {
     last loading.load returned loaded and identical(loaded, store)
+  }
+
+  claim before pricing.apply(_, changes) {
+    last parse_changes returned parsed and parsed == changes
   }
 
   claim before respond(store, _, _) {
