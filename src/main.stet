@@ -29,6 +29,8 @@ const bad_input: u8 = 2
 const lost_output: u8 = 3
 
 fn report_error(exit_code: u8, message: Str) -> u8 {
+  claim result == exit_code
+
   io.report(exit_code, "letgo: {system.unquoted_line(message)}")
 }
 

@@ -62,9 +62,7 @@ fn new_cost(changes: [Change], release: Release) -> Amount? {
   require not release.is_protected()
   claim (result else Int.max_value() + 1) == cost_after(changes, release)
 
-  for i, change in reverse changes {
-    invariant cost_after(changes, release) == cost_after(changes[..i], release)
-
+  for change in reverse changes {
     if change.matches(release.name) { return change.cost }
   }
 
@@ -93,9 +91,6 @@ pub fn apply(take store: Store, changes: [Change]) -> Store {
 
   var total = 0
   for i in 0..store.releases.size {
-    invariant store.listed == (old store).listed and store.releases.size == given.size
-    invariant every k in 0..i { is_changed(given[k], changes, store.releases[k]) }
-    invariant every k in i..given.size { store.releases[k] == given[k] }
     invariant total == total_after(changes, given[..i])
 
     if store.releases[i].is_protected() { continue }
