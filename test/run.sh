@@ -61,6 +61,11 @@ expect_exit 0 "$PROGRAM" --steps --target 18 three
 [ "$(awk -v step=1 '$1 == "drop" && $NF == step { print $2 }' out | tr '\n' ' ')" = '1 v3 ' ]
 [ "$(awk -v step=2 '$1 == "drop" && $NF == step { print $2 }' out)" = 2 ]
 
+# A pattern is compared as the bytes that were given, even if it ends within a character.
+printf 'release caf\303\251 1 a\nobject a 1\n' > accented
+expect_exit 0 "$PROGRAM" --target 1 --cost "$(printf 'caf\303*=44')" accented
+expect_text out 'at a cost of 44.'
+
 code=0
 "$PROGRAM" --target 1 in > /dev/full 2> err || code=$?
 [ "$code" = 3 ]
