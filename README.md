@@ -73,6 +73,32 @@ Releases that cost 0 make step 1, even if it frees nothing. Apart from that, no 
 per cost than an earlier one. But the releases are lined up greedily, so a better order may exist.
 NOTES.md has the exact rules.
 
+## Trying other costs
+To see what another cost would change, without editing the listing, add `--cost PATTERN=COST` as
+many times as you like. At the listed costs, 30 kB is freed by dropping v3. But if v3 matters more:
+
+    tmp/letgo --target 30kB --cost 'v*=1' --cost v3=9 examples/payments.txt
+
+```text
+      release  cost  frees alone  kept if spared
+drop  v1          1       10,000         910,000
+drop  v2          1       12,000         912,000
+
+Plan: drop 2 of 4 releases, at a cost of 2.
+```
+
+The rest of the summary follows. The answer is just what the listing would get with the new costs
+written into it, with `--steps` or without.
+
+- A pattern that ends in `*` matches every name that begins with the rest of it, so `*` alone matches
+  all. Quote it, to keep it from the shell. Any other pattern matches just that name, byte for byte.
+- The value is split at its last `=`, and COST is a whole number from 0, in digits.
+- Where several patterns match a release, the last one given wins.
+- **A protected release stays protected,** even if a pattern matches it, as `v*` does v4 here.
+
+A pattern that matches no release is refused with code 2, since it's probably mistyped. So are costs
+that end up adding to more than 2^63 - 1. A faulty listing is refused whatever costs are given.
+
 ## The listing
 It comes from a file or standard input, with a line for each release and each object, in any order.
 
@@ -142,10 +168,10 @@ It's made for hundreds of releases. With 5,000 it took 3 s on a million objects.
 to 0.6 s to the first five, and 2 s for 476 steps over 5 million objects in long chains.
 
 ## What's proved, and what isn't
-The proofs start from the listing and the target as they were read, and end at the bytes that go to
-standard output. The reading is only tested, including which releases are protected, apart from the
-one rule below. src/listed.stet says what "reaches" and "frees" mean, src/lines.stet what "empty" and
-"cut short" do, and src/proofs/ has the longer arguments.
+The proofs start from the listing, the target and the `--cost` values as they were read, and end at the
+bytes that go to standard output. The reading is only tested, including which releases are protected,
+apart from the one rule below. src/listed.stet says what "reaches" and "frees" mean, src/lines.stet
+what "empty" and "cut short" do, and src/proofs/ has the longer arguments.
 
 **Proved,** of every answer that's printed:
 - The layout in step 2 has exactly that graph. It loses no reference and makes none up.
@@ -164,13 +190,19 @@ one rule below. src/listed.stet says what "reaches" and "frees" mean, src/lines.
 - No step frees more bytes per cost than an earlier one, apart from a first step that costs 0. A
   step's "frees" and cost are proved exact before they're put in the table.
 
+**Proved,** of `--cost`:
+- In the store that's answered, each unprotected release has the cost of the last pattern that matches
+  it, or else the listing's. The graph, the releases' names and which are protected stay as they were read.
+- The new costs are refused, with code 2 and no answer, just if a pattern matches no release or they
+  add up to more than 2^63 - 1.
+
 **Proved of the plain reader:** it refuses a listing that's empty, or whose first line is `begin` and
 whose last isn't `end`, and gives that reason ahead of any other fault. That the quick reader leaves
 every such listing to it is only tested.
 
-**Proved never to panic, and to end:** deciding whether the target can be met, working out the most
-that could be freed, checking a plan, and the slow way to a plan in step 6. An impossible target
-never gets as far as the labels or the search.
+**Proved never to panic, and to end:** giving releases their new costs, deciding whether the target
+can be met, working out the most that could be freed, checking a plan, and the slow way to a plan in
+step 6. An impossible target never gets as far as the labels or the search.
 
 **Checked on every run,** with a proof that the check can't be skipped:
 - The search's plan, and the order of cycles that the graph library finds. If either is wrong, the
@@ -195,6 +227,8 @@ million objects by test/large.py:
 - That the steps are just those that the rules give, ties included, with each step's rows in the
   listing's order, and "only together". They're compared with src/plain_steps.tests, which runs a
   collection for every figure. test/large_steps.py checks each "in all" on up to two million objects.
+- Reading each `--cost` value, which fault is reported first, and that the whole output is that of the
+  listing with the new costs written into it. test/large_costs.py compares them on large stores.
 - That a file which is rewritten during the run gives the old plan or the new one, and that one which
   keeps changing is refused. Both are tried before each file operation in turn.
 - The rest of the wording: the tables' other columns of numbers, the other counts, the total cost and
