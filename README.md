@@ -168,13 +168,15 @@ It's made for hundreds of releases. With 5,000 it took 3 s on a million objects.
 to 0.6 s to the first five, and 2 s for 476 steps over 5 million objects in long chains.
 
 ## What's proved, and what isn't
-The proofs start from the listing, the target and the `--cost` values as they were read, and end at the
-bytes that go to standard output. The reading is only tested, including which releases are protected,
-apart from the one rule below. src/listed.stet says what "reaches" and "frees" mean, src/lines.stet
-what "empty" and "cut short" do, and src/proofs/ has the longer arguments.
+The proofs start once the listing and the command line have been read, and end at the bytes that go
+to standard output. **The reading is only tested, including which releases are protected.** The one
+exception is a rule below, on listings that are empty or cut short.
+
+src/listed.stet defines "reaches" and "frees", src/lines.stet defines "empty" and "cut short", and
+src/proofs/ has the longer arguments.
 
 **Proved,** of every answer that's printed:
-- The layout in step 2 has exactly that graph. It loses no reference and makes none up.
+- It's worked out from just the references that were read. None is lost, and none is made up.
 - A plan drops no protected release, and meets the target.
 - The bytes that it promises are exactly those that no remaining release reaches.
 - No release in it can be spared. With any one of them spared, a collection would miss the target.
@@ -191,18 +193,19 @@ what "empty" and "cut short" do, and src/proofs/ has the longer arguments.
   step's "frees" and cost are proved exact before they're put in the table.
 
 **Proved,** of `--cost`:
-- In the store that's answered, each unprotected release has the cost of the last pattern that matches
-  it, or else the listing's. The graph, the releases' names and which are protected stay as they were read.
+- Each unprotected release gets the cost of the last pattern that matches it, or else keeps its own.
+  Nothing else changes: no object, no reference, no name and no release's protection. That the search
+  and the printed costs then go by the new costs is only tested.
 - The new costs are refused, with code 2 and no answer, just if a pattern matches no release or they
   add up to more than 2^63 - 1.
 
-**Proved of the plain reader:** it refuses a listing that's empty, or whose first line is `begin` and
-whose last isn't `end`, and gives that reason ahead of any other fault. That the quick reader leaves
-every such listing to it is only tested.
+**Partly proved:** a listing is refused if it's empty, or if its first line is `begin` and its last
+isn't `end`, and that reason comes ahead of any other fault in it. This is proved of the plain reader.
+But a quicker reader, for names that are digests, tries each listing first, and it's only tested.
 
 **Proved never to panic, and to end:** giving releases their new costs, deciding whether the target
-can be met, working out the most that could be freed, checking a plan, and the slow way to a plan in
-step 6. An impossible target never gets as far as the labels or the search.
+can be met, working out the most that could be freed, checking a plan, and the slow way to a plan (item 6
+of "How it works"). An impossible target never gets as far as the labels or the search.
 
 **Checked on every run,** with a proof that the check can't be skipped:
 - The search's plan, and the order of cycles that the graph library finds. If either is wrong, the
@@ -230,9 +233,11 @@ million objects by test/large.py:
 - Reading each `--cost` value, which fault is reported first, and that the whole output is that of the
   listing with the new costs written into it. test/large_costs.py compares them on large stores.
 - That a file which is rewritten during the run gives the old plan or the new one, and that one which
-  keeps changing is refused. Both are tried before each file operation in turn.
+  keeps changing is refused. Both are tried before each file operation in turn. **This doesn't hold
+  if the change goes unseen,** as it can when the file is written through a memory mapping, or twice
+  within a tick of the disk's clock. The plan may then mix the two versions, and fit neither.
 - The rest of the wording: the tables' other columns of numbers, the other counts, the total cost and
   the three parts of the saving. "Kept if spared" is proved exact before it's put in the table.
   "Frees alone" and the three parts come from the labels.
-- That plans are cheap, which is compared with trying every choice among eight releases, and that
-  none costs more than a single release that would be enough.
+- That no plan costs more than a single release that would be enough. Plans for eight releases are
+  also compared with the cheapest choice, but on a large store a plan can cost far more than it needs to.
