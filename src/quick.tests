@@ -120,6 +120,45 @@ test "never accepts a damaged listing as anything but what the plain reader make
   }
 }
 
+fn any_comment(edit rng: random.Rng) -> List<u8> {
+  pieces = ["\r", "\r", " ", "\t", "#", "end", "release x protected", "\u{0}", "\u{c}", "\u{a0}"]
+  rest = List.filled_by(rng.below(5), _ => pieces[rng.below(pieces.size)]).join("")
+  concat([["", " ", "\r", "\t\r "][rng.below(4)], "#", rest])
+}
+
+// How many lines with something on them an editor shows, if it also breaks at a carriage return.
+fn lines_shown(line: [u8]) -> Int {
+  line.split('\r').filter(part => part.any(byte => byte != ' ' and byte != '\t')).size
+}
+
+test "both readers skip a comment anywhere, unless it would be shown as several lines" (seed: u64) {
+  var rng = random.new(seed)
+  world = varied_world(edit rng)
+  style = any_style(edit rng)
+  marked = write(edit rng, world, style)
+  bare = marked.strip_prefix("\u{feff}") else marked
+  var lines = bare.split('\n').map(line => copy line)
+  for _ in 0..=rng.below(3) {
+    at = [0, lines.size, rng.below(lines.size)][rng.below(3)]
+    lines.insert(at, any_comment(edit rng))
+  }
+
+  text = lines.join("\n")
+  found = read_text(text, any_strides(edit rng))
+  if lines.find_where(line => line.has('#') and lines_shown(line) > 1) is some(at) {
+    expect found is none
+    _ = listing.parse(text) catch listing.Invalid(fault) {
+      expect fault.line == at + 1 and fault.problem.message.contains("carriage return")
+      return
+    }
+
+    panic("the listing was accepted")
+  }
+
+  samples.expect_same(listing.parse(text).to_store(), listing.parse(bare))
+  samples.expect_same(found else panic("the quick reader gave up"), listing.parse(bare))
+}
+
 const a = "a".repeat(64)
 const b = "b".repeat(64)
 
