@@ -26,6 +26,8 @@
 14. With `--cost`, the answer is just what the listing would get with its unprotected releases' new
     costs written into it, with `--steps` or without.
 15. A listing that's refused without `--cost` is refused with it, whatever costs are given.
+16. No comment hides a line behind a carriage return. A comment in which one is followed by anything
+    but spaces, tabs and carriage returns is a faulty line, even before `begin` or after `end`.
 
 ## Other rules
 - Garbage counts. An object that no release reaches is freed by a real collection whatever the plan
@@ -46,6 +48,8 @@
   from `begin`, `end` and the comments outside them.
 - A `#` begins a comment only at the start of a line. Tabs and CR LF are accepted, and so is a
   byte-order mark, but only as the listing's first bytes, and so not after `begin`.
+- Only a line feed ends a line. A carriage return outside a comment, or before its `#`, is a blank.
+  "Empty" and "cut short" are reported ahead of a comment that hides a line.
 - The search is greedy, and the cheapest plan isn't promised. But a plan never costs more than any
   one release that would meet the target by itself.
 - A release that costs 0 is still left out of a plan that doesn't need it.

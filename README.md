@@ -107,7 +107,9 @@ It comes from a file or standard input, with a line for each release and each ob
     object NAME SIZE OBJECT...          an object, its bytes, and the objects that it refers to
 
 Sizes and costs are whole numbers from 0, and costs are in any unit that you like. Objects may form
-cycles. Blank lines and lines that begin with `#` are skipped.
+cycles. Blank lines and lines that begin with `#` are skipped. Only a line feed ends a line, but many
+editors also break one at a carriage return. So a comment that goes on after a carriage return is
+refused, since it could hide what looks like a release.
 
 **Put `begin` on the first line and `end` on the last,** and write `end` only once all the rest has
 been written. Blank lines and comments may come before and after them.
@@ -218,6 +220,7 @@ of "How it works"). An impossible target never gets as far as the labels or the 
 million objects by test/large.py:
 - Reading the target, and the listing's names, sizes, costs, protection and references, and refusing
   a listing with a fault. The quick reader is compared with the plain one, on damaged listings too.
+- That no comment hides a line behind a carriage return. Both readers are given random comments.
 - That `begin` and `end` change no answer, and that a cut at any byte before the `end` gets code 2
   from the whole command. Small listings are cut at every byte, for both readers, in a file and a pipe.
 - That reading, labeling, searching, making the steps and wording never panic, and end. A bug there

@@ -27,6 +27,7 @@ const objects_per_job = 2048
 
 pub table Problem  | message: Str {
   unknown_kind     | "expected \"object\" or \"release\""
+  hidden_line      | "a comment goes on after a carriage return"
   missing_name     | "expected a name"
   bad_size         | "expected a size in bytes, from 0 to 2^63 - 1"
   bad_cost         | "expected \"protected\", or a cost from 0 to 2^63 - 1"
@@ -78,6 +79,24 @@ fn invalid(text: [u8], word: Word, problem: Problem) -> Invalid {
 
 // Whether the line that begins with this word is blank or a comment.
 fn is_skipped(text: [u8], first: Word) -> Bool { first.is_empty() or text[first.start] == '#' }
+
+// Many editors break a line at a carriage return, and would show what follows it in a comment as a
+// line of the listing. `first` begins a line, and nothing is checked unless that's a comment.
+pub fn check_comment(text: [u8], first: Word) {
+  if not first.bytes(text).starts_with("#") { return }
+  comment = text[first.start..].cut('\n').0
+  hidden = word_at(text, first.start + comment.find_or_end('\r'))
+  if not hidden.is_empty() { fail invalid(text, hidden, :hidden_line) }
+}
+
+// Checks those from `from` on. It's for the comments before `begin` and after `end`.
+fn check_comments(text: [u8], from: Size) {
+  var at = from
+  while at < text.size {
+    check_comment(text, word_at(text, at))
+    at += text[at..].find_or_end('\n') + 1
+  }
+}
 
 // Returns the word that begins the first line, of those that aren't skipped.
 fn first_line(text: [u8]) -> Word? {
@@ -194,7 +213,7 @@ fn read_piece(text: [u8], from: Size, to: Size) -> Entries {
   var at = if from == 0 { 0 } else { from + text[from - 1..to].find_or_end('\n') }
   while at < to {
     kind = word_at(text, at)
-    if not is_skipped(text, kind) { entries.add_line(text, kind) }
+    if is_skipped(text, kind) { check_comment(text, kind) } else { entries.add_line(text, kind) }
     at += text[at..].find_or_end('\n') + 1
   }
 
@@ -289,7 +308,9 @@ pub fn parse(input: [u8]) -> Listing {
   (from, to) = find_store(whole)
   text = whole[..to]  // The start stays, so that an error's line number counts every line.
   check_length(text, max_words, from)
+  check_comments(whole[..from], 0)
   entries = read_entries(text, bytes_per_job, from)
+  check_comments(whole, to)
   check_totals(text, entries)
   _ = index_names(text, entries.release_names, :repeated_release)
   links = read_all_links(text, entries)

@@ -134,6 +134,15 @@ test "begin and end are accepted only alone, on the first and last lines" {
   }
 }
 
+test "a comment that hides a line takes its turn among the malformed lines" {
+  hiding = "# x\r y"
+  expect_invalid("{hiding}\nbegin\nobject a x\nend", 1, :hidden_line, "y")
+  expect_invalid("begin\n{hiding}\nobject a x\nend", 2, :hidden_line, "y")
+  expect_invalid("begin\nobject a x\n{hiding}\nend\n{hiding}", 2, :bad_size, "x")
+  expect_invalid("begin\nobject a 1 b\nend\n{hiding}", 4, :hidden_line, "y")
+  expect_invalid("\u{feff}{hiding}\nobject a 1", 1, :hidden_line, "y")
+}
+
 test "a cut is reported ahead of any other fault, and other faults count every line" {
   (fault, problem, word) = each(
     ("object a x", Problem.bad_size, "x"),

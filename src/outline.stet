@@ -109,6 +109,7 @@ pub fn Outline.add_lines(edit self, chunk: Chunk, from: Size) {
       @releases.push(listing.read_release(text, name, value) catch _ { fail Unusual {} })
       @rows.push(Row { offset: chunk.offset + value.end, is_release: true })
     } else if line_end < chunk.size and (kind.is_empty() or text[kind.start] == '#') {
+      listing.check_comment(text, kind) catch _ { fail Unusual {} }
       @comment_bytes += line_end - at
     } else if line_end < chunk.size and name.is_empty() and @markers.size < 2 {
       is_end = kind.bytes(text) == "end"

@@ -243,9 +243,9 @@ test "skips long releases in the first pass, and still finds an object that hide
   )
 }
 
-test "finds a begin or an end that hides among long releases" {
+test "finds a begin, an end or a faulty comment that hides among long releases" {
   long = " {a}".repeat(100)
-  text = "release r 1{long}\n{each("begin", "end")}\nrelease s 1{long}\nobject {a} 1\n"
+  text = "release r 1{long}\n{each("begin", "end", "#\rx")}\nrelease s 1{long}\nobject {a} 1\n"
   strides = Strides { job: 3000, window: 512, margin: 128 }
   expect plan_jobs(Source.bytes(text.bytes), text.size, strides, may_skip: true)[0].is_skipped
   expect read_text(text, strides) is none
