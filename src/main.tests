@@ -4,7 +4,7 @@ import io
 import random
 import sim
 import tasks
-import server/scenarios { CommandResult, run_command, start_command, write_file }
+import server/scenarios { CommandResult, main_host, run_command, start_command, write_file }
 import ./model
 
 const payments: [u8] = embed "../examples/payments.txt"
@@ -126,10 +126,12 @@ test "a listing of digests gets the same plan or fault from a file and from a pi
 }
 
 // What another program may do to a file. `copy_with_time` is `cp -p` from a file of the same time.
-type Change = overwrite | copy_with_time | rename_over
+// A write through a memory mapping changes no time at all.
+type Change = overwrite | copy_with_time | rename_over | mapped
 
 fn Change.make(self, path: Path, text: Str) {
   match self {
+    :mapped => main_host().edit_disk(disk => { disk.files["{path}"] = copy text.bytes })
     :overwrite => overwrite(path, text)
     :copy_with_time => {
       time = (io.stat(path) else panic("the file exists")).modified
@@ -216,6 +218,46 @@ test "a listing that's seen to grow, and goes on growing, is refused" with scena
       CommandResult { exit_code: 2, stderr: "letgo: the listing is still being written\n" },
       run_command("-t 5", input: start),
     ]
+  })
+}
+
+// Runs the tool, and from its nth file operation on, writes the versions 600 ms apart.
+fn run_while_changing(n: Int, versions: [Text]) -> CommandResult {
+  sim.pause_at_file_operation(
+    n,
+    50ms,
+    () => run_command("-t 5 listing"),
+    _ => {
+      for version in versions {
+        Change.mapped.make("listing", version)
+        _ = tasks.sleep(600ms)
+      }
+    },
+  ).0
+}
+
+// Each version has its own cost, and so its own answer, and the cost may be anywhere in the file.
+test "a change that only the bytes show is waited out, or refused if it goes on" (seed: u64)
+    with scenarios {
+  set_time_limit(120s)  // It runs the tool twice for each file operation.
+  var rng = random.new(seed)
+  a = "a".repeat([64, 1][rng.below(2)])
+  (ahead, behind) = ("#\n".repeat(rng.below(5000)), "#\n".repeat(rng.below(5000)))
+  versions = [1, 2, 3].map(cost => "{ahead}release r {cost} {a}\n{behind}object {a} 5\n")
+  scenarios.run(main, autostart: false, () => {
+    answers = versions.map(version => run_command("-t 5", input: version))
+    var once = List<CommandResult>(), twice = List<CommandResult>()
+    for operation in 1..=25 {
+      overwrite("listing", versions[0])
+      once.push(run_while_changing(operation, versions[1..2]))
+      overwrite("listing", versions[0])
+      twice.push(run_while_changing(operation, versions[1..]))
+    }
+
+    once.dedup()
+    twice.dedup()
+    expect once == [answers[1], answers[0]]
+    expect twice == [answers[1], refused("the listing is still being written"), answers[0]]
   })
 }
 
