@@ -28,6 +28,7 @@
 15. A listing that's refused without `--cost` is refused with it, whatever costs are given.
 16. No comment hides a line behind a carriage return. A comment in which one is followed by anything
     but spaces, tabs and carriage returns is a faulty line, even before `begin` or after `end`.
+17. A plan is for one version of the listing, unless a change to it is undone during the reading.
 
 ## Other rules
 - Garbage counts. An object that no release reaches is freed by a real collection whatever the plan
@@ -68,10 +69,10 @@
 - Garbage counts toward each step's "in all", but belongs to no step's "frees".
 - A plan that drops nothing, an impossible target and a refused listing get the same output with
   `--steps` as without it.
-- A file that changes while it's being read, even if its size and time are kept, is read again a
-  second later. If it has changed once more by the end of that, it's refused with code 2. A change
-  can go unseen if it's made through a memory mapping, or within a tick of the disk's clock of the
-  one before.
+- A file that changes while it's being read, even if its size and times don't show it, is read again
+  a second later. If it has changed once more by the end of that, it's refused with code 2. If only
+  the bytes show a change, and it's made before they're first read or after they're last read, the
+  answer comes at once, for the one version that was read.
 - Only one fault is reported, the first of these: a malformed `--cost` value, the listing's fault, a
   pattern that matches no release, and new costs that add up to more than 2^63 - 1. All of them come
   ahead of an impossible target.

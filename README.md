@@ -131,8 +131,14 @@ Any other listing without the two lines is still read, but it can't be checked f
 was cut short may look whole, and then gets a plan that doesn't free what it promises. So check that
 whatever wrote it succeeded, which a pipe doesn't show.
 
+A file that changes while it's being read is read again a second later, and refused if it's still
+changing. That goes by its bytes, as well as its size and times. **A change that's undone during the
+reading may go unseen,** and the plan may then fit no version of the file. To be safe from that, write
+a new file and rename it over the old one.
+
 ## How it works
-1. If the objects' names are lowercase hex digests, all of one width from 32 to 64 digits, the file
+1. A first pass over a file takes checksums, which all later reads have to match (src/snapshot.stet).
+   If the objects' names are lowercase hex digests, all of one width from 32 to 64 digits, the file
    is read twice through small buffers: for the names, and then for the references (src/quick.stet).
    That's quickest if the objects are in the order of their names. Any other listing, and any with a
    fault, is read whole by a plain reader (src/listing.stet). A pipe's text is always held in memory.
@@ -236,9 +242,9 @@ million objects by test/large.py:
 - Reading each `--cost` value, which fault is reported first, and that the whole output is that of the
   listing with the new costs written into it. test/large_costs.py compares them on large stores.
 - That a file which is rewritten during the run gives the old plan or the new one, and that one which
-  keeps changing is refused. Both are tried before each file operation in turn. **This doesn't hold
-  if the change goes unseen,** as it can when the file is written through a memory mapping, or twice
-  within a tick of the disk's clock. The plan may then mix the two versions, and fit neither.
+  keeps changing is refused. Both are tried before each file operation in turn, also with writes that
+  change no size or time, and test/mapped.py writes through a real memory mapping. Those are seen by
+  a CRC-64 of each 4 KiB, so a change that's crafted to keep it goes unseen, as may one that's undone.
 - The rest of the wording: the tables' other columns of numbers, the other counts, the total cost and
   the three parts of the saving. "Kept if spared" is proved exact before it's put in the table.
   "Frees alone" and the three parts come from the labels.

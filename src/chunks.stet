@@ -2,8 +2,9 @@
 import io
 import ./digests
 import ./listing { blank }
+import ./snapshot { Snapshot }
 
-pub type Source = file(io.File) | bytes(List<u8>)
+pub type Source = file(Snapshot) | bytes(List<u8>)
 
 // Fills `into`, unless the listing ends first, and returns how many bytes it read.
 pub fn Source.read_at(self, at: Size, edit into: [u8]) -> Size {

@@ -1,12 +1,11 @@
 // Reads a store from a file or standard input, by the quick reader if it can.
 import cores
-import file_details
 import io
-import system
 import tasks
 import ./chunks { Source }
 import ./listing
 import ./quick
+import ./snapshot { Snapshot }
 import ./store { Store }
 
 // Below this size, huge pages cost more to clear than they save.
@@ -17,22 +16,22 @@ fn read_quickly(source: Source, size: Size) -> Store? {
   quick.read_store(source, size)
 }
 
-// `changed` is the time of any change, which unlike the time in `stat` can't be put back.
-data Version { stat: io.Stat, changed: system.FileTime }
-
-fn version_of(file: io.File) -> Version {
-  Version { stat: file.stat(), changed: file_details.metadata_of(file).changed }
-}
-
-// Returns none if the file is no longer this version once it has been read.
-fn read_version(source: Source, version: Version) -> Store? {
+// Returns none if the file turns out to have changed since the snapshot.
+fn read_version(take version: Snapshot) -> Store? {
+  source = Source.file(version)
   :file(file) = source else panic("the source is a file")
-  if read_quickly(source, version.stat.size) is some(found) {
-    return if version_of(file) == version { found } else { none }
-  }
+  {
+    if read_quickly(source, file.size()) is some(found) {
+      file.check_size_and_times()
+      return found
+    }
 
-  text = file.read_all()
-  if version_of(file) == version { listing.parse(text).to_store() } else { none }
+    text = file.read_all()
+    file.check_size_and_times()
+    listing.parse(text).to_store()
+  } catch io.Error { reason: :changed, .. } {
+    none
+  }
 }
 
 // A file that has just changed may be half written, so it has to stay as it is for this long.
@@ -40,14 +39,12 @@ const time_to_settle = 1s
 
 pub data StillBeingWritten {}
 
-fn read_file(take file: io.File) -> Store {
-  source = Source.file(file)
-  :file(open) = source else panic("the source is a file")
-  if read_version(source, version_of(open)) is some(found) { return found }
+fn read_file(file: io.File) -> Store {
+  if read_version(Snapshot(file)) is some(found) { return found }
 
-  latest = version_of(open)
+  latest = Snapshot(file)
   _ = tasks.sleep(time_to_settle)
-  read_version(source, latest) else fail StillBeingWritten {}
+  read_version(latest) else fail StillBeingWritten {}
 }
 
 fn read_stream(take reader: io.Reader) -> Store {
