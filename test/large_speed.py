@@ -59,4 +59,18 @@ write(roots, in_order, zeros)
 assert check("zeros in the listing") == plan
 write(roots, rng.sample(in_order, OBJECTS), zeros)
 assert check("zeros, shuffled") == plan
+
+# Any costs can crowd the best value into a few releases, and so can any order if the costs are tied.
+FAMILIES = {
+    "rising": lambda r: 1 + r,
+    "falling steeply": lambda r: int(1.03 ** (RELEASES - r)),
+    "0 for a drawn nine in ten": lambda r: 10 * (rng.randrange(10) == 0),
+    "0 or 1, in drawn stretches": lambda r: random.Random(r // 40).randrange(3) // 2,
+    "drawn from many magnitudes": lambda r: rng.randrange(10 ** rng.randrange(1, 15)),
+}
+for order_name, order in ("oldest first", in_order), ("newest first", in_order[::-1]):
+    write(roots, order, zeros)
+    for family, cost_of in FAMILIES.items():
+        options = [f"--cost={NAMES[r]}={cost_of(r)}" for r in range(RELEASES - PROTECTED)]
+        check(f"{family}, {order_name}", *options)
 os.remove("listing")
