@@ -13,7 +13,8 @@
 4. No release in the plan can be spared while still meeting the target.
 5. An impossible target is reported with the most that could be freed.
 6. A listing that contradicts itself gets an error, and never a plan.
-7. Hundreds of releases and millions of objects take seconds.
+7. Hundreds of releases and millions of objects take seconds, whatever the costs and the order of
+   the lines.
 8. The "drop" lines name just the plan's releases, since scripts delete by them.
 9. A listing that opens with `begin`, and is cut at any byte before its `end` is complete, is refused
    with code 2. It never gets a plan or "Impossible".

@@ -235,6 +235,8 @@ million objects by test/large.py:
 - That the search finds a sound plan itself, so that the slow way is never needed. The labels and the
   search are compared with the plain versions in src/plain_labels.tests and src/plain_search.tests,
   whose plans they have to match, ties included.
+- That the costs and the order of the lines don't make a large store slow. test/large_speed.py times
+  one with many kinds of costs.
 - That `--steps` leaves the plan as it is. The code that makes the plan isn't told of the option.
 - That the steps are just those that the rules give, ties included, with each step's rows in the
   listing's order, and "only together". They're compared with src/plain_steps.tests, which runs a

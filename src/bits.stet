@@ -6,6 +6,8 @@ pub inline fn has(row: [u64], n: Size) -> Bool { ((row[n / 64] >> (n % 64)) & 1)
 
 pub inline fn add(edit row: [u64], n: Size) { row[n / 64] |= u64(1) << (n % 64) }
 
+pub inline fn remove(edit row: [u64], n: Size) { row[n / 64] &= ~(u64(1) << (n % 64)) }
+
 pub inline fn add_range(edit row: [u64], from: Size, to: Size) {
   for k in from / 64..to.ceil_div(64) {
     above_from = u64.max_value() <<% max(from - 64 * k, 0)

@@ -84,6 +84,13 @@ pub fn Page.releases_of(self, group: Size) -> BitSet {
   releases
 }
 
+// The releases that are in any of the groups.
+pub fn Page.releases(self) -> BitSet {
+  var releases = BitSet.new()
+  for run in @runs { _ = releases.add_range(run.from, run.to) }
+  releases
+}
+
 pub inline fn Page.prefetch(self, group: Size) {
   @groups.prefetch(group)
   @first_runs.prefetch(group)
@@ -98,6 +105,13 @@ pub simd fn Page.freed_without(self, kept: [Size], among: Mask) -> Mask {
   }
 
   freed
+}
+
+// Returns those of the groups in `among` that have any of these releases.
+pub fn Page.held_by(self, releases: [Size], among: Mask) -> Mask {
+  var held = @freed_without(releases, among)
+  toggle_all(edit held, among)
+  held
 }
 
 // Returns those of the groups in `among` that have two or more of these releases.
@@ -161,9 +175,9 @@ pub fn cheaper_than(pages: [Page], costs: Costs, ceiling: Int) -> List<Mask> {
   })
 }
 
-// This only ranks choices, so its rounding can't make a plan wrong.
+// This only ranks choices, so its rounding can't make a plan wrong. A cost of 0 gives infinity.
 pub inline fn bytes_per_cost(bytes: Int, cost: Int) -> F64 {
-  if bytes == 0 { 0.0 } else if cost == 0 { F64.infinity() } else { F64(bytes) / F64(cost) }
+  if bytes == 0 { 0.0 } else { F64(bytes) / F64(cost) }
 }
 
 // Some bytes, and what it costs to free them.

@@ -4,7 +4,7 @@ import bitset { BitSet }
 import masks
 import ./bits
 import ./groups { Costs, Mask, Page, bytes_per_cost }
-import ./offers { order_of }
+import ./offers { Pool, order_of }
 
 // These bound the work of a step. They affect how cheap a plan is, and never whether it's right.
 pub data Effort { offers: Size = 20_000, comparisons: Size = 200_000 } where offers > 0
@@ -253,20 +253,25 @@ pub fn grow(
   needed: Int,
   effort: Effort = Effort {},
 ) -> BitSet {
-  var dropped = BitSet.new()
+  var pool = Pool(pages, among, costs)
   loop {
-    // Only the best offers are weighed. If those run out, this starts again from all the groups.
-    var (freed, best_first) = offers.find(pages, among, costs, dropped, effort.offers)
-    if freed < needed and best_first.groups.is_empty() { fail groups.TooFewBytes {} }
+    // Only the best offers are weighed. If they aren't enough, each would be accepted in the end,
+    // so they all are at once, and the pool is asked for more.
+    best_first = pool.best(pages, costs, effort.offers)
+    if pool.freed + best_first.groups.sum(group => group.bytes) < needed {
+      if best_first.groups.is_empty() { fail groups.TooFewBytes {} }
+      pool.drop(pages, costs, best_first.releases())
+      continue
+    }
 
-    var market = Market(best_first, costs)
-    while freed < needed and not market.ranking.is_empty() {
+    var market = Market(best_first, costs), freed = pool.freed, dropped = copy pool.dropped
+    while freed < needed {
       best = market.best_offer(needed - freed, effort)
       chosen = copy market.label(best)
       freed += market.accept(costs, chosen)
       dropped.add_all(BitSet.of_words(chosen))
     }
 
-    if freed >= needed { return dropped }
+    return dropped
   }
 }

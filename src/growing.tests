@@ -41,3 +41,12 @@ test "takes the plain search's steps, with any effort" (seed: u64, limit: u8, co
   expect grow_from(given, costs, needed, effort).list()
     == plain_search.grow(given, costs, needed, plain_effort).list()
 }
+
+// With this many groups, the best are picked by a sample, and each time many of the rest are
+// merged.
+test "takes the plain search's steps when the offers run out again and again" (seed: u64) {
+  (given, costs, needed) = samples.random_search(seed, group_count: 3000)
+  offers = 1 + Int(seed % 300)
+  expect grow_from(given, costs, needed, Effort { offers }).list()
+    == plain_search.grow(given, costs, needed, plain_search.Effort { offers }).list()
+}
