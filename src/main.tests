@@ -701,6 +701,39 @@ test "an answer with nothing to drop is the same with --steps" with scenarios {
   })
 }
 
+test "a plan costs no more than dropping the cheapest releases first" with scenarios {
+  input = """
+    release v1 10 docs runtime
+    release v2 10 tools
+    release v3 20 docs data
+    release v4 1 runtime
+    release v5 10 runtime tools
+    object docs 200
+    object runtime 10000
+    object data 10000
+    object tools 600
+
+    """
+  stdout = """
+          release  cost  frees alone  kept if spared
+    drop  v1         10            0          10,000
+    drop  v2         10            0             600
+    drop  v4          1            0          10,000
+    drop  v5         10            0          10,600
+
+    Plan: drop 4 of 5 releases, at a cost of 31.
+    Target: 10,600 bytes.
+    Frees: 10,600 bytes in 2 objects, verified by marking.
+      10,600 bytes shared among the dropped releases
+      0 bytes held by one of them alone
+      0 bytes that no release reaches
+
+    """
+  with_tool(() => {
+    expect run_command("--target 10600", input: input) == CommandResult { stdout }
+  })
+}
+
 test "a dearer cost for one release changes the plan" with scenarios {
   stdout = """
           release  cost  frees alone  kept if spared

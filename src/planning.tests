@@ -82,6 +82,27 @@ fn World.planned_cost(self, target: Int) -> Int {
   @cost(plan.drops.map(drop => drop.release))
 }
 
+test "thousands of shared objects don't hide two cheap releases that are enough together" {
+  var world = World {
+    objects: [],
+    roots: List.filled(100, model.Root { cost: 100, references: [] }),
+  }
+
+  for a in 0..100 {
+    for b in 0..a {
+      for root in [a, b] { world.roots[root].references.push(world.objects.size) }
+      world.objects.push(model.Object { size: 1_000_000, references: [] })
+    }
+  }
+
+  for (cost, size) in [(1000, 1_000_000_000), (1, 600), (1, 600)] {
+    world.roots.push(model.Root { cost, references: [world.objects.size] })
+    world.objects.push(model.Object { size, references: [] })
+  }
+
+  expect world.planned_cost(1000) == 2
+}
+
 test "plans are usually the cheapest there is, and never far from it" {
   var cheapest_count = 0
   for seed in 0..200 {
