@@ -1,5 +1,6 @@
 // Answers a target for a store: the search proposes a plan, and marking decides whether it stands.
 import bitset { BitSet }
+import ./cheapest
 import ./descent { Descent }
 import ./fallback
 import ./groups { Costs, Page }
@@ -98,6 +99,7 @@ pub spec fn can_be_met(store: Store, target: Int) -> Bool {
 pub spec fn is_right(store: Store, target: Int, answer: Answer) -> Bool {
   match answer {
     :plan(plan, _, _) => verifying.is_sound(store, target, plan)
+      and cheapest.is_no_dearer(store, target, plan.releases())
     :impossible(most) => most.bytes < target and is_the_most(store, most)
   }
 }

@@ -18,6 +18,7 @@ fn expect_right(world: World, target: Int, found: Answer, flaw: Flaw?) {
       dropped = plan.drops.map(drop => drop.release)
       expect dropped.all(release => world.unprotected().has(release))
       expect plan.freed.bytes == world.bytes_freed(dropped) and plan.freed.bytes >= target
+      expect world.cost(dropped) <= world.cost(world.cheapest_first(target))
       expect parts.garbage == world.bytes_freed([])
       for drop in plan.drops {
         if_spared = world.bytes_freed(dropped.filter(release => release != drop.release))
