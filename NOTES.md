@@ -30,6 +30,8 @@
 16. No comment hides a line behind a carriage return. A comment in which one is followed by anything
     but spaces, tabs and carriage returns is a faulty line, even before `begin` or after `end`.
 17. A plan is for one version of the listing, unless a change to it is undone during the reading.
+18. No plan costs more than taking the unprotected releases by rising cost, with ties in the listing's
+    order, until together they meet the target.
 
 ## Other rules
 - Garbage counts. An object that no release reaches is freed by a real collection whatever the plan

@@ -28,8 +28,8 @@ lost if that release stayed. To get just the names:
 Copy a plan by script, like this, and don't retype it. Names aren't limited to ASCII, so two can
 print alike, such as `v1` and `v1` with a zero-width space after it.
 
-The search is greedy, so a plan isn't always the cheapest. A tiny target beside thousands of shared
-groups can get a much dearer plan than it needs.
+The search is greedy, so a plan isn't always the cheapest. But it never costs more than dropping the
+cheapest releases first, until they meet the target.
 
 The target is in bytes, or has a unit: `20GB` counts in thousands, and `1.5GiB` in 1,024s.
 
@@ -150,10 +150,12 @@ a new file and rename it over the old one.
 4. Three greedy searches work on the groups, and the cheapest plan wins (src/search.stet). Two start
    from every release and spare the worst value first. The third drops a whole label at a time.
    The cheapest group that's enough by itself is tried too. Each plan is trimmed until nothing can
-   be spared. A cheaper plan may still exist.
+   be spared. If dropping the cheapest releases first costs less than the winner, those are trimmed
+   and take its place (src/cheapest.stet). A cheaper plan may still exist.
 5. The plan is checked by marking the object graph, without the labels (src/verifying.stet).
 6. If it fails that check, which would take a bug, a warning goes to standard error, and a plan is
-   found by marking alone (src/fallback.stet). That's far slower, and pays no heed to costs.
+   found by marking alone (src/fallback.stet). That's far slower, and only spares what it can of the
+   cheapest releases that meet the target.
 7. For `--steps`, the groups put the plan's releases in a line, from the back (src/trimming.stet).
    One more marking finds what's freed at each point in it (src/lifetimes.stet), and the line is cut
    by those figures (src/cutting.stet, src/stepping.stet). A plan from step 6 has no groups to go
@@ -180,14 +182,16 @@ The proofs start once the listing and the command line have been read, and end a
 to standard output. **The reading is only tested, including which releases are protected.** The one
 exception is a rule below, on listings that are empty or cut short.
 
-src/listed.stet defines "reaches" and "frees", src/lines.stet defines "empty" and "cut short", and
-src/proofs/ has the longer arguments.
+src/listed.stet defines "reaches" and "frees", src/lines.stet defines "empty" and "cut short",
+src/cheapest.stet defines "cheapest first", and src/proofs/ has the longer arguments.
 
 **Proved,** of every answer that's printed:
 - It's worked out from just the references that were read. None is lost, and none is made up.
 - A plan drops no protected release, and meets the target.
 - The bytes that it promises are exactly those that no remaining release reaches.
 - No release in it can be spared. With any one of them spared, a collection would miss the target.
+- It costs no more than taking the unprotected releases by rising cost, with ties in the listing's
+  order, until together they meet the target.
 - There's a plan, with exit code 0, just if some choice of unprotected releases meets the target.
   Otherwise the code is 1, and the most that's reported is exactly what the best choice frees. Code
   3 takes the place of either only if writing the answer failed.

@@ -1,5 +1,6 @@
 // Finds a plan by marking alone, in case a bug keeps the search from finding a sound one. It takes
-// up to three collections for each release and pays no heed to costs, but the plan is proved.
+// up to three collections for each release and spares with no heed to costs, but the plan is
+// proved.
 import ./listed
 import ./marking
 import ./store { Store }
@@ -12,6 +13,7 @@ pub fn plan(store: Store, allowed: [Size], target: Int) -> Plan {
   claim never panics
   claim terminates
   claim verifying.is_sound(store, target, result)
+  claim every release in result.releases() { allowed.has(release) }
 
   var dropped = copy allowed
   for i in reverse 0..allowed.size {

@@ -78,7 +78,7 @@ fn respond(store: Store, target: Int, in_steps: Bool) -> u8 {
 
   answer = planning.answer(store, target, cores.count())
   if answer is :plan(_, _, some(flaw)) {
-    io.print_error("letgo: bug: {flaw.message}, so this one was found without regard to cost")
+    io.print_error("letgo: bug: {flaw.message}, so this one was found the slow way")
   }
 
   steps: List<Step> = if in_steps { stepping.divide(store, answer) } else { [] }

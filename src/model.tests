@@ -89,7 +89,8 @@ pub fn World.bytes_freed(self, dropped: [Size]) -> Int {
   @objects.sum(object => object.size) - left.keys().sum(object => @objects[object].size)
 }
 
-// The unprotected releases by rising cost, with ties in the listing's order, until they meet the target.
+// The unprotected releases by rising cost, with ties in the listing's order, until they meet the
+// target.
 pub fn World.cheapest_first(self, target: Int) -> List<Size> {
   line = @unprotected().sorted_by(root => (@roots[root].cost else 0, root))
   var count: Size = 0

@@ -10,6 +10,7 @@ import ./marking { Freed }
 import ./search
 import ./stakes
 import ./store { Store }
+import ./trimming
 import ./verifying { Flaw, Plan }
 
 // A plan comes with a flaw if the search failed, and it was found the slow way.
@@ -72,18 +73,29 @@ pub spec fn is_the_most(store: Store, freed: Freed) -> Bool {
     }
 }
 
+spec fn is_right_plan(store: Store, target: Int, plan: Plan) -> Bool {
+  verifying.is_sound(store, target, plan) and cheapest.is_no_dearer(store, target, plan.releases())
+}
+
 // The quick way to a plan, for a target that can be met. Nothing is proved about the labels or the
 // search, so what they propose is verified.
 fn search_for_plan(store: Store, target: Int, cores: Size) -> (Plan, Breakdown) {
   require 0 < cores <= stakes.max_cores
-  claim if succeeds { verifying.is_sound(store, target, result.0) }
+  claim if succeeds { is_right_plan(store, target, result.0) }
 
   order = Descent(store.links)
   sharing = labels.find_sharing(store, order, cores)
   costs = costs_of(store)
   allowed = BitSet.of(unprotected(store))
-  dropped = search.choose(sharing.pages, costs, allowed, target - sharing.garbage) catch _ {
-    fail Flaw.no_plan
+  (pages, needed) = (sharing.pages, target - sharing.garbage)
+  var dropped = search.choose(pages, costs, allowed, needed) catch _ { fail Flaw.no_plan }
+  if cheapest.undercut(store, target, dropped.list()) is some(cheaper) {
+    all = groups.every_group(pages)
+    dropped = trimming.trim(pages, all, costs, BitSet.of(cheaper), needed) catch _ {
+      fail Flaw.no_plan
+    }
+
+    proof cheapest.sparing_is_no_dearer(store, target, dropped.list(), cheaper)
   }
 
   (verifying.verify(store, order, dropped, target, cores), breakdown(store, sharing))
@@ -98,8 +110,7 @@ pub spec fn can_be_met(store: Store, target: Int) -> Bool {
 // Whether the answer keeps every rule.
 pub spec fn is_right(store: Store, target: Int, answer: Answer) -> Bool {
   match answer {
-    :plan(plan, _, _) => verifying.is_sound(store, target, plan)
-      and cheapest.is_no_dearer(store, target, plan.releases())
+    :plan(plan, _, _) => is_right_plan(store, target, plan)
     :impossible(most) => most.bytes < target and is_the_most(store, most)
   }
 }
@@ -119,7 +130,11 @@ fn slow_answer(store: Store, target: Int, flaw: Flaw) -> Answer {
   claim result is :plan(_, _, _) and is_right(store, target, result)
 
   (garbage, alone) = fallback.garbage_and_alone(store)
-  :plan(fallback.plan(store, unprotected(store), target), Breakdown { garbage, alone }, flaw)
+  all = unprotected(store)
+  allowed = cheapest.undercut(store, target, all) else all
+  plan = fallback.plan(store, allowed, target)
+  proof cheapest.sparing_is_no_dearer(store, target, plan.releases(), allowed)
+  :plan(plan, Breakdown { garbage, alone }, flaw)
 }
 
 pub fn answer(store: Store, target: Int, cores: Size = 1) -> Answer {

@@ -136,7 +136,11 @@ test "chooses the plan that the plain labeling and search do" (
   sharing = plain_labels.find_sharing(given)
   needed = sharing.groups.sum(group => group.bytes) * share / 255
   costs = world.roots.map(root => root.cost else 0)
-  expected = plain_search.choose(sharing.groups, costs, BitSet.of(world.unprotected()), needed)
+  var expected = plain_search.choose(sharing.groups, costs, BitSet.of(world.unprotected()), needed)
+  cheapest_first = world.cheapest_first(sharing.garbage + needed)
+  if world.cost(cheapest_first) < world.cost(expected.list()) {
+    expected = plain_search.trim(sharing.groups, costs, BitSet.of(cheapest_first), needed)
+  }
 
   :plan(plan, _, none) = answer(given.to_store(tile_bits: 4), sharing.garbage + needed, cores: 2)
     else panic("there's no plan")

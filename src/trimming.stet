@@ -111,6 +111,12 @@ pub fn trim(
   take dropped: BitSet,
   needed: Int,
 ) -> BitSet {
+  claim if succeeds {
+    every release: Int {
+      if result.has(release) { (old dropped).has(release) }
+    }
+  }
+
   var plan = Trim(pages, among, costs, dropped, needed)
   if plan.surplus < 0 { fail groups.TooFewBytes {} }
 

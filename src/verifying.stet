@@ -77,7 +77,9 @@ pub fn verify(store: Store, order: Descent, dropped: BitSet, target: Int, cores:
   proved require order.fits(store.links)
   claim never panics
   claim terminates
-  claim if succeeds { is_sound(store, target, result) }
+  claim if succeeds {
+    is_sound(store, target, result) and result.releases() == dropped.list()
+  }
 
   releases = dropped.list()
   if releases.any(release => store.releases.get(release)?.cost is none) {
