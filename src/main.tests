@@ -932,6 +932,53 @@ test "no cost lets a protected release be dropped" with scenarios {
   })
 }
 
+fn warning(pattern: Str) -> Text {
+  "letgo: this --cost pattern matches only protected releases: {pattern}\n"
+}
+
+test "a cost for a protected release gets a warning, and the same answer" with scenarios {
+  input = "begin\nobject a 1000\nrelease old 1 a\nrelease live protected a\nend\n"
+  stdout = """
+    Impossible: even dropping every unprotected release misses the target.
+    Target: 1,000 bytes.
+    At most: 0 bytes in 0 objects, verified by marking.
+
+    """
+  with_tool(() => {
+    expect run_command("--target 1000 --cost live=0", input: input)
+      == CommandResult { exit_code: 1, stdout, stderr: warning("live") }
+  })
+}
+
+test "a pattern that matches an unprotected release too gets no warning" with scenarios {
+  input = "begin\nobject a 1000\nobject b 5000\nrelease old 7 a\nrelease live protected b\nend\n"
+  stdout = """
+          release  cost  frees alone  kept if spared
+    drop  old         1        1,000           1,000
+
+    Plan: drop 1 of 2 releases, at a cost of 1.
+    Target: 1,000 bytes.
+    Frees: 1,000 bytes in 1 object, verified by marking.
+      0 bytes shared among the dropped releases
+      1,000 bytes held by one of them alone
+      0 bytes that no release reaches
+
+    """
+  with_tool(() => {
+    expect run_command("--target 1000 --cost '*=1' --cost 'li*=0'", input: input)
+      == CommandResult { stdout, stderr: warning("li*") }
+  })
+}
+
+test "a run that's refused gives its error, and no warning" with scenarios {
+  value = each("v5=1", "v1=9223372036854775807", "v1=cheap")
+  with_tool(() => {
+    refusal = run_command("-t 1 --cost {value} payments")
+    expect refusal.exit_code == 2
+    expect run_command("-t 1 --cost v4=0 --cost {value} payments") == refusal
+  })
+}
+
 test "a pattern may begin with a dash" with scenarios {
   with_tool(() => {
     answer =
