@@ -928,7 +928,9 @@ test "no cost lets a protected release be dropped" with scenarios {
   with_tool(() => {
     refusal = run_command("-t 962501 payments")
     expect refusal.exit_code == 1
-    expect run_command("-t 962501 --cost '{each("*", "v*", "v4")}=0' payments") == refusal
+    (pattern, stderr) = each(("*", ""), ("v*", ""), ("v4", warning("v4")))
+    expect run_command("-t 962501 --cost '{pattern}=0' payments")
+      == CommandResult { ..refusal, stderr }
   })
 }
 
@@ -988,13 +990,18 @@ test "a pattern may begin with a dash" with scenarios {
 }
 
 // Gives a cost to the release with this number, or with `is_prefix` to each whose number begins so.
-fn write_cost(edit world: model.World, number: Str, is_prefix: Bool, cost: Int) {
+// Returns whether any took it.
+fn write_cost(edit world: model.World, number: Str, is_prefix: Bool, cost: Int) -> Bool {
+  var is_taken = false
   for i, edit root in world.roots {
     is_matched = if is_prefix { "{i}".starts_with(number) } else { "{i}" == number }
-    if is_matched and root.cost is not none { root.cost = cost }
+    if is_matched and root.cost is not none { (root.cost, is_taken) = (cost, true) }
   }
+
+  is_taken
 }
 
+// Each value that no release takes gets a warning, in the order given.
 test "the answer is that of the listing with the new costs written into it" (seed: u64)
     with scenarios {
   var rng = random.new(seed)
@@ -1002,17 +1009,19 @@ test "the answer is that of the listing with the new costs written into it" (see
   input = world.listing()
   target = rng.below(world.bytes_freed(world.unprotected()) + 2)
   options = "-t {target} {["", "--steps"][rng.below(2)]}"
-  var changes = ""
+  var changes = "", stderr = ""
   for _ in 0..=rng.below(5) {
     (number, is_prefix) = ("{rng.below(world.roots.size)}", rng.below(2) == 0)
     digits = if is_prefix { number[..rng.below(number.size + 1)] } else { number[..] }
     cost = rng.below([2, 20, 1 << 56][rng.below(3)])
-    changes.add(" --cost 'r{digits}{if is_prefix { "*" } else { "" }}={cost}'")
-    write_cost(edit world, digits, is_prefix, cost)
+    pattern = "r{digits}{if is_prefix { "*" } else { "" }}"
+    changes.add(" --cost '{pattern}={cost}'")
+    if not write_cost(edit world, digits, is_prefix, cost) { stderr.add(warning(pattern)) }
   }
 
   with_tool(() => {
     answer = run_command(options, input: world.listing())
-    expect answer.exit_code <= 1 and run_command(options + changes, input: input) == answer
+    expect answer.exit_code <= 1 and answer.stderr == ""
+    expect run_command(options + changes, input: input) == CommandResult { ..answer, stderr }
   })
 }
