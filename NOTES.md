@@ -1,9 +1,7 @@
 # Notes
 
 ## Open questions
-- Should a `--cost` pattern that matches only protected releases be refused? The ticket gives the
-  cost to "every release that the pattern matches", but rule 1 outranks that, so a protected release
-  stays protected. Such a pattern does match a release, so today it's accepted and changes nothing.
+None.
 
 ## Rules that must always hold
 1. A protected release is never dropped, whatever `--cost` says, and nothing that a remaining
@@ -80,6 +78,8 @@
   pattern that matches no release, and new costs that add up to more than 2^63 - 1. All of them come
   ahead of an impossible target.
 - A pattern matches a release even if that's protected, or a later pattern wins it.
+- Each `--cost` value whose pattern matches only protected releases gets a line on standard error, in
+  the order given, even if it's repeated. A run that's refused with code 2 gives its error alone.
 - Only the costs that releases end up with count toward the total. So a COST may have any number of
   digits, and one above 2^63 - 1 is refused only if a release ends up with it.
 - A pattern may begin with a dash. It needn't be UTF-8, so a prefix may end within a character.

@@ -94,7 +94,9 @@ written into it, with `--steps` or without.
   all. Quote it, to keep it from the shell. Any other pattern matches just that name, byte for byte.
 - The value is split at its last `=`, and COST is a whole number from 0, in digits.
 - Where several patterns match a release, the last one given wins.
-- **A protected release stays protected,** even if a pattern matches it, as `v*` does v4 here.
+- **A protected release stays protected,** even if a pattern matches it, as `v*` does v4 here. A
+  pattern that matches only protected releases is accepted, so that a saved command still runs when
+  protection moves. It gets a warning on standard error, and the answer and exit code stay the same.
 
 A pattern that matches no release is refused with code 2, since it's probably mistyped. So are costs
 that end up adding to more than 2^63 - 1. A faulty listing is refused whatever costs are given.
@@ -245,8 +247,9 @@ million objects by test/large.py:
 - That the steps are just those that the rules give, ties included, with each step's rows in the
   listing's order, and "only together". They're compared with src/plain_steps.tests, which runs a
   collection for every figure. test/large_steps.py checks each "in all" on up to two million objects.
-- Reading each `--cost` value, which fault is reported first, and that the whole output is that of the
-  listing with the new costs written into it. test/large_costs.py compares them on large stores.
+- Reading each `--cost` value, which fault is reported first, which values get a warning, and that the
+  answer is that of the listing with the new costs written into it. test/large_costs.py compares them
+  on large stores.
 - That a file which is rewritten during the run gives the old plan or the new one, and that one which
   keeps changing is refused. Both are tried before each file operation in turn, also with writes that
   change no size or time, and test/mapped.py writes through a real memory mapping. Those are seen by

@@ -47,6 +47,16 @@ fn explain(refusal: pricing.Refusal) -> Text {
   }
 }
 
+// These aren't refused, so that a saved command still runs when protection moves.
+fn warn_of_protected(store: Store, changes: [pricing.Change]) {
+  for change in changes {
+    if change.matches_only_protected(store.releases) {
+      pattern = system.unquoted_line(system.decode_file_name(change.pattern))
+      Log.line("letgo: this --cost pattern matches only protected releases: {pattern}")
+    }
+  }
+}
+
 fn parse_changes(values: [cli.AnyText]) -> List<pricing.Change>? {
   var changes = List<pricing.Change>()
   for value in values {
@@ -134,5 +144,6 @@ fn main() -> u8 {
   }
 
   store = pricing.apply(as_listed, changes) catch e { return report_error(bad_input, explain(e)) }
+  warn_of_protected(store, changes)
   respond(store, target, options.steps)
 }

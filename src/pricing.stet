@@ -57,6 +57,11 @@ fn first_unmatched(changes: [Change], releases: [Release]) -> read Change? {
   changes.first_where(change => not releases.any(release => change.matches(release.name)))
 }
 
+pub fn Change.matches_only_protected(self, releases: [Release]) -> Bool {
+  matched = releases.filter(release => @matches(release.name))
+  not matched.is_empty() and matched.all(release => release.is_protected())
+}
+
 // The last change that matches the release wins. Returns none if its cost doesn't fit.
 fn new_cost(changes: [Change], release: Release) -> Amount? {
   require not release.is_protected()

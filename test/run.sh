@@ -66,6 +66,13 @@ printf 'release caf\303\251 1 a\nobject a 1\n' > accented
 expect_exit 0 "$PROGRAM" --target 1 --cost "$(printf 'caf\303*=44')" accented
 expect_text out 'at a cost of 44.'
 
+# A warning changes neither the answer nor the exit code, even if it can't be written.
+printf 'release live protected\n' | cat in - > guarded
+expect_exit 0 "$PROGRAM" --target 1 --cost live=0 guarded
+expect_text err 'matches only protected releases: live'
+"$PROGRAM" --target 1 --cost live=0 guarded > unwarned 2> /dev/full
+cmp out unwarned
+
 code=0
 "$PROGRAM" --target 1 in > /dev/full 2> err || code=$?
 [ "$code" = 3 ]
