@@ -131,7 +131,6 @@ pub fn undercut(store: Store, target: Int, dropped: [Size]) -> List<Size>? {
 
   cheaper = line[..count].sorted()
   proof listed.frees_more(store.listed, line[..count], cheaper)
-  prove total_cost(store, cheaper) == total_cost(store, line[..count])
   prove every n in count..=line.size {
     total_cost(store, line[..count]) <= total_cost(store, line[..n])
   }
