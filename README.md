@@ -168,16 +168,17 @@ the system's cache. bench/loads.py writes the first two listings, and test/large
 
 | Store | Objects | Listing | Time | Memory |
 |-|-:|-:|-:|-:|
-| A dozen services' trees, in the order of their names | 5.2 million | 1.3 GB | 0.45 s | 320 MB |
-| Releases that each name 40,000 chunks, in that order too | 1.2 million | 1.1 GB | 0.2 s | 115 MB |
-| A history like git's, in no order | 5.4 million | 735 MB | 0.5 s | 530 MB |
-| One cycle that nearly every release reaches | 5 million | 466 MB | 0.9 s | 770 MB |
+| A dozen services' trees, in the order of their names | 5.2 million | 1.3 GB | 0.6 s | 320 MB |
+| Releases that each name 40,000 chunks, in that order too | 1.2 million | 1.1 GB | 0.3 s | 120 MB |
+| A history like git's, in no order | 5.4 million | 735 MB | 0.6 s | 530 MB |
+| One cycle that nearly every release reaches | 5 million | 466 MB | 1 s | 770 MB |
 | Random sharing, with 2.3 million groups | 3 million | 590 MB | 1 s | 500 MB |
 | The history, with short names that aren't digests | 5.4 million | 252 MB | 0.8 s | 600 MB |
 | The services, from a pipe | 5.2 million | 1.3 GB | 1.4 s | 1.6 GB |
 
 It's made for hundreds of releases. With 5,000 it took 3 s on a million objects. `--steps` added up
-to 0.6 s to the first five, and 2 s for 476 steps over 5 million objects in long chains.
+to 0.6 s to the first five, and 2 s for 476 steps over 5 million objects in long chains. A store
+of 900 releases and 9 million groups took 4 s and 2.4 GB, or 4.7 s with nearly every cost at 0.
 
 ## What's proved, and what isn't
 The proofs start once the listing and the command line have been read, and end at the bytes that go
