@@ -9,8 +9,37 @@ import ./model
 
 const payments: [u8] = embed "../examples/payments.txt"
 
-fn with_tool(scene: fn()) {
-  scenarios.run(main, autostart: false, files: [("payments", payments.utf8_lossy())], scene)
+// Runs a scene on a machine that has the tool and this file.
+fn with_file(name: Str, text: [u8], scene: fn()) {
+  scenarios.run(main, autostart: false, files: [(name, text)], scene)
+}
+
+fn with_tool(scene: fn()) { with_file("payments", payments, scene) }
+
+// Runs the tool on a file and on a pipe, which have to agree.
+fn run_on(text: [u8], target: Int) -> CommandResult {
+  write_file("listing", text)
+  outcome = run_command("-t {target} listing")
+  expect outcome == run_command("-t {target}", input: text)
+  outcome
+}
+
+fn refused(message: Str) -> CommandResult {
+  CommandResult { exit_code: 2, stderr: "letgo: {message}\n" }
+}
+
+fn cut_short_at(line: Int) -> CommandResult {
+  reason = "the listing was cut short: it opens with \"begin\", but its last line isn't \"end\""
+  refused("line {line}: {reason}")
+}
+
+const empty = refused("the listing is empty")
+
+const still_being_written = refused("the listing is still being written")
+
+// For a refusal whose exact words don't matter.
+fn expect_refused(outcome: CommandResult, mentioning: Str) {
+  expect outcome.exit_code == 2 and outcome.stdout == "" and outcome.stderr.contains(mentioning)
 }
 
 test "prints a plan" with scenarios {
@@ -65,29 +94,25 @@ test "an impossible target exits with 1, and gives the most that could be freed"
 
 test "bad input exits with 2, and prints no plan" with scenarios {
   with_tool(() => {
-    expect run_command("-t 1 x")
-      == CommandResult { exit_code: 2, stderr: "letgo: \"x\": no such file or folder\n" }
+    expect run_command("-t 1 x") == refused("\"x\": no such file or folder")
     expect run_command("-t 1", input: "\nrelease v1 1 a")
-      == CommandResult { exit_code: 2, stderr: "letgo: line 2: this object isn't listed: a\n" }
-    expect run_command("-t 1", input: "object")
-      == CommandResult { exit_code: 2, stderr: "letgo: line 1: expected a name\n" }
+      == refused("line 2: this object isn't listed: a")
+    expect run_command("-t 1", input: "object") == refused("line 1: expected a name")
   })
 }
 
 // A crash can leave a file that's all zeros, and so one long word.
 test "an error quotes only the start of a long word" with scenarios {
   with_tool(() => {
-    stderr = "letgo: line 1: expected \"object\" or \"release\": {`\x00`.repeat(256)}...\n"
     expect run_command("-t 1", input: List.filled(10_000, u8(0)))
-      == CommandResult { exit_code: 2, stderr }
+      == refused("line 1: expected \"object\" or \"release\": {`\x00`.repeat(256)}...")
   })
 }
 
 test "the target has to be a size" with scenarios {
   with_tool(() => {
     for options in ["", "-t lots", "--target=-1", "-t 0.5", "-t 9223372036854775808"] {
-      refusal = run_command("payments {options}".trim())
-      expect refusal.exit_code == 2 and refusal.stdout == "" and refusal.stderr.contains("--target")
+      expect_refused(run_command("payments {options}".trim()), mentioning: "--target")
     }
   })
 }
@@ -113,24 +138,24 @@ test "a damaged listing gets an answer or an error, and never a panic" (at: u16,
 test "a listing of digests gets the same plan or fault from a file and from a pipe" with scenarios {
   (a, b) = ("a".repeat(64), "b".repeat(64))
   input = "release v1 2 {a}\nobject {a} 5 {b}\n{each("", "object {b} 6\n")}"
-  scenarios.run(main, autostart: false, files: [("hashed", input)], () => {
+  with_file("hashed", input, () => {
     outcome = run_command("-t 11 hashed")
     expect outcome == run_command("-t 11", input: input)
     if input.lines().size == 3 {
       expect outcome.exit_code == 0 and outcome.stdout.contains("Frees: 11 bytes in 2 objects")
     } else {
-      expect outcome
-        == CommandResult { exit_code: 2, stderr: "letgo: line 2: this object isn't listed: {b}\n" }
+      expect outcome == refused("line 2: this object isn't listed: {b}")
     }
   })
 }
 
 // What another program may do to a file. `copy_with_time` is `cp -p` from a file of the same time.
 // A write through a memory mapping changes no time at all.
-type Change = overwrite | copy_with_time | rename_over | mapped
+type Change = append | overwrite | copy_with_time | rename_over | mapped
 
 fn Change.make(self, path: Path, text: Str) {
   match self {
+    :append => io.open_to_write(path).add(text)
     :mapped => main_host().edit_disk(disk => { disk.files["{path}"] = copy text.bytes })
     :overwrite => overwrite(path, text)
     :copy_with_time => {
@@ -156,9 +181,9 @@ test "a file that's rewritten at any point gets the old plan or the new one" wit
   before = "object {a} 5\nobject {b} 1\nrelease v1 1 {a}\nrelease v2 1 {b}\n"
   more = each("", "release v3 protected\n")  // Without it, the size stays the same.
   after = "object {a} 7\nobject {b} 2\nrelease v1 1 {b}\nrelease v2 1 {a}\n{more}"
-  how = each(Change.all)
+  how = each(Change.all.filter(one => one != :append))
   operation = each(1..=20)
-  scenarios.run(main, autostart: false, files: [("listing", before)], () => {
+  with_file("listing", before, () => {
     (outcome, change) = sim.pause_at_file_operation(
       operation,
       1m,
@@ -176,16 +201,15 @@ test "a file that's rewritten at any point gets the old plan or the new one" wit
   })
 }
 
-// Runs the tool, and from its nth file operation on, writes the pieces with a pause after each.
-fn run_while_writing(n: Int, pieces: [Text], pause: Duration) -> CommandResult {
+// Runs the tool, and from its nth file operation on, writes the texts with a pause after each.
+fn run_while_writing(n: Int, how: Change, texts: [Text], pause: Duration) -> CommandResult {
   sim.pause_at_file_operation(
     n,
     50ms,  // This outlasts the first write, and ends before the second.
     () => run_command("-t 5 listing"),
     _ => {
-      file = io.open_to_write("listing")
-      for piece in pieces {
-        file.add(piece)
+      for text in texts {
+        how.make("listing", text)
         _ = tasks.sleep(pause)
       }
     },
@@ -203,37 +227,22 @@ test "a listing that's seen to grow, and goes on growing, is refused" with scena
   pieces: List<Text> = [rest[..cut], rest[cut..]]
   pause = each(100ms, 900ms)
 
-  scenarios.run(main, autostart: false, () => {
+  with_tool(() => {
     var outcomes = List<CommandResult>()
     for operation in 1..=30 {
       overwrite("listing", start)
       _ = tasks.sleep(1s)
-      outcomes.push(run_while_writing(operation, pieces, pause))
+      outcomes.push(run_while_writing(operation, :append, pieces, pause))
     }
 
     // Only a writer that's idle from the tool's first look at the file to its last goes unseen.
     outcomes.dedup()
     expect outcomes == [
       run_command("-t 5", input: start + pieces[0]),
-      CommandResult { exit_code: 2, stderr: "letgo: the listing is still being written\n" },
+      still_being_written,
       run_command("-t 5", input: start),
     ]
   })
-}
-
-// Runs the tool, and from its nth file operation on, writes the versions 600 ms apart.
-fn run_while_changing(n: Int, versions: [Text]) -> CommandResult {
-  sim.pause_at_file_operation(
-    n,
-    50ms,
-    () => run_command("-t 5 listing"),
-    _ => {
-      for version in versions {
-        Change.mapped.make("listing", version)
-        _ = tasks.sleep(600ms)
-      }
-    },
-  ).0
 }
 
 // Each version has its own cost, and so its own answer, and the cost may be anywhere in the file.
@@ -244,26 +253,21 @@ test "a change that only the bytes show is waited out, or refused if it goes on"
   a = "a".repeat([64, 1][rng.below(2)])
   (ahead, behind) = ("#\n".repeat(rng.below(5000)), "#\n".repeat(rng.below(5000)))
   versions = [1, 2, 3].map(cost => "{ahead}release r {cost} {a}\n{behind}object {a} 5\n")
-  scenarios.run(main, autostart: false, () => {
+  with_tool(() => {
     answers = versions.map(version => run_command("-t 5", input: version))
     var once = List<CommandResult>(), twice = List<CommandResult>()
     for operation in 1..=25 {
       overwrite("listing", versions[0])
-      once.push(run_while_changing(operation, versions[1..2]))
+      once.push(run_while_writing(operation, :mapped, versions[1..2], 600ms))
       overwrite("listing", versions[0])
-      twice.push(run_while_changing(operation, versions[1..]))
+      twice.push(run_while_writing(operation, :mapped, versions[1..], 600ms))
     }
 
     once.dedup()
     twice.dedup()
     expect once == [answers[1], answers[0]]
-    expect twice == [answers[1], refused("the listing is still being written"), answers[0]]
+    expect twice == [answers[1], still_being_written, answers[0]]
   })
-}
-
-fn cut_short_at(line: Int) -> CommandResult {
-  reason = "the listing was cut short: it opens with \"begin\", but its last line isn't \"end\""
-  CommandResult { exit_code: 2, stderr: "letgo: line {line}: {reason}\n" }
 }
 
 // Without its last word, the store would seem to free 1,000 bytes.
@@ -292,7 +296,7 @@ test "a cut is reported ahead of the faults that it causes" with scenarios {
 test "a comment can't stand for the end of a listing of digests" with scenarios {
   (a, b) = ("a".repeat(40), "b".repeat(40))
   text = "begin\nobject {a} 1000\nobject {b} 10 {a}\nrelease old 1 {b}\n# end\n"
-  scenarios.run(main, autostart: false, files: [("store.txt", text)], () => {
+  with_file("store.txt", text, () => {
     expect run_command("--target 1000 store.txt") == cut_short_at(4)
   })
 }
@@ -313,16 +317,15 @@ test "objects and releases may be named begin and end" with scenarios {
       0 bytes that no release reaches
 
     """
-  scenarios.run(main, autostart: false, files: [("store.txt", text)], () => {
+  with_file("store.txt", text, () => {
     expect run_command("--target 900 store.txt") == CommandResult { stdout }
   })
 }
 
 test "an end with no begin is refused with its line" with scenarios {
-  stderr = "letgo: line 3: expected \"object\" or \"release\": end\n"
   with_tool(() => {
     expect run_command("--target 1", input: "release old 1 a\nobject a 1000\nend\n")
-      == CommandResult { exit_code: 2, stderr }
+      == refused("line 3: expected \"object\" or \"release\": end")
   })
 }
 
@@ -339,14 +342,6 @@ test "begin and end with nothing between them are a store with nothing in it" wi
   with_tool(() => {
     expect run_command("--target 0", input: "begin\nend") == CommandResult { stdout }
   })
-}
-
-// Runs the tool on a file and on a pipe, which have to agree.
-fn run_on(text: [u8], target: Int) -> CommandResult {
-  write_file("listing", text)
-  outcome = run_command("-t {target} listing")
-  expect outcome == run_command("-t {target}", input: text)
-  outcome
 }
 
 fn skipped_lines(edit rng: random.Rng) -> Text {
@@ -388,14 +383,11 @@ test "begin and end change no answer, and every cut between them is refused" (se
       if size >= text.size - rest.size {
         expect outcome == answer
       } else {
-        expect outcome.exit_code == 2 and outcome.stdout == ""
-        expect outcome.stderr.contains("cut short")
+        expect_refused(outcome, mentioning: "cut short")
       }
     }
   })
 }
-
-const empty = CommandResult { exit_code: 2, stderr: "letgo: the listing is empty\n" }
 
 test "a listing with no bytes is refused" with scenarios {
   with_tool(() => { expect run_command("--target 1", input: "") == empty })
@@ -670,7 +662,7 @@ test "a listing of digests gets steps too, with releases named step and drop" wi
       0 bytes that no release reaches
 
     """
-  scenarios.run(main, autostart: false, files: [("store.txt", text)], () => {
+  with_file("store.txt", text, () => {
     expect run_command("-t 6000 --steps store.txt") == CommandResult { stdout }
   })
 }
@@ -793,7 +785,7 @@ test "the steps go by the new costs" with scenarios {
       0 bytes that no release reaches
 
     """
-  scenarios.run(main, autostart: false, files: [("store.txt", nightlies)], () => {
+  with_file("store.txt", nightlies, () => {
     expect run_command("--steps --target 140000 --cost 'nightly-*=0' store.txt")
       == CommandResult { stdout }
   })
@@ -876,10 +868,6 @@ test "a pattern may have = or * within it" with scenarios {
   })
 }
 
-fn refused(message: Str) -> CommandResult {
-  CommandResult { exit_code: 2, stderr: "letgo: {message}\n" }
-}
-
 test "a pattern that matches no release is refused, even if the target is impossible"
     with scenarios {
   options = "--target 5000000 --cost v1=1 --cost 'nightly-*=0' {each("", "--cost v5=1")}"
@@ -894,8 +882,10 @@ test "a malformed --cost is refused, ahead of the listing's fault" with scenario
     "--cost {each("v1=cheap", "v1", "=1", "v1=", "v1=-1", "v1=protected", "''", "--steps", "")}"
   input = each(copy payments, [])
   with_tool(() => {
-    refusal = run_command("--target 30000 --cost v2=1 {option}", input: input)
-    expect refusal.exit_code == 2 and refusal.stdout == "" and refusal.stderr.contains("--cost")
+    expect_refused(
+      run_command("--target 30000 --cost v2=1 {option}", input: input),
+      mentioning: "--cost",
+    )
   })
 }
 
