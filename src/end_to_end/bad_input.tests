@@ -1,0 +1,41 @@
+// Faulty listings and targets.
+import server/scenarios { run_command }
+import ../listing
+import ../main { expect_refused, payments, refused, with_tool }
+import ../planning
+import ../report
+
+test "bad input exits with 2, and prints no plan" with scenarios {
+  with_tool(() => {
+    expect run_command("-t 1 x") == refused("\"x\": no such file or folder")
+    expect run_command("-t 1", input: "\nrelease v1 1 a")
+      == refused("line 2: this object isn't listed: a")
+    expect run_command("-t 1", input: "object") == refused("line 1: expected a name")
+  })
+}
+
+// A crash can leave a file that's all zeros, and so one long word.
+test "an error quotes only the start of a long word" with scenarios {
+  with_tool(() => {
+    expect run_command("-t 1", input: List.filled(10_000, u8(0)))
+      == refused("line 1: expected \"object\" or \"release\": {`\x00`.repeat(256)}...")
+  })
+}
+
+test "the target has to be a size" with scenarios {
+  with_tool(() => {
+    for options in ["", "-t lots", "--target=-1", "-t 0.5", "-t 9223372036854775808"] {
+      expect_refused(run_command("payments {options}".trim()), mentioning: "--target")
+    }
+  })
+}
+
+// Changes one byte of a valid listing, or cuts it short there. Without `begin` and `end`, what's
+// left after a cut is read too.
+test "a damaged listing gets an answer or an error, and never a panic" (at: u16, new_byte: u8?) {
+  var input = each(copy payments, payments.replace("begin\n", "").replace("end\n", ""))
+  index = Int(at) % input.size
+  if new_byte is some(byte) { input[index] = byte } else { input.truncate(index) }
+  store = listing.parse(input).to_store() catch _ { return }
+  _ = report.render(store, 20_000, planning.answer(store, 20_000))
+}
