@@ -1,7 +1,7 @@
 // Faulty listings and targets.
 import server/scenarios { run_command }
 import ../listing
-import ../main { expect_refused, payments, refused, with_tool }
+import ../main { expect_refused, payments, refused, run_on, with_tool }
 import ../planning
 import ../report
 
@@ -38,4 +38,26 @@ test "a damaged listing gets an answer or an error, and never a panic" (at: u16,
   if new_byte is some(byte) { input[index] = byte } else { input.truncate(index) }
   store = listing.parse(input).to_store() catch _ { return }
   _ = report.render(store, 20_000, planning.answer(store, 20_000))
+}
+
+test "a digest that's listed twice is refused, even with the same size" with scenarios {
+  (a, b) = ("a".repeat(32), "b".repeat(32))
+  text = "begin\nobject {a} 5\nobject {b} 6\nobject {a} 5\nrelease v1 1 {a} {b}\nend\n"
+  with_tool(() => {
+    expect run_on(text, 1) == refused("line 4: this object is listed twice: {a}")
+  })
+}
+
+test "sizes that add up to too much are refused" with scenarios {
+  text = "object a 9223372036854775807\nobject b 1\nrelease v1 1 a b\n"
+  with_tool(() => {
+    expect run_on(text, 1) == refused("line 2: the sizes add up to more than 2^63 - 1: b")
+  })
+}
+
+test "a release's name with a direction mark is refused" with scenarios {
+  text = "object a 5\nrelease v1 protected\nrelease v1\u{200e} 1 a\n"
+  with_tool(() => {
+    expect_refused(run_on(text, 1), mentioning: "line 3: a release's name has to be one word")
+  })
 }

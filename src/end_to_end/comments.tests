@@ -43,3 +43,9 @@ test "a listing that's cut short or empty is called so, whatever its comments hi
     expect run_on("# nightly\rbegin\robject a 1000\rend\r", 1000) == empty
   })
 }
+
+test "a line that's hidden after the end is reported ahead of an object that isn't listed"
+    with scenarios {
+  input = "begin\nobject a 5 missing\nrelease v1 1 a\nend\n# done\rrelease live protected a\n"
+  with_tool(() => { expect run_on(input, 1) == hidden_at(5, "release") })
+}

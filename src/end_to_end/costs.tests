@@ -293,3 +293,32 @@ test "the answer is that of the listing with the new costs written into it" (see
     expect run_command(options + changes, input: input) == CommandResult { ..answer, stderr }
   })
 }
+
+test "a cost that's too large is no fault if no release ends up with it" with scenarios {
+  input = "release -old 1 a\nrelease v1 1 b\nrelease live protected\nobject a 100\nobject b 200\n"
+  stdout = """
+          release  cost  frees alone  kept if spared
+    drop  -old        7          100             100
+    drop  v1          2          200             200
+
+    Plan: drop 2 of 3 releases, at a cost of 9.
+    Target: 300 bytes.
+    Frees: 300 bytes in 2 objects, verified by marking.
+      0 bytes shared among the dropped releases
+      300 bytes held by one of them alone
+      0 bytes that no release reaches
+
+    """
+  options = "--target 300 --cost '*=99999999999999999999' --cost -old=007 --cost=v1=2"
+  with_tool(() => {
+    expect run_command(options, input: input) == CommandResult { stdout }
+  })
+}
+
+test "a reference to a release is reported ahead of a pattern that matches nothing" with scenarios {
+  input = "# nightly\n\nbegin\nobject a 5\nrelease v1 1 a\nrelease v2 1 v1\nend\n"
+  with_tool(() => {
+    expect run_command("--target 1 --cost mistyped=1", input: input)
+      == refused("line 6: this object isn't listed: v1")
+  })
+}

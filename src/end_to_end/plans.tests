@@ -106,3 +106,47 @@ test "a reader that goes away ends the tool with 141" with scenarios {
     expect process.wait_for_exit(1m) == 141
   })
 }
+
+test "a fraction of a byte in the target is dropped" with scenarios {
+  input = "begin\nrelease spare 0 c\nrelease old 3 a\nrelease older 9 b\n"
+    + "object a 1126\nobject b 5000\nobject c 10\nend\n"
+  stdout = """
+          release  cost  frees alone  kept if spared
+    drop  old         3        1,126           1,126
+
+    Plan: drop 1 of 3 releases, at a cost of 3.
+    Target: 1,126 bytes.
+    Frees: 1,126 bytes in 1 object, verified by marking.
+      0 bytes shared among the dropped releases
+      1,126 bytes held by one of them alone
+      0 bytes that no release reaches
+
+    """
+  with_tool(() => {
+    expect run_command("--target 1.1KiB -", input: input) == CommandResult { stdout }
+  })
+}
+
+test "names that aren't ASCII line up, in a listing with a byte-order mark and tabs"
+    with scenarios {
+  text =
+    "\u{feff}begin\nrelease\t版本一二三\t2\tx\nrelease été 5 y own\nrelease live protected base\n"
+      + "object x 300 y\nobject y 350 x base\nobject own 20\nobject base 9000\n"
+      + "object junk 30 base\nend\n"
+  stdout = """
+          release     cost  frees alone  kept if spared
+    drop  版本一二三     2            0             650
+    drop  été            5           20             670
+
+    Plan: drop 2 of 3 releases, at a cost of 7.
+    Target: 700 bytes.
+    Frees: 700 bytes in 4 objects, verified by marking.
+      650 bytes shared among the dropped releases
+      20 bytes held by one of them alone
+      30 bytes that no release reaches
+
+    """
+  with_file("store.txt", text, () => {
+    expect run_command("--target 700 store.txt") == CommandResult { stdout }
+  })
+}
