@@ -185,7 +185,7 @@ The proofs start once the listing and the command line have been read, and end a
 to standard output. **The reading is only tested, including which releases are protected.** The one
 exception is a rule below, on listings that are empty or cut short.
 
-src/listed.stet defines "reaches" and "frees", src/lines.stet defines "empty" and "cut short",
+src/claim_terms/listed.stet defines "reaches" and "frees", src/claim_terms/lines.stet defines "empty" and "cut short",
 src/cheapest.stet defines "cheapest first", and src/proofs/ has the longer arguments.
 
 **Proved,** of every answer that's printed:

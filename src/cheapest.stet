@@ -1,6 +1,6 @@
 // Dropping the cheapest releases first, until they meet the target. No plan may cost more than
 // that.
-import ./listed
+import ./claim_terms/listed
 import ./marking
 import ./store { Store }
 import ./verifying { in_order, may_drop }

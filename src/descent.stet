@@ -5,7 +5,7 @@ part proofs/descent
 import graph { Graph }
 import parallel
 import ./bits { Subset }
-import ./listed
+import ./claim_terms/listed
 import ./store {
   Links, Store, covers, follows_link, keeps_own_node, layout_is_well_formed, link_refers,
 }

@@ -1,7 +1,7 @@
 // Finds a plan by marking alone, in case a bug keeps the search from finding a sound one. It takes
 // up to three collections for each release and spares with no heed to costs, but the plan is
 // proved.
-import ./listed
+import ./claim_terms/listed
 import ./marking
 import ./store { Store }
 import ./verifying { Plan, in_order, may_drop }

@@ -9,8 +9,8 @@
 import graph { Graph }
 import parallel
 import ./bits { Subset }
-import ./lines
-import ./listed { Listed }
+import ./claim_terms/lines
+import ./claim_terms/listed { Listed }
 import ./names { Index, Word }
 import ./store { Amount, Part, Release, Sizes, Store }
 import ./tiles { Tiling }

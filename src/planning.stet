@@ -5,7 +5,7 @@ import ./descent { Descent }
 import ./fallback
 import ./groups { Costs, Page }
 import ./labels
-import ./listed
+import ./claim_terms/listed
 import ./marking { Freed }
 import ./search
 import ./stakes

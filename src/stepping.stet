@@ -8,7 +8,7 @@ import ./cutting
 import ./fallback
 import ./groups { Page, Value }
 import ./lifetimes
-import ./listed
+import ./claim_terms/listed
 import ./planning { Answer }
 import ./store { Store }
 import ./trimming

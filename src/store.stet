@@ -6,7 +6,7 @@ part proofs/reaching, proofs/store
 
 import parallel
 import ./bits { Subset, is_member }
-import ./listed { Listed }
+import ./claim_terms/listed { Listed }
 import ./tiles { Shard, Tiling, are_bounds, has_between, row_has }
 
 pub const max_objects = 1 << 30

@@ -2,7 +2,7 @@
 import bitset { BitSet }
 import parallel
 import ./descent { Descent }
-import ./listed
+import ./claim_terms/listed
 import ./marking { Freed }
 import ./stakes
 import ./store { Store }

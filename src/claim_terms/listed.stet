@@ -1,6 +1,6 @@
 // What the claims mean by a listing's graph, and by what a collection frees. Nothing here runs, and
 // nothing here depends on how a store is laid out.
-import ./bits { is_member }
+import ../bits { is_member }
 
 // The items are numbered from 0: the objects in the listing's order, and then the releases.
 // `references` has, for each item, the objects that its line names.
