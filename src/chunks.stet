@@ -1,8 +1,8 @@
 // Reads a range of a listing's lines through a buffer that's small enough to stay in the cache.
 import io
 import ./digests
-import ./listing { blank }
 import ./snapshot { Snapshot }
+import ./syntax { blank }
 
 pub type Source = file(Snapshot) | bytes(List<u8>)
 

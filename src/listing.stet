@@ -11,45 +11,15 @@ import parallel
 import ./bits { Subset }
 import ./claim_terms/lines
 import ./claim_terms/listed { Listed }
+import ./faults { Empty, Invalid, Problem, invalid }
 import ./names { Index, Word }
 import ./store { Amount, Part, Release, Sizes, Store }
+import ./syntax { check_comment, is_skipped, max_words, read_release, separators, word_at }
 import ./tiles { Tiling }
-
-pub const blank = ascii_set(" \t\r")
-const separators = ascii_set(" \t\r\n")
-
-// A Graph holds this many nodes, and this many edges.
-pub const max_words = 1 << 30
 
 // The work is shared among the cores in jobs of this size.
 const bytes_per_job = 1 << 20
 const objects_per_job = 2048
-
-pub table Problem  | message: Str {
-  unknown_kind     | "expected \"object\" or \"release\""
-  hidden_line      | "a comment goes on after a carriage return"
-  missing_name     | "expected a name"
-  bad_size         | "expected a size in bytes, from 0 to 2^63 - 1"
-  bad_cost         | "expected \"protected\", or a cost from 0 to 2^63 - 1"
-  bad_release_name | "a release's name has to be one word of printable UTF-8"
-  repeated_object  | "this object is listed twice"
-  repeated_release | "this release is listed twice"
-  missing_object   | "this object isn't listed"
-  too_many_bytes   | "the sizes add up to more than 2^63 - 1"
-  too_costly       | "the costs add up to more than 2^63 - 1"
-  too_large        | "the listing has more than 2^30 words"
-  cut_short        | "the listing was cut short: it opens with \"begin\", but its last line isn't \"end\""
-}
-
-// A damaged listing may be one word from end to end, so an error quotes no more than this.
-const max_quoted_bytes = 256
-
-// `word` is the one that's at fault, and is empty if the line ended too soon.
-pub type Invalid { pub readonly line: Int, pub readonly problem: Problem, pub readonly word: Text }
-  claim @word.size <= max_quoted_bytes + "...".size
-
-// There's nothing but blank lines and comments, as when a writer dies before it starts.
-pub data Empty {}
 
 // The first nodes of `links` are the objects, in the order of `sizes`. After them comes a node for
 // each release, which links to that release's roots and has no link to it.
@@ -57,37 +27,6 @@ pub data Listing { sizes: List<Amount>, releases: List<Release>, links: Graph }
   where links.node_count == sizes.size + releases.size
 
 pub fn Listing.node_of(self, release: Size) -> Size { @sizes.size + release }
-
-// Returns the first word from `at` on, which is empty at the end of the line.
-pub inline fn word_at(text: [u8], at: Size) -> Word {
-  start = text.skip(at, blank)
-  Word { start, end: start + (text[start..].find_in(separators) else text.size - start) }
-}
-
-fn quote(word: [u8]) -> Text {
-  claim result.size <= max_quoted_bytes + "...".size
-
-  // The extra bytes keep a character that crosses the limit from being taken for a damaged one.
-  start = word.first_items(max_quoted_bytes + 4).utf8_lossy()
-  if start.size <= max_quoted_bytes { start } else { "{start.first_bytes(max_quoted_bytes)}..." }
-}
-
-fn invalid(text: [u8], word: Word, problem: Problem) -> Invalid {
-  line = text[..word.start].count(byte => byte == '\n') + 1
-  Invalid { line, problem, word: quote(word.bytes(text)) }
-}
-
-// Whether the line that begins with this word is blank or a comment.
-fn is_skipped(text: [u8], first: Word) -> Bool { first.is_empty() or text[first.start] == '#' }
-
-// Many editors break a line at a carriage return, and would show what follows it in a comment as a
-// line of the listing. `first` begins a line, and nothing is checked unless that's a comment.
-pub fn check_comment(text: [u8], first: Word) {
-  if not first.bytes(text).starts_with("#") { return }
-  comment = text[first.start..].cut('\n').0
-  hidden = word_at(text, first.start + comment.find_or_end('\r'))
-  if not hidden.is_empty() { fail invalid(text, hidden, :hidden_line) }
-}
 
 // Checks those from `from` on. It's for the comments before `begin` and after `end`.
 fn check_comments(text: [u8], from: Size) {
@@ -175,19 +114,6 @@ data Entries {
   sizes: List<Amount> = [],
   release_names: List<Word> = [],
   releases: List<Release> = [],
-}
-
-// A plan names the releases to delete, so a name has to print exactly as it is, and as one word.
-fn printable(name: [u8]) -> Str? {
-  text = try name.utf8()
-  if text.chars.any(char => char.is_unsafe_to_print() or char.is_space()) { none } else { text }
-}
-
-pub fn read_release(text: [u8], name: Word, value: Word) -> Release {
-  title = printable(name.bytes(text)) else fail invalid(text, name, :bad_release_name)
-  if value.bytes(text) == "protected" { return Release { name: title, cost: none } }
-  cost = value.bytes(text).parse_digits(10) else fail invalid(text, value, :bad_cost)
-  Release { name: title, cost }
 }
 
 // Reads the line that begins with `kind`.

@@ -1,3 +1,5 @@
+import ./faults { expect_invalid }
+
 test "reads objects and releases in any order, with references to later lines" {
   store = parse("release v1 7 b a\nobject a 10 b b\nrelease live protected\nobject b 0 a")
   expect store.sizes == [10, 0]
@@ -19,15 +21,6 @@ test "a release may have an object's name" {
   expect parse("object a 1\nrelease a 1 a").links.to_lists() == [[], [0]]
 }
 
-fn expect_invalid(text: [u8], line: Int, problem: Problem, word: Str) {
-  _ = parse(text) catch e {
-    expect e is Invalid(found) and found == Invalid { line, problem, word }
-    return
-  }
-
-  panic("the listing was accepted")
-}
-
 test "a malformed line is refused" {
   expect_invalid("\nblob a 1", 2, :unknown_kind, "blob")
   expect_invalid("object\na 1", 1, :missing_name, "")
@@ -39,13 +32,6 @@ test "a malformed line is refused" {
   expect_invalid("release r 1.5", 1, :bad_cost, "1.5")
   expect_invalid("release r\u{1b} 1", 1, :bad_release_name, "r\u{1b}")
   expect_invalid(concat(["release ", [0xff], " 1"]), 1, :bad_release_name, "\u{fffd}")
-}
-
-test "a long word is cut short in an error, between two characters" {
-  most = "a".repeat(256)
-  expect_invalid(most, 1, :unknown_kind, most)
-  expect_invalid("{most}a", 1, :unknown_kind, "{most}...")
-  expect_invalid("{most[3..]}\u{1f600}a", 1, :unknown_kind, "{most[3..]}...")
 }
 
 test "a listing that contradicts itself is refused" {
@@ -97,22 +83,24 @@ test "a name that could be misread as another release's in a plan is refused" {
   expect parse("release été-2.0 1").releases[0].name == "été-2.0"
 }
 
-// The rules for begin and end, from the ticket's words, on lines that are already split into words.
+data Fault { line: Int, problem: Problem, word: Text }
+
+// The rules for begin and end, as NOTES.md words them, on lines that are already split into words.
 // Returns the fault that's reported, if the only good lines are releases.
-fn expected_fault(lines: [List<Str>]) -> Invalid? {
+fn expected_fault(lines: [List<Str>]) -> Fault? {
   var numbers = List.filled_by(lines.size, i => i + 1)
   numbers.retain(n => lines[n - 1].first() is some(word) and not word.starts_with("#"))
   if numbers.first() is some(first) and lines[first - 1].join(" ") == "begin" {
     last = numbers[numbers.size - 1]
     if lines[last - 1].join(" ") != "end" {
-      return Invalid { line: last, problem: :cut_short, word: "" }
+      return Fault { line: last, problem: :cut_short, word: "" }
     }
 
     numbers.retain(n => first < n < last)
   }
 
   line = try numbers.first_where(n => lines[n - 1][0] != "release")
-  Invalid { line, problem: :unknown_kind, word: lines[line - 1][0] }
+  Fault { line, problem: :unknown_kind, word: lines[line - 1][0] }
 }
 
 test "begin and end are accepted only alone, on the first and last lines" {

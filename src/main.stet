@@ -4,7 +4,7 @@ import cores
 import io
 import settings
 import system
-import ./listing
+import ./faults
 import ./loading
 import ./planning
 import ./pricing
@@ -34,7 +34,7 @@ fn report_error(exit_code: u8, message: Str) -> u8 {
   io.report(exit_code, "letgo: {system.unquoted_line(message)}")
 }
 
-fn describe(invalid: listing.Invalid) -> Text {
+fn describe(invalid: faults.Invalid) -> Text {
   found = if invalid.word.is_empty() { "" } else { ": {invalid.word}" }
   "line {invalid.line}: {invalid.problem.message}{found}"
 }
@@ -137,8 +137,8 @@ fn main() -> u8 {
   as_listed = loading.load(options.file?.path()) catch e {
     return match e {
       io.Error(error) => report_error(bad_input, "{error}")
-      listing.Invalid(invalid) => report_error(bad_input, describe(invalid))
-      listing.Empty(_) => report_error(bad_input, "the listing is empty")
+      faults.Invalid(invalid) => report_error(bad_input, describe(invalid))
+      faults.Empty(_) => report_error(bad_input, "the listing is empty")
       loading.StillBeingWritten(_) => report_error(bad_input, "the listing is still being written")
     }
   }

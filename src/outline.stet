@@ -3,8 +3,8 @@
 // an `end` it only notes the place, since whether that's right depends on the other lines.
 import ./chunks { Chunk, Unusual }
 import ./digests { Digest, Width }
-import ./listing { blank }
 import ./store { Amount, Release, Sizes }
+import ./syntax { blank }
 
 // The references of a release or a holder, which begin at this offset in the listing.
 pub data Row { offset: Size, is_release: Bool }
@@ -49,7 +49,7 @@ inline fn read_size(text: [u8], at: Size) -> (Amount, Size) {
     return (Int((fours *% (10_000 * (1 << 32) + 1)) >> 32), at + length)
   }
 
-  word = listing.word_at(text, at)
+  word = syntax.word_at(text, at)
   (word.bytes(text).parse_digits(10) else fail Unusual {}, word.end)
 }
 
@@ -94,8 +94,8 @@ pub fn Outline.add_lines(edit self, chunk: Chunk, from: Size) {
   text = chunk.text
   var at = from
   while at < chunk.size {
-    kind = listing.word_at(text, at)
-    name = listing.word_at(text, kind.end)
+    kind = syntax.word_at(text, at)
+    name = syntax.word_at(text, kind.end)
     if kind.bytes(text) == "object" {
       width = @width else Width.of(name.end - name.start) else fail Unusual {}
       @width = width
@@ -105,11 +105,11 @@ pub fn Outline.add_lines(edit self, chunk: Chunk, from: Size) {
 
     line_end = at + text[at..].find_or_end('\n')
     if kind.bytes(text) == "release" {
-      value = listing.word_at(text, name.end)
-      @releases.push(listing.read_release(text, name, value) catch _ { fail Unusual {} })
+      value = syntax.word_at(text, name.end)
+      @releases.push(syntax.read_release(text, name, value) catch _ { fail Unusual {} })
       @rows.push(Row { offset: chunk.offset + value.end, is_release: true })
     } else if line_end < chunk.size and (kind.is_empty() or text[kind.start] == '#') {
-      listing.check_comment(text, kind) catch _ { fail Unusual {} }
+      syntax.check_comment(text, kind) catch _ { fail Unusual {} }
       @comment_bytes += line_end - at
     } else if line_end < chunk.size and name.is_empty() and @markers.size < 2 {
       is_end = kind.bytes(text) == "end"

@@ -8,10 +8,10 @@ import parallel
 import ./bits { Subset }
 import ./chunks { Range, Source, Strides, Unusual, each_chunk }
 import ./digests { Block, Index }
-import ./listing
 import ./outline { Marker, Outline }
 import ./resolving { Objects, Resolved }
 import ./store { Part, Release, Sizes, Store }
+import ./syntax
 import ./tiles { Tiling }
 
 // If a job's lines seem to be only releases, the first pass skips them.
@@ -99,7 +99,7 @@ fn index_objects(outlines: [Outline], take blocks: List<Block>, tile_bits: tiles
 
   firsts = first_objects(outlines)
   object_count = firsts[outlines.size]
-  if object_count > listing.max_words { fail Unusual {} }
+  if object_count > syntax.max_words { fail Unusual {} }
   var holders = List<u32>()
   holders.reserve_exact(outlines.sum(lines => lines.holders.size))
   for i, lines in outlines {
@@ -205,7 +205,7 @@ pub fn read_store(
   size: Size,
   strides: Strides = Strides {},
   tile_bits: tiles.Bits = tiles.best_bits,
-  max_words: Size = listing.max_words,
+  max_words: Size = syntax.max_words,
 ) -> Store? {
   for may_skip in [true, false] {
     jobs = plan_jobs(source, size, strides, may_skip)

@@ -1,4 +1,6 @@
 import random
+import ./faults
+import ./listing
 import ./model { World }
 import ./samples
 
@@ -147,7 +149,7 @@ test "both readers skip a comment anywhere, unless it would be shown as several 
   found = read_text(text, any_strides(edit rng))
   if lines.find_where(line => line.has('#') and lines_shown(line) > 1) is some(at) {
     expect found is none
-    _ = listing.parse(text) catch listing.Invalid(fault) {
+    _ = listing.parse(text) catch faults.Invalid(fault) {
       expect fault.line == at + 1 and fault.problem.message.contains("carriage return")
       return
     }
@@ -190,7 +192,7 @@ test "leaves every kind of fault to the plain reader" {
   valid = "release r 1 {a}\nobject {a} 1\n"
   strides = Strides { job: each(16, 1000), window: 256, margin: 128 }
   expect read_text(valid, strides) is not none and read_text("{valid}{fault}", strides) is none
-  expect listing.parse("{valid}{fault}") fails listing.Invalid { .. }
+  expect listing.parse("{valid}{fault}") fails faults.Invalid { .. }
 }
 
 // The long lines are cut between chunks.

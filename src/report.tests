@@ -1,3 +1,4 @@
+import ./faults
 import ./listing
 
 // The plan for a store in which each of these releases has to go.
@@ -28,7 +29,7 @@ test "a name is refused, or else is the second word of the one drop line" (drawn
     each(drawn, '\u{0}', '\u{b}', '\u{c}', '\u{1f}', '\u{7f}', '\u{85}', '\u{200e}', '\u{2028}')
   if char is ' ' | '\t' | '\r' | '\n' { return }  // These end the name.
   name = "a{char}b"
-  text = plan_for([name]) catch listing.Invalid { problem: :bad_release_name, .. } { return }
+  text = plan_for([name]) catch faults.Invalid { problem: :bad_release_name, .. } { return }
   lines = text.lines().map(line => unicode.words(line).list())
   expect lines.filter(line => line.first() == "drop").map(line => line[1]) == [name[..]]
 }
