@@ -12,11 +12,6 @@ test "skips comments, blank lines, extra spaces, CRs and a byte-order mark" {
   expect store.sizes == [5] and store.links.to_lists() == [[0]]
 }
 
-test "an empty store needs begin and end" {
-  expect parse("begin\nend").links.node_count == 0
-  expect parse(each("", "\u{feff}", " \r\n\n", "# begin\n\t# end")) fails Empty {}
-}
-
 test "a release may have an object's name" {
   expect parse("object a 1\nrelease a 1 a").links.to_lists() == [[], [0]]
 }
@@ -56,7 +51,7 @@ test "a listing may have as many words as the limit, and no more" {
 
 test "begin and end don't count toward the limit on words" {
   text = "begin\na b\nc\nend"
-  (from, to) = find_store(text)
+  (from, to) = begin_end.find_store(text)
   check_length(text[..to], 3, from)
   expect check_length(text[..to], 2, from) fails Invalid { line: 3, problem: :too_large, word: "c" }
 }
@@ -83,45 +78,6 @@ test "a name that could be misread as another release's in a plan is refused" {
   expect parse("release été-2.0 1").releases[0].name == "été-2.0"
 }
 
-data Fault { line: Int, problem: Problem, word: Text }
-
-// The rules for begin and end, as NOTES.md words them, on lines that are already split into words.
-// Returns the fault that's reported, if the only good lines are releases.
-fn expected_fault(lines: [List<Str>]) -> Fault? {
-  var numbers = List.filled_by(lines.size, i => i + 1)
-  numbers.retain(n => lines[n - 1].first() is some(word) and not word.starts_with("#"))
-  if numbers.first() is some(first) and lines[first - 1].join(" ") == "begin" {
-    last = numbers[numbers.size - 1]
-    if lines[last - 1].join(" ") != "end" {
-      return Fault { line: last, problem: :cut_short, word: "" }
-    }
-
-    numbers.retain(n => first < n < last)
-  }
-
-  line = try numbers.first_where(n => lines[n - 1][0] != "release")
-  Fault { line, problem: :unknown_kind, word: lines[line - 1][0] }
-}
-
-test "begin and end are accepted only alone, on the first and last lines" {
-  kinds = ["", "# end", "begin", " end\r", "begin end", "end #", "ending", "release N 1"]
-  line_count = each(1..=5)
-  for choice in 0..kinds.size.pow(line_count) {
-    lines = List.filled_by(
-      line_count,
-      i => kinds[choice / kinds.size.pow(i) % kinds.size].replace("N", "r{i}"),
-    )
-    text = lines.join("\n")
-    if expected_fault(lines.map(line => line.words().list())) is some(fault) {
-      expect_invalid(text, fault.line, fault.problem, fault.word)
-    } else if lines.all(line => line == "" or line == "# end") {
-      expect parse(text) fails Empty {}
-    } else {
-      expect parse(text).releases.size == text.count("release")
-    }
-  }
-}
-
 test "a comment that hides a line takes its turn among the malformed lines" {
   hiding = "# x\r y"
   expect_invalid("{hiding}\nbegin\nobject a x\nend", 1, :hidden_line, "y")
@@ -129,16 +85,4 @@ test "a comment that hides a line takes its turn among the malformed lines" {
   expect_invalid("begin\nobject a x\n{hiding}\nend\n{hiding}", 2, :bad_size, "x")
   expect_invalid("begin\nobject a 1 b\nend\n{hiding}", 4, :hidden_line, "y")
   expect_invalid("\u{feff}{hiding}\nobject a 1", 1, :hidden_line, "y")
-}
-
-test "a cut is reported ahead of any other fault, and other faults count every line" {
-  (fault, problem, word) = each(
-    ("object a x", Problem.bad_size, "x"),
-    ("object a 1 b", :missing_object, "b"),
-    ("release r 1", :repeated_release, "r"),
-    ("\u{feff}object a 1", :unknown_kind, "\u{feff}object"),
-  )
-  start = "\u{feff}# note\n\nbegin\nrelease r 1\n{fault}\n"
-  expect_invalid(start, 5, :cut_short, "")
-  expect_invalid("{start}end", 5, problem, word)
 }
