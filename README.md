@@ -143,7 +143,7 @@ a new file and rename it over the old one.
    If the objects' names are lowercase hex digests, all of one width from 32 to 64 digits, the file
    is read twice through small buffers: for the names, and then for the references (src/quick.stet).
    That's quickest if the objects are in the order of their names. Any other listing, and any with a
-   fault, is read whole by a plain reader (src/listing.stet). A pipe's text is always held in memory.
+   fault, is read whole by a plain reader (src/parsing.stet). A pipe's text is always held in memory.
 2. The objects that refer to others form a small graph. References to the rest are sorted into
    tiles, which fit in the cache (src/store.stet).
 3. Marking finds the most that could be freed (src/marking.stet). If that's enough, each object is

@@ -1,5 +1,5 @@
 import ./faults { Problem, expect_invalid }
-import ./listing { parse }
+import ./parsing { parse }
 
 test "an empty store needs begin and end" {
   expect parse("begin\nend").links.node_count == 0

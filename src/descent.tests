@@ -1,10 +1,10 @@
-import ./listing
 import ./model
+import ./parsing
 
 // The proof only says that the check accepts no wrong order.
 test "the check accepts the order that's found, among many paths and cycles" (seed: u64) {
   for world in [model.tangled_world(seed), model.random_world(seed, root_count: Int(seed % 40))] {
-    store = listing.parse(world.listing()).to_store()
+    store = parsing.parse(world.listing()).to_store()
     expect Descent(store.links).check(store)
   }
 }
@@ -18,14 +18,14 @@ test "the check accepts the order of every graph of three objects" {
         .filter(to => (edges >> (3 * from + to)) & 1 == 1),
     })
 
-    store = listing.parse(model.World { objects, roots: [] }.listing()).to_store()
+    store = parsing.parse(model.World { objects, roots: [] }.listing()).to_store()
     expect Descent(store.links).check(store)
   }
 }
 
 test "the check refuses each kind of wrong order" {
   // The nodes are a, b, c and r.
-  store = listing.parse("object a 1 b\nobject b 1 a\nobject c 1 a\nrelease r 1 c").to_store()
+  store = parsing.parse("object a 1 b\nobject b 1 a\nobject c 1 a\nrelease r 1 c").to_store()
   found = Descent(store.links)
   expect found.cycles == Links { bounds: [0, 2, 3, 4], targets: [1, 0, 2, 3] }
 

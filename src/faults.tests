@@ -1,7 +1,7 @@
-import ./listing
+import ./parsing
 
 pub fn expect_invalid(text: [u8], line: Int, problem: Problem, word: Str) {
-  _ = listing.parse(text) catch e {
+  _ = parsing.parse(text) catch e {
     expect e is Invalid(found) and found == Invalid { line, problem, word }
     return
   }

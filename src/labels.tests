@@ -1,11 +1,11 @@
-import ./listing
 import ./model
+import ./parsing
 import ./plain_labels
 import ./samples
 
 // The bytes for each set of releases. Garbage is under the empty set.
 fn bytes_by_label(text: Str) -> Map<List<Size>, Int> {
-  store = listing.parse(text).to_store()
+  store = parsing.parse(text).to_store()
   sharing = find_sharing(store, Descent(store.links), cores: 2)
   listed = samples.groups_in(sharing.pages)
   var found = Map.of(listed, group => (group.releases.list(), group.bytes))
@@ -45,7 +45,7 @@ test "every object is in the group of exactly the releases that reach it" (seed:
 }
 
 fn expect_plain_groups(world: model.World, tile_bits: tiles.Bits, cores: Size) {
-  given = listing.parse(world.listing())
+  given = parsing.parse(world.listing())
   store = given.to_store(tile_bits)
   sharing = find_sharing(store, Descent(store.links), cores)
   plain = plain_labels.find_sharing(given)

@@ -1,9 +1,9 @@
 import random
-import ./listing
 import ./model
+import ./parsing
 
 test "a shared cycle goes with the later of its releases, and garbage before any" {
-  store = listing.parse("""
+  store = parsing.parse("""
     release a 1 x
     release b 1 y own
     release c 1 kept
@@ -21,7 +21,7 @@ test "a shared cycle goes with the later of its releases, and garbage before any
 
 test "frees what the model frees, at each point in any line" (seed: u64, tile_bits: u8) {
   world = each(model.tangled_world(seed), model.random_world(seed, root_count: Int(seed % 20)))
-  store = listing.parse(world.listing()).to_store(tile_bits % 8)
+  store = parsing.parse(world.listing()).to_store(tile_bits % 8)
   var rng = random.new(seed), line = world.unprotected()
   rng.shuffle(edit line)
   line.truncate(rng.below(line.size + 1))

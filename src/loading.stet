@@ -3,7 +3,7 @@ import cores
 import io
 import tasks
 import ./chunks { Source }
-import ./listing
+import ./parsing
 import ./quick
 import ./snapshot { Snapshot }
 import ./store { Store }
@@ -28,7 +28,7 @@ fn read_version(take version: Snapshot) -> Store? {
 
     text = file.read_all()
     file.check_size_and_times()
-    listing.parse(text).to_store()
+    parsing.parse(text).to_store()
   } catch io.Error { reason: :changed, .. } {
     none
   }
@@ -50,7 +50,7 @@ fn read_file(file: io.File) -> Store {
 fn read_stream(take reader: io.Reader) -> Store {
   source = Source.bytes(reader.read_all())
   :bytes(text) = source else panic("the source is bytes")
-  read_quickly(source, text.size) else listing.parse(text).to_store()
+  read_quickly(source, text.size) else parsing.parse(text).to_store()
 }
 
 pub fn load(path: Path?) -> Store {

@@ -1,10 +1,10 @@
-import ./listing
 import ./model
+import ./parsing
 
 fn freed_by(store: Store, dropped: [Size]) -> Freed { collect(store, dropped).freed }
 
 test "a shared cycle is freed only when both of its releases go, and garbage always is" {
-  store = listing.parse("""
+  store = parsing.parse("""
     release a 1 x
     release b 1 y
     object x 10 y
@@ -19,7 +19,7 @@ test "a shared cycle is freed only when both of its releases go, and garbage alw
 
 test "frees what the model frees, for every choice of releases" (seed: u64) {
   world = model.random_world(seed, root_count: Int(seed % 6))
-  store = listing.parse(world.listing()).to_store(tile_bits: 2)
+  store = parsing.parse(world.listing()).to_store(tile_bits: 2)
   for dropped in world.choices() {
     objects = world.objects.size - world.left_after(dropped).size
     expect freed_by(store, dropped) == Freed { bytes: world.bytes_freed(dropped), objects }

@@ -1,11 +1,11 @@
-import ./listing
 import ./model { World }
+import ./parsing
 import ./plain_labels
 import ./plain_search
 
 // The search has to find the plan itself, or the fallback would hide its bugs.
 fn expect_right_answer(world: World, target: Int) {
-  store = listing.parse(world.listing()).to_store(tile_bits: 3)
+  store = parsing.parse(world.listing()).to_store(tile_bits: 3)
   expect_right(world, target, answer(store, target, cores: 3), flaw: none)
 }
 
@@ -42,7 +42,7 @@ test "every answer keeps the rules, by the model's collector" (seed: u64) {
 
 test "the slow answer keeps the rules too" (seed: u64, share: u8, flaw: Flaw) {
   world = model.random_world(seed, root_count: Int(seed % 11))
-  store = listing.parse(world.listing()).to_store(tile_bits: 3)
+  store = parsing.parse(world.listing()).to_store(tile_bits: 3)
   most = world.bytes_freed(world.unprotected())
   for target in [0, most * share / 255, most] {
     expect_right(world, target, slow_answer(store, target, flaw), flaw)
@@ -50,7 +50,7 @@ test "the slow answer keeps the rules too" (seed: u64, share: u8, flaw: Flaw) {
 }
 
 test "the search fails, and doesn't panic, if its groups hold too little" {
-  store = listing.parse("release a 1 x\nobject x 1").to_store()
+  store = parsing.parse("release a 1 x\nobject x 1").to_store()
   expect search_for_plan(store, 2, cores: 1) fails :no_plan
 }
 
@@ -79,7 +79,7 @@ fn World.cost(self, dropped: [Size]) -> Int {
 
 fn World.planned_cost(self, target: Int) -> Int {
   :plan(plan, _, none) =
-    answer(listing.parse(@listing()).to_store(), target) else panic("there's no plan")
+    answer(parsing.parse(@listing()).to_store(), target) else panic("there's no plan")
   @cost(plan.drops.map(drop => drop.release))
 }
 
@@ -132,7 +132,7 @@ test "chooses the plan that the plain labeling and search do" (
     model.random_world(seed, root_count: Int(seed % 80))
   }
 
-  given = listing.parse(world.listing())
+  given = parsing.parse(world.listing())
   sharing = plain_labels.find_sharing(given)
   needed = sharing.groups.sum(group => group.bytes) * share / 255
   costs = world.roots.map(root => root.cost else 0)

@@ -1,4 +1,4 @@
-import ./listing
+import ./parsing
 
 fn change(value: [u8]) -> Change { parse(value) else panic("the value is well formed") }
 
@@ -42,7 +42,7 @@ test "names are compared byte for byte" {
 
 // The costs of v1, v2, the protected v3 and w, after these changes.
 fn costs_after(values: Str) -> List<Amount?> {
-  given = listing.parse("release v1 3\nrelease v2 4\nrelease v3 protected\nrelease w 5").to_store()
+  given = parsing.parse("release v1 3\nrelease v2 4\nrelease v3 protected\nrelease w 5").to_store()
   apply(given, values.words().map(value => change(value))).releases.map(release => release.cost)
 }
 

@@ -1,7 +1,7 @@
 import random
 import ./faults
-import ./listing
 import ./model { World }
+import ./parsing
 import ./samples
 
 // How to write a world as a listing.
@@ -91,12 +91,12 @@ test "reads what the plain reader does, wherever the jobs and chunks are cut" (s
   style = any_style(edit rng)
   text = write(edit rng, world, style)
   found = read_text(text, any_strides(edit rng)) else panic("the quick reader gave up")
-  samples.expect_same(found, listing.parse(text))
+  samples.expect_same(found, parsing.parse(text))
 }
 
 // If the plain reader would refuse the listing, the quick one has to give up.
 fn expect_plain_store(text: [u8], strides: Strides) {
-  if read_text(text, strides) is some(found) { samples.expect_same(found, listing.parse(text)) }
+  if read_text(text, strides) is some(found) { samples.expect_same(found, parsing.parse(text)) }
 }
 
 test "never accepts a damaged listing as anything but what the plain reader makes of it" (
@@ -149,7 +149,7 @@ test "both readers skip a comment anywhere, unless it would be shown as several 
   found = read_text(text, any_strides(edit rng))
   if lines.find_where(line => line.has('#') and lines_shown(line) > 1) is some(at) {
     expect found is none
-    _ = listing.parse(text) catch faults.Invalid(fault) {
+    _ = parsing.parse(text) catch faults.Invalid(fault) {
       expect fault.line == at + 1 and fault.problem.message.contains("carriage return")
       return
     }
@@ -157,8 +157,8 @@ test "both readers skip a comment anywhere, unless it would be shown as several 
     panic("the listing was accepted")
   }
 
-  samples.expect_same(listing.parse(text).to_store(), listing.parse(bare))
-  samples.expect_same(found else panic("the quick reader gave up"), listing.parse(bare))
+  samples.expect_same(parsing.parse(text).to_store(), parsing.parse(bare))
+  samples.expect_same(found else panic("the quick reader gave up"), parsing.parse(bare))
 }
 
 const a = "a".repeat(64)
@@ -192,7 +192,7 @@ test "leaves every kind of fault to the plain reader" {
   valid = "release r 1 {a}\nobject {a} 1\n"
   strides = Strides { job: each(16, 1000), window: 256, margin: 128 }
   expect read_text(valid, strides) is not none and read_text("{valid}{fault}", strides) is none
-  expect listing.parse("{valid}{fault}") fails faults.Invalid { .. }
+  expect parsing.parse("{valid}{fault}") fails faults.Invalid { .. }
 }
 
 // The long lines are cut between chunks.
@@ -207,7 +207,7 @@ test "accepts begin and end just where the plain reader does" {
     lines.insert(first, one)
     lines.insert(second, another)
     text = lines.join("\n")
-    expected = listing.parse(text) catch _ {
+    expected = parsing.parse(text) catch _ {
       expect read_text(text, strides) is none
       continue
     }
@@ -241,7 +241,7 @@ test "skips long releases in the first pass, and still finds an object that hide
   expect plan_jobs(Source.bytes(text.bytes), text.size, strides, may_skip: true)[0].is_skipped
   samples.expect_same(
     read_text(text, strides) else panic("the quick reader gave up"),
-    listing.parse(text),
+    parsing.parse(text),
   )
 }
 
@@ -272,7 +272,7 @@ test "reads long releases, whether or not they repeat the one before" (seed: u64
   var text = write(edit rng, world, style)
   strides = Strides { job: 3000 + rng.below(3000), window: 400 + rng.below(2000), margin: 200 }
   found = read_text(text, strides) else panic("the quick reader gave up")
-  samples.expect_same(found, listing.parse(text))
+  samples.expect_same(found, parsing.parse(text))
 
   text[rng.below(text.size)] = "0123456789:@`gABCDEFpqr"[rng.below(23)]
   expect_plain_store(text, strides)

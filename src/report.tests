@@ -1,5 +1,5 @@
 import ./faults
-import ./listing
+import ./parsing
 
 // The plan for a store in which each of these releases has to go.
 fn plan_for(names: [Str]) -> Text {
@@ -8,7 +8,7 @@ fn plan_for(names: [Str]) -> Text {
     text.add("release {name} {1000.pow(i)} {i}\nobject {i} {1000.pow(2 * i)}\n")
   }
 
-  store = listing.parse(text).to_store()
+  store = parsing.parse(text).to_store()
   target = List.filled_by(names.size, i => 1000.pow(2 * i)).sum()
   render(store, target, planning.answer(store, target))
 }
@@ -35,7 +35,7 @@ test "a name is refused, or else is the second word of the one drop line" (drawn
 }
 
 test "a step's number has no commas, and widens its columns if it has to" {
-  store = listing.parse("release a 1 x\nobject x 1").to_store()
+  store = parsing.parse("release a 1 x\nobject x 1").to_store()
   answer = planning.answer(store, 1)
   step = stepping.divide(store, answer)[0]
   lines = render(store, 1, answer, List.filled(10_000, step)).lines().map(line => "{line}")

@@ -1,9 +1,9 @@
-import ./listing
 import ./marking
 import ./model { World }
+import ./parsing
 
 fn expect_stakes(world: World, tile_bits: tiles.Bits, dropped: [Size], checked: [Size]) {
-  store = listing.parse(world.listing()).to_store(tile_bits)
+  store = parsing.parse(world.listing()).to_store(tile_bits)
   is_kept = marking.collect(store, dropped).is_kept
   found = unmarked_bytes_reached(store, Descent(store.links), is_kept, dropped, cores: 3)
   expect found.size == dropped.size

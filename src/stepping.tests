@@ -1,5 +1,5 @@
-import ./listing
 import ./model { World }
+import ./parsing
 import ./plain_steps
 
 fn plain(step: Step) -> plain_steps.Step {
@@ -14,7 +14,7 @@ fn plain(step: Step) -> plain_steps.Step {
 
 // Checks the steps with the labels, and without them, as after the slow way to a plan.
 fn expect_right_steps(world: World, target: Int) {
-  store = listing.parse(world.listing()).to_store(tile_bits: 3)
+  store = parsing.parse(world.listing()).to_store(tile_bits: 3)
   answer = planning.answer(store, target, cores: 3)
   :plan(plan, parts, none) = answer else panic("there's no plan")
   dropped = plan.drops.map(drop => drop.release)
@@ -52,6 +52,6 @@ test "sizes and costs may be as large as a listing allows" {
 }
 
 test "an impossible target has no steps" {
-  store = listing.parse("release a 1 x\nobject x 1").to_store()
+  store = parsing.parse("release a 1 x\nobject x 1").to_store()
   expect divide(store, planning.answer(store, 2)).is_empty()
 }

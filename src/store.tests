@@ -1,9 +1,9 @@
-import ./listing
 import ./model
+import ./parsing
 import ./samples
 
 test "keeps every size and reference, with any size of tile" (seed: u64, tile_bits: u8) {
-  given = listing.parse(model.random_world(seed, root_count: Int(seed % 40)).listing())
+  given = parsing.parse(model.random_world(seed, root_count: Int(seed % 40)).listing())
   samples.expect_same(given.to_store(tile_bits % 8), given)
 }
 

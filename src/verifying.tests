@@ -1,12 +1,12 @@
-import ./listing
 import ./model
+import ./parsing
 
 fn verify_list(store: Store, dropped: [Size], target: Int) -> Plan {
   verify(store, Descent(store.links), BitSet.of(dropped), target, cores: 2)
 }
 
 test "refuses each kind of bad plan" {
-  store = listing.parse("""
+  store = parsing.parse("""
     release a 1 x
     release b 1 x y
     release c protected z
@@ -23,7 +23,7 @@ test "refuses each kind of bad plan" {
 
 test "accepts exactly the plans that the model accepts" (seed: u64, share: u8) {
   world = model.random_world(seed, root_count: Int(seed % 6))
-  store = listing.parse(world.listing()).to_store(tile_bits: 2)
+  store = parsing.parse(world.listing()).to_store(tile_bits: 2)
   target = world.bytes_freed(world.unprotected()) * share / 255
   for dropped in world.choices() {
     if world.bytes_freed(dropped) < target {

@@ -1,6 +1,6 @@
 // Faulty listings and targets.
 import server/scenarios { run_command }
-import ../listing
+import ../parsing
 import ../main { expect_refused, payments, refused, run_on, with_tool }
 import ../planning
 import ../report
@@ -36,7 +36,7 @@ test "a damaged listing gets an answer or an error, and never a panic" (at: u16,
   var input = each(copy payments, payments.replace("begin\n", "").replace("end\n", ""))
   index = Int(at) % input.size
   if new_byte is some(byte) { input[index] = byte } else { input.truncate(index) }
-  store = listing.parse(input).to_store() catch _ { return }
+  store = parsing.parse(input).to_store() catch _ { return }
   _ = report.render(store, 20_000, planning.answer(store, 20_000))
 }
 
