@@ -20,15 +20,6 @@ import ./syntax { check_comment, is_skipped, max_words, read_release, separators
 const bytes_per_job = 1 << 20
 const objects_per_job = 2048
 
-// Checks those from `from` on. It's for the comments before `begin` and after `end`.
-fn check_comments(text: [u8], from: Size) {
-  var at = from
-  while at < text.size {
-    check_comment(text, word_at(text, at))
-    at += text[at..].find_or_end('\n') + 1
-  }
-}
-
 // What each line declares, apart from its references. The names are kept to find those later.
 data Entries {
   object_names: List<Word> = [],
@@ -80,6 +71,24 @@ fn read_entries(text: [u8], piece_size: Size, from: Size = 0) -> Entries {
     entries.releases.extend(piece.releases)
   }
 
+  entries
+}
+
+// Checks the comments among the lines that begin in `from..to`, and no other line.
+fn check_comments(text: [u8], from: Size, to: Size) {
+  var at = from
+  while at < to {
+    check_comment(text, word_at(text, at))
+    at += text[at..].find_or_end('\n') + 1
+  }
+}
+
+// Reads the store's lines, which are `from..to`, and checks the comments before `begin` and after
+// `end`. The three parts are taken in the listing's order, so the first malformed line is reported.
+fn read_lines(text: [u8], from: Size, to: Size) -> Entries {
+  check_comments(text, 0, from)
+  entries = read_entries(text[..to], bytes_per_job, from)
+  check_comments(text, to, text.size)
   entries
 }
 
@@ -146,18 +155,18 @@ fn check_length(text: [u8], limit: Size, from: Size = 0) {
   if not word.is_empty() { fail invalid(text, word, :too_large) }
 }
 
+// Only one fault is reported, and the order of these calls decides which. First comes a listing
+// that's empty, cut short or too long, then a malformed line, and then lines that don't fit
+// together.
 pub fn parse(input: [u8]) -> Listing {
   spec unmarked = input.strip_prefix("\u{feff}") else input
   claim if lines.is_empty(unmarked) { fails Empty }
   claim if lines.is_cut_short(unmarked) { fails Invalid { problem: :cut_short, .. } }
 
-  whole = input.strip_prefix("\u{feff}") else input
-  (from, to) = begin_end.find_store(whole)
-  text = whole[..to]  // The start stays, so that an error's line number counts every line.
-  check_length(text, max_words, from)
-  check_comments(whole[..from], 0)
-  entries = read_entries(text, bytes_per_job, from)
-  check_comments(whole, to)
+  text = input.strip_prefix("\u{feff}") else input
+  (from, to) = begin_end.find_store(text)
+  check_length(text[..to], max_words, from)
+  entries = read_lines(text, from, to)
   check_totals(text, entries)
   _ = index_names(text, entries.release_names, :repeated_release)
   links = read_all_links(text, entries)
