@@ -87,7 +87,7 @@ fn respond(store: Store, target: Int, in_steps: Bool) -> u8 {
   claim result != lost_output or io.with_stdout failed
 
   answer = planning.answer(store, target, cores.count())
-  if answer is :plan(_, _, some(flaw)) {
+  if answer is :plan(_, _, :slow_way(flaw)) {
     io.print_error("letgo: bug: {flaw.message}, so this one was found the slow way")
   }
 

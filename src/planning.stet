@@ -13,14 +13,15 @@ import ./store { Store }
 import ./trimming
 import ./verifying { Flaw, Plan }
 
-// A plan comes with a flaw if the search failed, and it was found the slow way.
-pub type Answer = plan(Plan, Breakdown, Flaw?) | impossible(most: Freed)
+pub type Answer = plan(Plan, Breakdown, Origin) | impossible(most: Freed)
 
 // These explain a plan's saving. `alone` has, for every release, the bytes that no other reaches.
-// `pages` has the groups that the plan was found by, unless it was found the slow way.
-pub data Breakdown { garbage: Int, alone: List<Int>, pages: List<Page>? = none }
+pub data Breakdown { garbage: Int, alone: List<Int> }
 
-fn breakdown(store: Store, take sharing: labels.Sharing) -> Breakdown {
+// How a plan was found: by searching these groups, or the slow way, since the search had this flaw.
+pub type Origin = searched(List<Page>) | slow_way(Flaw)
+
+fn breakdown(store: Store, sharing: labels.Sharing) -> Breakdown {
   var alone = List.filled(store.releases.size, 0)
   for page in sharing.pages {
     for i, group in page.groups {
@@ -28,7 +29,7 @@ fn breakdown(store: Store, take sharing: labels.Sharing) -> Breakdown {
     }
   }
 
-  Breakdown { garbage: sharing.garbage, alone, pages: take sharing.pages }
+  Breakdown { garbage: sharing.garbage, alone }
 }
 
 // A protected release is in no group and no plan, so nothing reads its cost.
@@ -79,7 +80,7 @@ spec fn is_right_plan(store: Store, target: Int, plan: Plan) -> Bool {
 
 // The quick way to a plan, for a target that can be met. Nothing is proved about the labels or the
 // search, so what they propose is verified.
-fn search_for_plan(store: Store, target: Int, cores: Size) -> (Plan, Breakdown) {
+fn search_for_plan(store: Store, target: Int, cores: Size) -> (Plan, labels.Sharing) {
   require 0 < cores <= stakes.max_cores
   claim if succeeds { is_right_plan(store, target, result.0) }
 
@@ -98,7 +99,7 @@ fn search_for_plan(store: Store, target: Int, cores: Size) -> (Plan, Breakdown) 
     proof cheapest.sparing_is_no_dearer(store, target, dropped.list(), cheaper)
   }
 
-  (verifying.verify(store, order, dropped, target, cores), breakdown(store, sharing))
+  (verifying.verify(store, order, dropped, target, cores), sharing)
 }
 
 pub spec fn can_be_met(store: Store, target: Int) -> Bool {
@@ -134,7 +135,7 @@ fn slow_answer(store: Store, target: Int, flaw: Flaw) -> Answer {
   allowed = cheapest.undercut(store, target, all) else all
   plan = fallback.plan(store, allowed, target)
   proof cheapest.sparing_is_no_dearer(store, target, plan.releases(), allowed)
-  :plan(plan, Breakdown { garbage, alone }, flaw)
+  :plan(plan, Breakdown { garbage, alone }, :slow_way(flaw))
 }
 
 pub fn answer(store: Store, target: Int, cores: Size = 1) -> Answer {
@@ -147,9 +148,10 @@ pub fn answer(store: Store, target: Int, cores: Size = 1) -> Answer {
 
   most = most_freed(store)
   if most.bytes < target { return :impossible(most) }
-  (plan, parts) = search_for_plan(store, target, cores) catch flaw {
+  (plan, sharing) = search_for_plan(store, target, cores) catch flaw {
     return slow_answer(store, target, flaw)
   }
 
-  :plan(plan, parts, none)
+  parts = breakdown(store, sharing)
+  :plan(plan, parts, :searched(take sharing.pages))
 }

@@ -13,8 +13,8 @@ fn expect_right(world: World, target: Int, found: Answer, flaw: Flaw?) {
   most = world.bytes_freed(world.unprotected())
   match found {
     :impossible(freed) => expect target > most and freed.bytes == most
-    :plan(plan, parts, found_flaw) => {
-      expect found_flaw == flaw
+    :plan(plan, parts, origin) => {
+      expect flaw == if origin is :slow_way(found_flaw) { found_flaw } else { none }
       dropped = plan.drops.map(drop => drop.release)
       expect dropped.all(release => world.unprotected().has(release))
       expect plan.freed.bytes == world.bytes_freed(dropped) and plan.freed.bytes >= target
@@ -78,7 +78,7 @@ fn World.cost(self, dropped: [Size]) -> Int {
 }
 
 fn World.planned_cost(self, target: Int) -> Int {
-  :plan(plan, _, none) =
+  :plan(plan, _, :searched(_)) =
     answer(parsing.parse(@listing()).to_store(), target) else panic("there's no plan")
   @cost(plan.drops.map(drop => drop.release))
 }
@@ -142,7 +142,10 @@ test "chooses the plan that the plain labeling and search do" (
     expected = plain_search.trim(sharing.groups, costs, BitSet.of(cheapest_first), needed)
   }
 
-  :plan(plan, _, none) = answer(given.to_store(tile_bits: 4), sharing.garbage + needed, cores: 2)
-    else panic("there's no plan")
+  :plan(plan, _, :searched(_)) = answer(
+    given.to_store(tile_bits: 4),
+    sharing.garbage + needed,
+    cores: 2,
+  ) else panic("there's no plan")
   expect plan.drops.map(drop => drop.release) == expected.list()
 }

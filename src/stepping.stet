@@ -9,7 +9,7 @@ import ./fallback
 import ./groups { Page, Value }
 import ./lifetimes
 import ./claim_terms/listed
-import ./planning { Answer }
+import ./planning { Answer, Origin }
 import ./store { Store }
 import ./trimming
 
@@ -53,15 +53,19 @@ pub spec fn are_right(store: Store, answer: Answer, steps: [Step]) -> Bool {
   }
 }
 
-// Returns the releases in the order to drop them, and how many at the front cost 0. With no labels
-// to go by, the others stay in the listing's order.
-fn line_up(store: Store, pages: List<Page>?, dropped: [Size]) -> (List<Size>, Size) {
+// Returns the releases in the order to drop them, and how many at the front cost 0. The slow way
+// has no groups to go by, so after it the others stay in the listing's order.
+fn line_up(store: Store, origin: Origin, dropped: [Size]) -> (List<Size>, Size) {
   claim is_permutation(result.0, dropped) and are_paid_from(store, result.0, result.1)
 
   costs = planning.costs_of(store)
   free = dropped.filter(release => costs.by_release[release] == 0)
   paid = dropped.filter(release => costs.by_release[release] != 0)
-  rest = if pages is some(found) { trimming.line_up(found, costs, free, paid) } else { paid }
+  rest = match origin {
+    :searched(pages) => trimming.line_up(pages, costs, free, paid)
+    :slow_way(_) => paid
+  }
+
   (free + rest, free.size)
 }
 
@@ -96,26 +100,25 @@ fn shared_within(pages: [Page], release_count: Size, line: [Size], bounds: [Size
   bytes
 }
 
-fn only_together(store: Store, pages: List<Page>?, line: [Size], bounds: [Size]) -> List<Int> {
-  if pages is some(found) {
-    return shared_within(found, store.releases.size, line, bounds)
+fn only_together(store: Store, origin: Origin, line: [Size], bounds: [Size]) -> List<Int> {
+  match origin {
+    :searched(pages) => shared_within(pages, store.releases.size, line, bounds)
+    :slow_way(_) => List.filled_by(bounds.size - 1, i => {
+      fallback.only_together(store, line[..bounds[i]], line[bounds[i]..bounds[i + 1]])
+    })
   }
-
-  List.filled_by(bounds.size - 1, i => {
-    fallback.only_together(store, line[..bounds[i]], line[bounds[i]..bounds[i + 1]])
-  })
 }
 
 // An answer that drops nothing has no steps.
 pub fn divide(store: Store, answer: Answer) -> List<Step> {
   claim are_right(store, answer, result)
 
-  :plan(plan, parts, _) = answer else return []
-  (line, free_count) = line_up(store, parts.pages, plan.drops.map(drop => drop.release))
+  :plan(plan, _, origin) = answer else return []
+  (line, free_count) = line_up(store, origin, plan.drops.map(drop => drop.release))
   totals = running_totals(store, line)
   proof costs_rise(store, line, totals, free_count)
   bounds = cutting.cut(totals, free_count)
-  together = only_together(store, parts.pages, line, bounds)
+  together = only_together(store, origin, line, bounds)
   steps = List.filled_by(bounds.size - 1, i => {
     (from, to) = (bounds[i], bounds[i + 1])
     Step {

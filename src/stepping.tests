@@ -16,12 +16,12 @@ fn plain(step: Step) -> plain_steps.Step {
 fn expect_right_steps(world: World, target: Int) {
   store = parsing.parse(world.listing()).to_store(tile_bits: 3)
   answer = planning.answer(store, target, cores: 3)
-  :plan(plan, parts, none) = answer else panic("there's no plan")
+  :plan(plan, parts, :searched(_)) = answer else panic("there's no plan")
   dropped = plan.drops.map(drop => drop.release)
   expect divide(store, answer).map(step => plain(step))
     == plain_steps.cut(world, dropped, plain_steps.line_up(world, dropped))
 
-  slow: Answer = :plan(plan, planning.Breakdown { ..parts, pages: none }, :no_plan)
+  slow: Answer = :plan(plan, parts, :slow_way(:no_plan))
   as_listed = dropped.filter(release => plain_steps.cost_of(world, [release]) > 0)
   expect divide(store, slow).map(step => plain(step)) == plain_steps.cut(world, dropped, as_listed)
 }
