@@ -1,11 +1,10 @@
 // Dropping the cheapest releases first, until they meet the target. No plan may cost more than
 // that.
 import ./claim_terms/listed
+import ./claim_terms/release_costs { cost_of }
 import ./marking
 import ./store { Store }
 import ./verifying { in_order, may_drop }
-
-spec fn cost_of(store: Store, release: Int) -> Int { store.releases.get(release)?.cost else 0 }
 
 spec fn total_cost(store: Store, releases: [Int]) -> Int {
   releases.sum(release => cost_of(store, release))
@@ -54,15 +53,13 @@ proof fn costs_no_more(store: Store, fewer: [Int], more: [Int]) {
   }
 }
 
-fn cost(store: Store, release: Size) -> Int { store.releases.get(release)?.cost else 0 }
-
 fn line_up(store: Store) -> List<Size> {
   claim is_cheapest_first(store, result)
 
   List
     .filled_by(store.releases.size, release => Size(release))
     .filter(release => not store.releases[release].is_protected())
-    .sorted_by(release => (cost(store, release), release))
+    .sorted_by(release => (store.cost(release), release))
 }
 
 // Returns the length of the longest start of the line that costs less than `dropped`.
@@ -73,10 +70,10 @@ fn count_cheaper(store: Store, line: [Size], dropped: [Size]) -> Size? {
       or total_cost(store, dropped) <= total_cost(store, line[..n])
   }
 
-  var left = dropped.sum(release => i128(cost(store, release)))
+  var left = dropped.sum(release => i128(store.cost(release)))
   if left == 0 { return none }
   for count, release in line {
-    left -= cost(store, release)
+    left -= store.cost(release)
     if left <= 0 { return count }
   }
 

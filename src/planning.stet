@@ -32,11 +32,10 @@ fn breakdown(store: Store, sharing: labels.Sharing) -> Breakdown {
   Breakdown { garbage: sharing.garbage, alone }
 }
 
-// A protected release is in no group and no plan, so nothing reads its cost.
 pub fn costs_of(store: Store) -> Costs {
   claim result.by_release == store.releases.map(release => Int(release.cost else 0))
 
-  Costs(store.releases.map(release => Int(release.cost else 0)))
+  Costs(List.filled_by(store.releases.size, release => store.cost(release)))
 }
 
 fn unprotected(store: Store) -> List<Size> {

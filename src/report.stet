@@ -101,10 +101,6 @@ fn describe(heading: Str, freed: Freed) -> Text {
   "{heading}{freed.bytes.with_noun("byte")} in {freed.objects.with_noun("object")}, verified by marking."
 }
 
-fn cost_of(store: Store, release: Size) -> Int {
-  store.releases[release].cost else panic("a plan drops no protected release")
-}
-
 // A row's right-aligned columns.
 type Cells = List<Text> where it.size > 1 and it.all(cell => not cell.has('\n'))
 
@@ -155,10 +151,12 @@ fn blanks(count: Int) -> Text {
 }
 
 fn drop_row(store: Store, parts: Breakdown, drop: Drop) -> Row {
+  require not store.releases[drop.release].is_protected()
+
   Row {
     name: store.releases[drop.release].name,
     cells: [
-      cost_of(store, drop.release).with_commas(),
+      store.cost(drop.release).with_commas(),
       parts.alone[drop.release].with_commas(),
       drop.at_stake.with_commas(),
     ],
@@ -274,7 +272,7 @@ fn tables(store: Store, plan: Plan, parts: Breakdown, steps: [Step]) -> List<Tex
 fn plan_summary(store: Store, target: Int, plan: Plan, parts: Breakdown) -> List<Text> {
   claim are_notes(result) and any line in result { gives_bytes(line, "Frees: ", plan.freed) }
 
-  cost = plan.drops.sum(drop => cost_of(store, drop.release))
+  cost = plan.drops.sum(drop => store.cost(drop.release))
   alone = plan.drops.sum(drop => parts.alone[drop.release])
   shared = plan.freed.bytes - alone - parts.garbage
   releases = store.releases.size.with_noun("release")

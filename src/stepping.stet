@@ -4,11 +4,12 @@ part proofs/stepping
 
 import bitset { BitSet }
 import parallel
+import ./claim_terms/listed
+import ./claim_terms/release_costs { cost_of }
 import ./cutting
 import ./fallback
 import ./groups { Page, Value }
 import ./lifetimes
-import ./claim_terms/listed
 import ./planning { Answer, Origin }
 import ./store { Store }
 import ./trimming
@@ -21,8 +22,6 @@ pub data Step {
 }
 
 pub spec fn releases_in(steps: [Step]) -> List<Size> { steps.flat_map(step => step.releases) }
-
-spec fn cost_of(store: Store, release: Int) -> Int { store.releases.get(release)?.cost else 0 }
 
 // Whether the step that follows the `earlier` ones gives its true cost, and just what a collection
 // would then free.
@@ -58,11 +57,10 @@ pub spec fn are_right(store: Store, answer: Answer, steps: [Step]) -> Bool {
 fn line_up(store: Store, origin: Origin, dropped: [Size]) -> (List<Size>, Size) {
   claim is_permutation(result.0, dropped) and are_paid_from(store, result.0, result.1)
 
-  costs = planning.costs_of(store)
-  free = dropped.filter(release => costs.by_release[release] == 0)
-  paid = dropped.filter(release => costs.by_release[release] != 0)
+  free = dropped.filter(release => store.cost(release) == 0)
+  paid = dropped.filter(release => store.cost(release) != 0)
   rest = match origin {
-    :searched(pages) => trimming.line_up(pages, costs, free, paid)
+    :searched(pages) => trimming.line_up(pages, planning.costs_of(store), free, paid)
     :slow_way(_) => paid
   }
 
@@ -72,14 +70,14 @@ fn line_up(store: Store, origin: Origin, dropped: [Size]) -> (List<Size>, Size) 
 fn running_totals(store: Store, line: [Size]) -> List<Value> {
   claim are_totals(store, line, result)
 
-  (freed, costs) = (lifetimes.bytes_freed_along(store, line), planning.costs_of(store))
+  freed = lifetimes.bytes_freed_along(store, line)
   var totals: List<Value> = [Value { bytes: freed[0], cost: 0 }]
   for i, release in line {
     invariant totals.size == i + 1 and every n, total in totals {
       total.bytes == freed[n] and total.cost == line[..n].sum(one => cost_of(store, one))
     }
 
-    totals.push(Value { bytes: freed[i + 1], cost: totals[i].cost + costs.by_release[release] })
+    totals.push(Value { bytes: freed[i + 1], cost: totals[i].cost + store.cost(release) })
   }
 
   totals

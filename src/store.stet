@@ -428,6 +428,10 @@ pub fn Store.new(
   }
 }
 
+// This is 0 for a release that's protected or isn't in the store, so that a proposed plan can be
+// priced before it's verified. No plan that passes has such a release.
+pub fn Store.cost(self, release: Size) -> Int { @releases.get(release)?.cost else 0 }
+
 // A cost would end a release's protection, so a protected one can't be given any.
 pub fn Store.set_cost(edit self, release: Size, cost: Amount) {
   require not @releases[release].is_protected()
