@@ -77,8 +77,9 @@ spec fn is_right_plan(store: Store, target: Int, plan: Plan) -> Bool {
   verifying.is_sound(store, target, plan) and cheapest.is_no_dearer(store, target, plan.releases())
 }
 
-// The quick way to a plan, for a target that can be met. Nothing is proved about the labels or the
-// search, so what they propose is verified.
+// The quick way to a plan, for a target that can be met. The search proposes one, and the cheapest
+// releases take its place if they cost less. Nothing is proved about the labels or the search, so
+// the result is verified.
 fn search_for_plan(store: Store, target: Int, cores: Size) -> (Plan, labels.Sharing) {
   require 0 < cores <= stakes.max_cores
   claim if succeeds { is_right_plan(store, target, result.0) }

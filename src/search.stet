@@ -1,5 +1,8 @@
 // Looks for a cheap set of releases that frees enough. Finding the cheapest is NP-hard, so this
 // takes the best of three greedy plans, unless one group is enough and costs less.
+//
+// That's only a proposal. If dropping the cheapest releases first costs less still,
+// `planning.search_for_plan` trims those and takes them in its place.
 import bitset { BitSet }
 import parallel
 import ./groups { Costs, Page }
