@@ -145,20 +145,29 @@ pub fn bytes_of(pages: [Page], masks: [Mask]) -> Int {
     .sum()
 }
 
-// What each release costs, and the total for all those before it.
-pub type Costs { pub readonly by_release: List<Int>, before: List<Int> }
+// A number for each release, kept as the total for all those before it, to add up runs quickly.
+pub type Totals { before: List<Int> }
+
+pub fn Totals.new(by_release: [Int]) -> Totals {
+  var before: List<Int> = [0]
+  for i, number in by_release { before.push(before[i] + number) }
+  Totals { before }
+}
+
+pub inline fn Totals.of_runs(self, runs: [Run]) -> Int {
+  var total = 0
+  for run in runs { total += @before[run.to] - @before[run.from] }
+  total
+}
+
+pub type Costs { pub readonly by_release: List<Int>, totals: Totals }
 
 pub fn Costs.new(take by_release: List<Int>) -> Costs {
-  var before: List<Int> = [0]
-  for i, cost in by_release { before.push(before[i] + cost) }
-  Costs { by_release, before }
+  totals = Totals(by_release)
+  Costs { by_release, totals }
 }
 
-pub inline fn Costs.of_runs(self, runs: [Run]) -> Int {
-  var cost = 0
-  for run in runs { cost += @before[run.to] - @before[run.from] }
-  cost
-}
+pub inline fn Costs.of_runs(self, runs: [Run]) -> Int { @totals.of_runs(runs) }
 
 pub fn Costs.of_set(self, releases: BitSet) -> Int {
   releases.list().sum(release => @by_release[release])

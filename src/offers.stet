@@ -7,7 +7,7 @@ import bitset { BitSet }
 import parallel
 import splitmix
 import ./bits
-import ./groups { Costs, Group, Mask, Page, bytes_per_cost }
+import ./groups { Costs, Group, Mask, Page, Totals, bytes_per_cost }
 
 // Lower is better. Floats that aren't negative are in the same order as their bits.
 pub inline fn order_of(bytes: Int, cost: Int) -> Int { -Int(bytes_per_cost(bytes, cost).bits()) }
@@ -22,18 +22,18 @@ inline fn is_better(a: Candidate, b: Candidate) -> Bool {
 }
 
 // What each release adds to the cost and the hash of a label, which is nothing once it's dropped.
-data Weights { costs: Costs, keys: Costs }
+data Weights { costs: Totals, hashes: Totals }
 
 fn Weights.new(costs: Costs, dropped: BitSet) -> Weights {
   count = costs.by_release.size
   Weights {
-    costs: Costs(List.filled_by(count, i => if dropped.has(i) { 0 } else { costs.by_release[i] })),
-    keys: Costs(List.filled_by(count, i => if dropped.has(i) { 0 } else { key_of(i) })),
+    costs: Totals(List.filled_by(count, i => if dropped.has(i) { 0 } else { costs.by_release[i] })),
+    hashes: Totals(List.filled_by(count, i => if dropped.has(i) { 0 } else { hash_of(i) })),
   }
 }
 
-// No key is 0, so only an empty label's keys add up to 0.
-fn key_of(release: Size) -> Int { 1 + Int(splitmix.mix(u64(release)) >> 32) }
+// A label's hash is the sum of its releases'. None of those is 0, so only an empty label's hash is.
+fn hash_of(release: Size) -> Int { 1 + Int(splitmix.mix(u64(release)) >> 32) }
 
 // Every group is better than this.
 const no_candidate = Candidate { order: Int.max_value(), rank: 0, spot: Spot { page: 0, group: 0 } }
@@ -61,22 +61,48 @@ inline fn Stock.update_record(edit self, i: Size) {
   if is_better(@candidate(i), @records[i / 64]) { @records[i / 64] = @candidate(i) }
 }
 
-// Works out the cost and hash of each group in `changed`. Returns the bytes of those that have no
-// release left.
-fn Stock.update(edit self, page: Page, changed: Mask, weights: Weights) -> Int {
-  var freed = 0
-  bits.each_number(changed, i => {
-    keys = weights.keys.of_runs(page.runs_of(i))
-    if keys == 0 {
-      freed += @groups[i].bytes
+inline fn Stock.set_weight(edit self, i: Size, cost: Int, hash: Int) {
+  (@costs[i], @hashes[i]) = (cost, u32.wrap(hash))
+  @update_record(i)
+}
+
+fn Stock.new(number: Size, page: Page, among: Mask, weights: Weights) -> Stock {
+  var stock = Stock {
+    page: u32(number),
+    open: among,
+    groups: page.groups,
+    costs: List.filled(page.groups.size, 0),
+    hashes: List.filled(page.groups.size, 0),
+    records: List.filled(among.size, no_candidate),
+  }
+
+  bits.each_number(among, i => {
+    runs = page.runs_of(i)
+    stock.set_weight(i, weights.costs.of_runs(runs), weights.hashes.of_runs(runs))
+  })
+
+  stock
+}
+
+// What became of the groups that lost a release: the bytes of those that have none left, and the
+// new hashes of the others.
+data Update { freed: Int = 0, hashes: List<u32> = [] }
+
+// `weights` has to count these releases as dropped already.
+fn Stock.drop(edit self, page: Page, releases: [Size], weights: Weights) -> Update {
+  var update = Update {}
+  bits.each_number(page.held_by(releases, @open), i => {
+    hash = weights.hashes.of_runs(page.runs_of(i))
+    if hash == 0 {
+      update.freed += @groups[i].bytes
       bits.remove(edit @open, i)
     } else {
-      (@costs[i], @hashes[i]) = (weights.costs.of_runs(page.runs_of(i)), u32.wrap(keys))
-      @update_record(i)
+      @set_weight(i, weights.costs.of_runs(page.runs_of(i)), hash)
+      update.hashes.push(@hashes[i])
     }
   })
 
-  freed
+  update
 }
 
 // The open groups that are no worse than `bound`.
@@ -98,20 +124,7 @@ pub type Pool { pub readonly dropped: BitSet, pub readonly freed: Int, stocks: L
 
 pub fn Pool.new(pages: [Page], among: [Mask], costs: Costs) -> Pool {
   weights = Weights(costs, BitSet.new())
-  stocks = parallel.filled_by(pages.size, p => {
-    var stock = Stock {
-      page: u32(p),
-      open: among[p],
-      groups: pages[p].groups,
-      costs: List.filled(pages[p].groups.size, 0),
-      hashes: List.filled(pages[p].groups.size, 0),
-      records: List.filled(among[p].size, no_candidate),
-    }
-
-    _ = stock.update(pages[p], among[p], weights)
-    stock
-  })
-
+  stocks = parallel.filled_by(pages.size, p => Stock(p, pages[p], among[p], weights))
   Pool { dropped: BitSet.new(), freed: 0, stocks }
 }
 
@@ -190,7 +203,7 @@ fn Pool.suspects(self, hashes: [u32]) -> List<List<List<Suspect>>> {
 }
 
 // Pairs the first suspect of each label with each of the others that have it.
-fn Pool.twins(self, pages: [Page], take suspects: List<Suspect>) -> List<(Spot, Spot)> {
+fn Pool.twins_among(self, pages: [Page], take suspects: List<Suspect>) -> List<(Spot, Spot)> {
   suspects.sort_by_int(one => one.hash)
   alike = suspects.chunks_by(one => one.hash).filter(part => part.size > 1).flat_map(part => part)
   var twins = List<(Spot, Spot)>(), firsts = Map<List<u64>, Spot>()
@@ -208,30 +221,33 @@ fn Pool.twins(self, pages: [Page], take suspects: List<Suspect>) -> List<(Spot, 
   twins
 }
 
+// Pairs the groups that now have equal labels. Two labels can have become equal only if one of them
+// has changed, so it's enough to look at the changed ones' hashes.
+fn Pool.find_twins(self, pages: [Page], changed_hashes: [u32]) -> List<(Spot, Spot)> {
+  suspects = @suspects(changed_hashes)
+  twins = parallel.filled_by(1 << range_bits, range => {
+    @twins_among(pages, suspects.flat_map(by_range => by_range[range]))
+  })
+
+  twins.flatten()
+}
+
+fn Pool.merge(edit self, first: Spot, twin: Spot) {
+  more = @stocks[twin.page].groups[twin.group]
+  bits.remove(edit @stocks[twin.page].open, twin.group)
+  @stocks[first.page].groups[first.group].absorb(more)
+  @stocks[first.page].update_record(first.group)
+}
+
 pub fn Pool.drop(edit self, pages: [Page], costs: Costs, releases: BitSet) {
   @dropped.add_all(releases)
   (weights, listed) = (Weights(costs, @dropped), releases.list())
   one_each = List.filled_by(pages.size + 1, p => p)
   updates = parallel.map_parts(edit @stocks, one_each, (p, edit part) => {
-    edit stock = part[0]
-    freed = stock.update(pages[p], pages[p].held_by(listed, stock.open), weights)
-    var hashes = List<u32>()
-    bits.each_number(pages[p].held_by(listed, stock.open), i => hashes.push(stock.hashes[i]))
-    (freed, hashes)
+    part[0].drop(pages[p], listed, weights)
   })
 
-  @freed += updates.sum(update => update.0)
-
-  // Two labels can have become equal only if one of them has changed.
-  suspects = @suspects(updates.flat_map(update => update.1))
-  twins = parallel.filled_by(1 << range_bits, range => {
-    @twins(pages, suspects.flat_map(by_range => by_range[range]))
-  })
-
-  for (first, twin) in twins.flatten() {
-    more = @stocks[twin.page].groups[twin.group]
-    bits.remove(edit @stocks[twin.page].open, twin.group)
-    @stocks[first.page].groups[first.group].absorb(more)
-    @stocks[first.page].update_record(first.group)
-  }
+  @freed += updates.sum(update => update.freed)
+  twins = @find_twins(pages, updates.flat_map(update => update.hashes))
+  for (first, twin) in twins { @merge(first, twin) }
 }
