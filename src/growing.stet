@@ -9,28 +9,30 @@ import ./offers { Pool, order_of }
 // These bound the work of a step. They affect how cheap a plan is, and never whether it's right.
 pub data Effort { offers: Size = 20_000, comparisons: Size = 200_000 } where offers > 0
 
-// A label's digest has one of its bits set for each release. One label can include another only if
-// its digest does, which is quick to test for many at once. The rotations keep releases that come
-// at regular intervals from sharing a few bits.
-inline fn digest_of(label: [u64]) -> u32 {
-  var digest: u32 = 0
+// A label's signature has one of its bits set for each release. One label can include another only
+// if its signature does, which is quick to test for many at once. The rotations keep releases that
+// come at regular intervals from sharing a few bits.
+inline fn signature_of(label: [u64]) -> u32 {
+  var signature: u32 = 0
   for word in label {
-    digest = (digest.rotate_left(7) | u32.wrap(word)).rotate_left(7) | u32.wrap(word >> 32)
+    signature = (signature.rotate_left(7) | u32.wrap(word)).rotate_left(7) | u32.wrap(word >> 32)
   }
 
-  digest
+  signature
 }
 
 // The offers that begin with one release. Those from `first_new` on were changed by the last step.
-type Shelf { offers: List<u32> = [], digests: List<u32> = [], first_new: Size = 0 }
+type Shelf { offers: List<u32> = [], signatures: List<u32> = [], first_new: Size = 0 }
 
 // An offer is a group that isn't freed yet. `cost` is that of the releases that still hold it, and
 // `shelf` and `slot` say where it is.
-data Terms { bytes: Int, cost: Int, digest: u32 = 0, shelf: u32 = 0, slot: u32 = 0 }
+data Terms { bytes: Int, cost: Int, signature: u32 = 0, shelf: u32 = 0, slot: u32 = 0 }
+
+const never_weighed: u32 = 0
 
 // An offer's entry in the ranking. `included` is the bytes of the offers that it included at the
-// step `weighed_at`, which is 0 if it hasn't been weighed since it changed.
-data Place { order: Int, included: Int = 0, offer: u32, weighed_at: u32 = 0 }
+// step `weighed_at`, which goes back to `never_weighed` whenever the offer changes.
+data Place { order: Int, included: Int = 0, offer: u32, weighed_at: u32 = never_weighed }
 
 // Offers are known by their positions in `opening`, and each has `width` words of `labels`.
 type Market {
@@ -40,21 +42,22 @@ type Market {
   terms: List<Terms>,
   ranking: List<Place>,  // The offers that are still open, best first.
   shelves: List<Shelf>,
-  step: u32 = 2,
+  // `best_offer` reuses what was weighed at `step - 1`, so that must never be `never_weighed`.
+  step: u32 = never_weighed + 2,
 }
 
 inline fn Market.label(self, offer: Size) -> edit [u64] { @labels.chunk(offer, @width) }
 
-// Puts an offer on the shelf of its first release. One that has none left gets a digest of 0.
+// Puts an offer on the shelf of its first release. One that has none left gets a signature of 0.
 inline fn Market.shelve(edit self, offer: Size) {
   label = @labels.chunk(offer, @width)
   edit terms = @terms[offer]
-  terms.digest = digest_of(label)
+  terms.signature = signature_of(label)
   word = label.find_where(word => word != 0) else return
   first = 64 * word + label[word].trailing_zeros()
   (terms.shelf, terms.slot) = (u32(first), u32(@shelves[first].offers.size))
   @shelves[first].offers.push(u32(offer))
-  @shelves[first].digests.push(terms.digest)
+  @shelves[first].signatures.push(terms.signature)
 }
 
 inline fn Market.unshelve(edit self, offer: Size) {
@@ -62,7 +65,7 @@ inline fn Market.unshelve(edit self, offer: Size) {
   edit shelf = @shelves[@terms[offer].shelf]
   @terms[shelf.offers[shelf.offers.size - 1]].slot = slot
   shelf.offers.swap_remove(slot)
-  shelf.digests.swap_remove(slot)
+  shelf.signatures.swap_remove(slot)
 }
 
 fn Market.new(take best_first: Page, costs: Costs) -> Market {
@@ -96,11 +99,17 @@ fn Market.new(take best_first: Page, costs: Costs) -> Market {
 }
 
 // Returns the bytes of the offers from slot `from` on that have no release outside `label`.
-inline fn Market.included_bytes(self, shelf: Shelf, from: Size, label: [u64], digest: u32) -> Int {
+inline fn Market.included_bytes(
+  self,
+  shelf: Shelf,
+  from: Size,
+  label: [u64],
+  signature: u32,
+) -> Int {
   var bytes = 0
   each_match(
-    shelf.digests[from..],
-    other => (other & ~digest) == 0,
+    shelf.signatures[from..],
+    other => (other & ~signature) == 0,
     at => {
       offer = shelf.offers[from + at]
       var outside: u64 = 0
@@ -112,21 +121,21 @@ inline fn Market.included_bytes(self, shelf: Shelf, from: Size, label: [u64], di
   bytes
 }
 
-// Visits the positions of the digests that pass the test, which is made on 32 of them at once.
-inline fn each_match(digests: [u32], test: fn(u32) -> Bool, visit: fn(Size)) {
-  whole = digests.size - digests.size % 32
+// Visits the positions of the signatures that pass the test, which is made on 32 of them at once.
+inline fn each_match(signatures: [u32], test: fn(u32) -> Bool, visit: fn(Size)) {
+  whole = signatures.size - signatures.size % 32
   for at in 0..whole by 32 {
-    block = digests[at..at + 32]
+    block = signatures[at..at + 32]
     bits.each_in_word(masks.bitmask_x32(k => test(block[k])), at, visit)
   }
 
   if whole > 0 {
-    block = digests[digests.size - 32..]
-    rest = u64(masks.bitmask_x32(k => test(block[k]))) >> (32 - digests.size % 32)
+    block = signatures[signatures.size - 32..]
+    rest = u64(masks.bitmask_x32(k => test(block[k]))) >> (32 - signatures.size % 32)
     bits.each_in_word(rest, whole, visit)
   } else {
-    for at, digest in digests {
-      if test(digest) { visit(at) }
+    for at, signature in signatures {
+      if test(signature) { visit(at) }
     }
   }
 }
@@ -155,7 +164,7 @@ simd fn Market.best_offer(edit self, missing: Int, effort: Effort) -> Size {
         shelf,
         if is_known { shelf.first_new } else { 0 },
         label,
-        terms.digest,
+        terms.signature,
       )
     })
 
@@ -196,7 +205,7 @@ simd fn Market.accept(edit self, costs: Costs, releases: [u64]) -> Int {
   for edit shelf in @shelves { shelf.first_new = shelf.offers.size }
   for offer in changed {
     @shelve(offer)
-    if @terms[offer].digest == 0 { freed += @terms[offer].bytes }
+    if @terms[offer].signature == 0 { freed += @terms[offer].bytes }
   }
 
   rerank(edit @ranking, @terms, is_changed)
@@ -212,7 +221,7 @@ fn rerank(edit ranking: List<Place>, all_terms: [Terms], is_changed: [u64]) {
     places[kept] = places[at]
     offer = places[at].offer
     if bits.has(is_changed, offer) {
-      if all_terms[offer].digest == 0 { continue }
+      if all_terms[offer].signature == 0 { continue }
       place = Place { order: order_of(all_terms[offer].bytes, all_terms[offer].cost), offer }
       if place.order != places[at].order {
         improved.push(place)
