@@ -4,7 +4,7 @@ import ./digests
 import ./snapshot { Snapshot }
 import ./syntax { blank }
 
-pub type Source = file(Snapshot) | bytes(List<u8>)
+pub type Source = file(read Snapshot) | bytes([u8])
 
 // Fills `into`, unless the listing ends first, and returns how many bytes it read.
 pub fn Source.read_at(self, at: Size, edit into: [u8]) -> Size {

@@ -17,11 +17,9 @@ fn read_quickly(source: Source, size: Size) -> Store? {
 }
 
 // Returns none if the file turns out to have changed since the snapshot.
-fn read_version(take version: Snapshot) -> Store? {
-  source = Source.file(version)
-  :file(file) = source else panic("the source is a file")
+fn read_version(file: Snapshot) -> Store? {
   {
-    if read_quickly(source, file.size()) is some(found) {
+    if read_quickly(:file(file), file.size()) is some(found) {
       file.check_size_and_times()
       return found
     }
@@ -48,9 +46,8 @@ fn read_file(file: io.File) -> Store {
 }
 
 fn read_stream(take reader: io.Reader) -> Store {
-  source = Source.bytes(reader.read_all())
-  :bytes(text) = source else panic("the source is bytes")
-  read_quickly(source, text.size) else parsing.parse(text).to_store()
+  text = reader.read_all()
+  read_quickly(:bytes(text), text.size) else parsing.parse(text).to_store()
 }
 
 pub fn load(path: Path?) -> Store {
