@@ -63,7 +63,10 @@ pub fn each_chunk<E>(
     if filled < wanted {
       buffer[filled] = '\n'
       filled += 1
-      if offset + filled <= to { fail Unusual {} }  // The file has shrunk.
+
+      // The file is shorter than its size said. A snapshot's checksums don't show that if it shrank
+      // just before they were taken, or if its size was never true.
+      if offset + filled <= to { fail Unusual {} }
     }
 
     var start: Size = if offset == 0 and buffer[..filled].starts_with("\u{feff}") { 3 } else { 0 }

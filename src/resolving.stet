@@ -74,7 +74,10 @@ fn add_chunk(
   for row in rows[references.bounds.size - 1..] {
     from = max(row.offset - chunk.offset, 0)
     if from >= chunk.size { break }
-    if from < line_end { fail Unusual {} }  // The file has changed.
+
+    // A `Snapshot` catches a change between the passes, unless it keeps the checksums. After one
+    // that does, rows could share a line, and their words would overflow `words`.
+    if from < line_end { fail Unusual {} }
     line_end = each_word(chunk, from, objects.width, at => {
       words[count] = u32(at)
       count += 1
@@ -109,7 +112,10 @@ pub fn resolve_rows(
     strides,
     chunk => add_chunk(edit references, chunk, rows, objects, edit starts),
   )
-  if references.bounds.size != rows.size + 1 { fail Unusual {} }  // The file has changed.
+
+  // A change that keeps the snapshot's checksums could leave rows unread, and `split` needs them
+  // all.
+  if references.bounds.size != rows.size + 1 { fail Unusual {} }
 
   reference_count = references.targets.size
   (holders, releases) = split(references, rows)
