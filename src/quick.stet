@@ -72,6 +72,17 @@ fn read_outline(source: Source, job: Job, strides: Strides) -> (Outline, Block?)
   (lines, if names.is_empty() { none } else { Block(names) })
 }
 
+// The first pass. Returns each job's outline, and the names of the objects.
+fn read_outlines(source: Source, jobs: [Job], strides: Strides) -> (List<Outline>, List<Block>) {
+  var outlines = List<Outline>(), blocks = List<Block>()
+  for (lines, block) in take cores.map(jobs, job => read_outline(source, job, strides)) {
+    outlines.push(lines)
+    if take block is some(names) { blocks.push(names) }
+  }
+
+  (outlines, blocks)
+}
+
 // Returns the number of each outline's first object, and then how many there are in all.
 fn first_objects(outlines: [Outline]) -> List<Int> {
   var firsts: List<Int> = [0]
@@ -130,6 +141,7 @@ fn resolve(
   resolving.resolve_rows(source, job.lines, known.rows, objects, strides)
 }
 
+// The second pass.
 fn resolve_all(
   source: Source,
   jobs: [Job],
@@ -147,18 +159,53 @@ fn resolve_all(
   )
 }
 
-fn check_releases(releases: [Release]) {
+// A listing that may have too many words is left to the plain reader, which counts them exactly.
+// Those in comments count too. They aren't split into words here, so each byte is taken for one.
+fn check_length(outlines: [Outline], resolved: [Resolved], max_words: Size) {
+  // A kind, a name and a size or cost.
+  before_references = 3 * outlines.sum(lines => lines.count())
+  references = resolved.sum(job => job.reference_count)
+  in_comments = outlines.sum(lines => lines.comment_bytes)
+  if before_references + references + in_comments > max_words { fail Unusual {} }
+}
+
+// A listing has neither `begin` nor `end`, or one of each, around all its objects and releases.
+fn check_markers(outlines: [Outline]) {
+  var markers = List<Marker>(), count = 0
+  for lines in outlines {
+    markers.extend(lines.markers.map(marker => Marker { ..marker, place: count + marker.place }))
+    count += lines.count()
+  }
+
+  around_all = [Marker { is_end: false, place: 0 }, Marker { is_end: true, place: count }]
+  if not markers.is_empty() and markers != around_all { fail Unusual {} }
+}
+
+fn join_releases(outlines: [Outline]) -> List<Release> {
+  releases = outlines.flat_map(lines => lines.releases)
   if not store.check_names(releases) { fail Unusual {} }
   var total_cost = 0
   for release in releases {
     total_cost = total_cost.checked_add(release.cost else 0) else fail Unusual {}
   }
+
+  releases
 }
 
-// A listing has neither `begin` nor `end`, or one of each, around all its objects and releases.
-fn check_markers(markers: [Marker], count: Int) {
-  around_all = [Marker { is_end: false, place: 0 }, Marker { is_end: true, place: count }]
-  if not markers.is_empty() and markers != around_all { fail Unusual {} }
+// Returns the holders' parts and then the releases', which is the order of a store's nodes.
+fn join_parts(take resolved: List<Resolved>) -> List<Part> {
+  claim every part in result {
+    any job in old resolved { job.holders.has(part) or job.releases.has(part) }
+  }
+
+  var parts = List<Part>(), release_parts = List<Part>()
+  for job in take resolved {
+    parts.append(take job.holders)
+    release_parts.append(take job.releases)
+  }
+
+  parts.append(release_parts)
+  parts
 }
 
 fn read_jobs(
@@ -168,35 +215,20 @@ fn read_jobs(
   tile_bits: tiles.Bits,
   max_words: Size,
 ) -> Store {
-  var outlines = List<Outline>(), blocks = List<Block>()
-  for (lines, block) in take cores.map(jobs, job => read_outline(source, job, strides)) {
-    outlines.push(lines)
-    if take block is some(names) { blocks.push(names) }
-  }
-
+  var (outlines, blocks) = read_outlines(source, jobs, strides)
   objects = index_objects(outlines, blocks, tile_bits)
   resolved = resolve_all(source, jobs, outlines, objects, strides)
   Objects { holders, tiling, index, .. } = take objects
   _ = take index  // The names take most of the memory, so they go before anything else is made.
-  sizes = join_sizes(outlines)
 
-  var parts = List<Part>(), release_parts = List<Part>(), releases = List<Release>()
-  var most_words = 3 * tiling.object_count, markers = List<Marker>(), count = 0
-  for i, job in take resolved {
-    lines = if jobs[i].is_skipped { job.skipped } else { outlines[i] }
-    most_words += job.reference_count + 3 * lines.releases.size + lines.comment_bytes
-    markers.extend(lines.markers.map(marker => Marker { ..marker, place: count + marker.place }))
-    count += lines.count()
-    releases.extend(lines.releases)
-    parts.append(take job.holders)
-    release_parts.append(take job.releases)
+  // The second pass has outlined the lines that the first one skipped.
+  for i, job in jobs {
+    if job.is_skipped { outlines[i] = resolved[i].skipped }
   }
 
-  if most_words > max_words { fail Unusual {} }
-  check_markers(markers, count)
-  check_releases(releases)
-  parts.append(release_parts)
-  Store(sizes, releases, holders, tiling, parts)
+  check_length(outlines, resolved, max_words)
+  check_markers(outlines)
+  Store(join_sizes(outlines), join_releases(outlines), holders, tiling, join_parts(resolved))
 }
 
 // Reads the first `size` bytes. Returns none if the plain reader has to.

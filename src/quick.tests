@@ -232,6 +232,8 @@ test "leaves a listing with too many words to the plain reader" {
   text = "release r 1 {a} {a}\nobject {a} 1"
   expect read_store(Source.bytes(text.bytes), text.size, max_words: 8) is not none
   expect read_store(Source.bytes(text.bytes), text.size, max_words: 7) is none
+  commented = "# a comment\n{text}"
+  expect read_store(Source.bytes(commented.bytes), commented.size, max_words: 10) is none
 }
 
 test "skips long releases in the first pass, and still finds an object that hides among them" {
@@ -283,7 +285,7 @@ test "leaves a file that has shrunk to the plain reader" {
   expect read_store(Source.bytes(text.bytes), text.size + each(1, 100)) is none
 }
 
-// The store is thrown away if the file has changed, but only if the reader gets that far.
+// A snapshot misses a change that keeps its checksums, so the reader has to bear one.
 test "a listing that changes between the passes never causes a panic" (seed: u64) {
   var rng = random.new(seed)
   world = varied_world(edit rng)
