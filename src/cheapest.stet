@@ -53,7 +53,7 @@ proof fn costs_no_more(store: Store, fewer: [Int], more: [Int]) {
   }
 }
 
-fn line_up(store: Store) -> List<Size> {
+fn by_rising_cost(store: Store) -> List<Size> {
   claim is_cheapest_first(store, result)
 
   List
@@ -111,7 +111,7 @@ pub fn undercut(store: Store, target: Int, dropped: [Size]) -> List<Size>? {
     is_no_dearer(store, target, dropped)
   }
 
-  line = line_up(store)
+  line = by_rising_cost(store)
   var count = try count_cheaper(store, line, dropped)
   if not is_enough(store, target, line, count) { return none }
 

@@ -7,7 +7,7 @@ import bitset { BitSet }
 import ./bits
 import ./store {
   Sizes, Store, covers, follows_link, keeps_leaf, keeps_own_node, layout_is_well_formed,
-  shards_are_within,
+  max_objects, shards_are_within,
 }
 import ./tiles { Shard }
 
@@ -135,7 +135,7 @@ fn mark_objects(store: Store, is_node_marked: [Bool]) -> List<Bool> {
 
 // With no overflow to test for, this is vectorized.
 simd fn sweep_small(sizes: Sizes, is_marked: [Bool]) -> Freed {
-  require sizes.high.is_empty(), sizes.low.size == is_marked.size <= 1 << 30
+  require sizes.high.is_empty(), sizes.low.size == is_marked.size <= max_objects
   claim result.bytes == bytes_not_marked(sizes, is_marked)
   claim result.objects == is_marked.count(is_kept => not is_kept)
 
@@ -149,7 +149,7 @@ simd fn sweep_small(sizes: Sizes, is_marked: [Bool]) -> Freed {
 }
 
 fn sweep(sizes: Sizes, is_marked: [Bool]) -> Freed {
-  proved require sizes.low.size == is_marked.size <= 1 << 30
+  proved require sizes.low.size == is_marked.size <= max_objects
     and sizes.list().sum() <= Int.max_value()
   claim never panics
   claim result.bytes == bytes_not_marked(sizes, is_marked)

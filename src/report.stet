@@ -286,7 +286,7 @@ fn plan_summary(store: Store, target: Int, plan: Plan, parts: Breakdown) -> List
   ]
 }
 
-fn refusal(target: Int, most: Freed) -> List<Text> {
+fn impossible_summary(target: Int, most: Freed) -> List<Text> {
   claim never panics
   claim are_notes(result) and any line in result { gives_bytes(line, "At most: ", most) }
 
@@ -306,7 +306,7 @@ fn lines_for(store: Store, target: Int, answer: Answer, steps: [Step]) -> List<T
       proof notes_name_nothing(summary)
       tables(store, plan, parts, steps) + summary
     }
-    :impossible(most) => refusal(target, most)
+    :impossible(most) => impossible_summary(target, most)
   }
 }
 

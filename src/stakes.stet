@@ -89,8 +89,8 @@ fn Tally.bytes_with(self, bit: Size) -> Int {
 
 data Reference { node: u32, leaf: u16 }
 
-// Works on one tile at a time. Between tiles, all of `marks` is zero.
-type Marker {
+// Room to work on one tile at a time. Between tiles, all of `marks` is zero.
+type Scratch {
   references: List<Reference> = [],  // Those from short rows to the leaves that are freed.
   marks: List<u64>,
   freed: List<u16>,
@@ -300,7 +300,7 @@ inline fn Tally.add_leaves(
 }
 
 // Adds the tile's freed leaves to a tally for each word of `node_marks`.
-simd fn Marker.add_tile(
+simd fn Scratch.add_tile(
   edit self,
   store: Store,
   tile: Size,
@@ -376,7 +376,7 @@ fn tally_part(
   }
 
   size = min(store.tiling.size(), is_kept.size)
-  var marker = Marker {
+  var scratch = Scratch {
     marks: List.filled(size, 0),
     freed: List.filled(size, 0),
     reached: List.filled(size, 0),
@@ -386,9 +386,9 @@ fn tally_part(
   for tile in cut(tile_count, n, count)..cut(tile_count, n + 1, count) {
     spec share = Share { ..whole, to_object: tile_start(store.tiling, tile) }
 
-    invariant marker.is_ready(store) and are_tallies(store, is_kept, node_marks, share, tallies)
+    invariant scratch.is_ready(store) and are_tallies(store, is_kept, node_marks, share, tallies)
 
-    marker.add_tile(store, tile, is_kept, node_marks, edit tallies, proof_only(share))
+    scratch.add_tile(store, tile, is_kept, node_marks, edit tallies, proof_only(share))
   }
 
   tallies

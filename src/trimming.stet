@@ -5,38 +5,40 @@ import parallel
 import ./bits
 import ./groups { Costs, Mask, Page, Value, bytes_per_cost }
 
-// For each release, the freed bytes that sparing it would keep. Each is stored as its difference
+// For each release, the freed bytes that sparing it would lose. Each is stored as its difference
 // from the release before.
-type Stakes { steps: List<Int> }
+type Losses { differences: List<Int> }
 
-fn Stakes.new(release_count: Size) -> Stakes { Stakes { steps: List.filled(release_count + 1, 0) } }
+fn Losses.new(release_count: Size) -> Losses {
+  Losses { differences: List.filled(release_count + 1, 0) }
+}
 
-inline fn Stakes.add(edit self, runs: [groups.Run], bytes: Int) {
+inline fn Losses.add(edit self, runs: [groups.Run], bytes: Int) {
   for run in runs {
-    @steps[run.from] += bytes
-    @steps[run.to] -= bytes
+    @differences[run.from] += bytes
+    @differences[run.to] -= bytes
   }
 }
 
-fn Stakes.of(pages: [Page], freed: [Mask], release_count: Size) -> Stakes {
+fn Losses.of(pages: [Page], freed: [Mask], release_count: Size) -> Losses {
   parallel.fold(
     pages.size,
     16,
-    Stakes(release_count),
-    (edit stakes, p) => {
+    Losses(release_count),
+    (edit losses, p) => {
       page = pages[p]
-      bits.each_number(freed[p], i => stakes.add(page.runs_of(i), page.groups[i].bytes))
+      bits.each_number(freed[p], i => losses.add(page.runs_of(i), page.groups[i].bytes))
     },
-    (edit stakes, take more) => {
-      for release, step in more.steps { stakes.steps[release] += step }
+    (edit losses, take more) => {
+      for release, difference in more.differences { losses.differences[release] += difference }
     },
   )
 }
 
-fn Stakes.by_release(self) -> List<Int> {
-  var at_stake = copy @steps
-  for release in 1..at_stake.size { at_stake[release] += at_stake[release - 1] }
-  at_stake
+fn Losses.by_release(self) -> List<Int> {
+  var losses = copy @differences
+  for release in 1..losses.size { losses[release] += losses[release - 1] }
+  losses
 }
 
 // A plan that's being trimmed. `surplus` is the freed bytes beyond those that are needed, and
@@ -44,7 +46,7 @@ fn Stakes.by_release(self) -> List<Int> {
 type Trim {
   dropped: BitSet,
   freed: List<Mask>,
-  stakes: Stakes,
+  losses: Losses,
   surplus: Int,
   kept: List<(u32, u32)> = [],
 }
@@ -53,17 +55,17 @@ fn Trim.new(pages: [Page], among: [Mask], costs: Costs, take dropped: BitSet, ne
   kept = dropped.complement(costs.by_release.size).list()
   freed = parallel.filled_by(pages.size, p => pages[p].freed_without(kept, among[p]))
   surplus = groups.bytes_of(pages, freed) - needed
-  stakes = Stakes.of(pages, freed, costs.by_release.size)
-  Trim { dropped, freed, stakes, surplus }
+  losses = Losses.of(pages, freed, costs.by_release.size)
+  Trim { dropped, freed, losses, surplus }
 }
 
 // Of the releases that can be spared, returns the one that frees the least for what it costs.
 fn Trim.worst_value(self, costs: Costs) -> Size? {
-  var worst: Size? = none, worst_value = 0.0, at_stake = 0
+  var worst: Size? = none, worst_value = 0.0, loss = 0
   for release, cost in costs.by_release {
-    at_stake += @stakes.steps[release]
-    if at_stake > @surplus or not @dropped.has(release) { continue }
-    value = bytes_per_cost(at_stake, cost)
+    loss += @losses.differences[release]
+    if loss > @surplus or not @dropped.has(release) { continue }
+    value = bytes_per_cost(loss, cost)
     if worst is none or value < worst_value { (worst, worst_value) = (release, value) }
   }
 
@@ -97,7 +99,7 @@ simd fn Trim.spare(edit self, pages: [Page], release: Size) {
     }
 
     bytes = pages[p].groups[group].bytes
-    @stakes.add(pages[p].runs_of(group), -bytes)
+    @losses.add(pages[p].runs_of(group), -bytes)
     @surplus -= bytes
   }
 }
@@ -146,8 +148,8 @@ pub fn line_up(pages: [Page], costs: Costs, free: [Size], paid: [Size]) -> List<
   while not left.is_empty() {
     invariant is_permutation(left + line, paid)
 
-    at_stake = plan.stakes.by_release()
-    values = left.map(one => Value { bytes: at_stake[one], cost: costs.by_release[one] })
+    losses = plan.losses.by_release()
+    values = left.map(one => Value { bytes: losses[one], cost: costs.by_release[one] })
     release = left.remove(last_worst(values))
     plan.spare(pages, release)
     line.insert(0, release)

@@ -277,7 +277,7 @@ proof fn tile_fits(tiling: tiles.Tiling, tile: Int) {
     == min(tile * tiling.size() + tiling.size(), tiling.object_count)
 }
 
-spec fn Marker.is_ready(self, store: Store) -> Bool {
+spec fn Scratch.is_ready(self, store: Store) -> Bool {
   @marks.size == min(store.tiling.size(), store.tiling.object_count)
     and every word in @marks { word == 0 }
 }
