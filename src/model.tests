@@ -89,6 +89,10 @@ pub fn World.bytes_freed(self, dropped: [Size]) -> Int {
   @objects.sum(object => object.size) - left.keys().sum(object => @objects[object].size)
 }
 
+pub fn World.cost(self, dropped: [Size]) -> Int {
+  dropped.sum(root => @roots[root].cost else panic("a protected release was dropped"))
+}
+
 // The unprotected releases by rising cost, with ties in the listing's order, until they meet the
 // target.
 pub fn World.cheapest_first(self, target: Int) -> List<Size> {

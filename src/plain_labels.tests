@@ -1,5 +1,5 @@
-// The labeling as it was before it was tuned. The program has to find the same groups, in the same
-// order, since that breaks the search's ties.
+// A plain version of the labeling, with no tricks for speed. The program has to find the same
+// groups, in the same order, since that breaks the search's ties.
 import bitset { BitSet }
 import graph { Graph }
 import ./listing { Listing }

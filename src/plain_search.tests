@@ -1,4 +1,5 @@
-// The search without its tuning. The program has to choose the very same plans.
+// A plain version of the search, with no tricks for speed. The program has to choose the very same
+// plans.
 import bitset { BitSet }
 
 pub data Group { releases: BitSet, bytes: Int }

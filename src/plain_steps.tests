@@ -4,10 +4,6 @@ import ./model { World }
 
 pub data Step { releases: List<Size>, cost: Int, frees: Int, only_together: Int, in_all: Int }
 
-pub fn cost_of(world: World, releases: [Size]) -> Int {
-  releases.sum(root => world.roots[root].cost else panic("a protected release was dropped"))
-}
-
 fn added(world: World, earlier: [Size], releases: [Size]) -> Int {
   world.bytes_freed(earlier + releases) - world.bytes_freed(earlier)
 }
@@ -20,9 +16,9 @@ pub fn line_up(world: World, plan: [Size]) -> List<Size> {
   var line = List<Size>()
   loop {
     dropped = plan.filter(release => not line.has(release))
-    open = dropped.filter(release => cost_of(world, [release]) > 0)
+    open = dropped.filter(release => world.cost([release]) > 0)
     losses = open.map(spared => {
-      (added(world, dropped.filter(other => other != spared), [spared]), cost_of(world, [spared]))
+      (added(world, dropped.filter(other => other != spared), [spared]), world.cost([spared]))
     })
 
     fewest = losses.find_last_where(loss => losses.all(other => is_at_most(loss, other)))
@@ -34,7 +30,7 @@ fn step(world: World, earlier: [Size], releases: [Size]) -> Step {
   frees = added(world, earlier, releases)
   Step {
     releases: releases.sorted(),
-    cost: cost_of(world, releases),
+    cost: world.cost(releases),
     frees,
     only_together: frees - releases.sum(release => added(world, earlier, [release])),
     in_all: world.bytes_freed(earlier + releases),
@@ -42,11 +38,11 @@ fn step(world: World, earlier: [Size], releases: [Size]) -> Step {
 }
 
 pub fn cut(world: World, plan: [Size], line: [Size]) -> List<Step> {
-  var done = plan.filter(release => cost_of(world, [release]) == 0), rest = copy line
+  var done = plan.filter(release => world.cost([release]) == 0), rest = copy line
   var steps: List<Step> = if done.is_empty() { [] } else { [step(world, [], done)] }
   loop {
     runs = List.filled_by(rest.size, last => {
-      (added(world, done, rest[..last + 1]), cost_of(world, rest[..last + 1]))
+      (added(world, done, rest[..last + 1]), world.cost(rest[..last + 1]))
     })
 
     last = runs.find_where(run => runs.all(other => is_at_most(other, run))) else return steps

@@ -73,10 +73,6 @@ test "sizes and costs may be as large as a listing allows" {
   expect_right_answer(world, each(0, 1, half, half + 1, Int.max_value()))
 }
 
-fn World.cost(self, dropped: [Size]) -> Int {
-  dropped.sum(root => @roots[root].cost else panic("a protected release was dropped"))
-}
-
 fn World.planned_cost(self, target: Int) -> Int {
   :plan(plan, _, :searched(_)) =
     answer(parsing.parse(@listing()).to_store(), target) else panic("there's no plan")

@@ -22,7 +22,7 @@ fn expect_right_steps(world: World, target: Int) {
     == plain_steps.cut(world, dropped, plain_steps.line_up(world, dropped))
 
   slow: Answer = :plan(plan, parts, :slow_way(:no_plan))
-  as_listed = dropped.filter(release => plain_steps.cost_of(world, [release]) > 0)
+  as_listed = dropped.filter(release => world.cost([release]) > 0)
   expect divide(store, slow).map(step => plain(step)) == plain_steps.cut(world, dropped, as_listed)
 }
 

@@ -139,12 +139,17 @@ def check_markers(target, plan):
     assert run(target, 0)[2] == plan
 
 
-def check(shape, count):
+def prepare(shape, count):
+    """Writes a new store to "listing". Returns it, and the most bytes that could be freed."""
     print(shape.__name__)
     store = shape(count)
     with open("listing", "w") as out:
         store.write(out)
-    most = store.collect(set(range(RELEASES)) - PROTECTED)
+    return store, store.collect(set(range(RELEASES)) - PROTECTED)
+
+
+def check(shape, count):
+    store, most = prepare(shape, count)
     assert run(most + 1, 1)[:2] == (most, set())
     for target in most // 50, most // 2:
         promised, dropped, plan = run(target, 0)

@@ -6,7 +6,7 @@ import re
 import sys
 
 sys.dont_write_bytecode = True
-from large import PROTECTED, RELEASES, history, run, scattered
+from large import PROTECTED, history, prepare, run, scattered
 
 COSTS = "--cost", "*=7", "--cost", "r1*=0", "--cost", "r12=9000"
 
@@ -21,11 +21,8 @@ def with_new_cost(line):
 
 
 def check(shape, count):
-    print(shape.__name__)
-    store = shape(count)
-    with open("listing", "w") as out:
-        store.write(out)
-    target = store.collect(set(range(RELEASES)) - PROTECTED) // 2
+    _, most = prepare(shape, count)
+    target = most // 2
     answers = run(target, 0, *COSTS), run(target, 0, "--steps", *COSTS)
     assert answers[0][1] != run(target, 0)[1] and not answers[0][1] & PROTECTED
 

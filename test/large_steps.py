@@ -4,7 +4,7 @@ import os
 import sys
 
 sys.dont_write_bytecode = True
-from large import PROTECTED, RELEASES, chains, history, ring, run, scattered
+from large import RELEASES, chains, history, prepare, ring, run, scattered
 
 
 def check_steps(store, target, plan):
@@ -30,11 +30,8 @@ def check_steps(store, target, plan):
 
 
 def check(shape, count):
-    print(shape.__name__)
-    store = shape(count)
-    with open("listing", "w") as out:
-        store.write(out)
-    target = store.collect(set(range(RELEASES)) - PROTECTED) * 9 // 10
+    store, most = prepare(shape, count)
+    target = most * 9 // 10
     check_steps(store, target, run(target, 0)[2])
     os.remove("listing")
 
