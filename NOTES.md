@@ -59,8 +59,7 @@
   `--cost` value, even if it's repeated.
 
 ### Plans and steps
-- An object that no release reaches is garbage. It counts toward the saving and the target, but toward
-  no step's "frees". If it meets the target by itself, the plan drops nothing.
+- Garbage belongs to no step's "frees". If it meets the target by itself, the plan drops nothing.
 - A plan lists its releases in the listing's order, or with `--steps`, by step and then in that
   order. The same listing and target give the same plan and steps, on any number of cores, but
   reordering the lines may give others.
